@@ -1,0 +1,15 @@
+# Notes
+
+## Open questions
+SPEC.md is a brief, so the grid's size, the instructions and the file formats are our own. These choices are the ones that the owner is likeliest to want otherwise.
+- **What becomes of a value that reaches the corner too late?** It goes to the next pixel that the beam comes to, so the rest of the picture slips. Dropping it would keep the picture in place, but then a value would never be received.
+- **What if a value is early?** The corner waits for the beam, as it would for a neighbor. "Exactly when it is needed" doesn't punish being early.
+- **Does a deadlock fail a run whose picture is right?** No. It's reported, and the picture alone decides the exit code.
+
+## Rules that must always hold
+1. Each value that's passed is received exactly once: none is lost, doubled or changed on the way.
+2. The order in which the processors are simulated never matters.
+3. The beam never waits: it comes to each pixel on that pixel's cycle, whatever the programs do.
+4. A late pixel shows the error color, and no other pixel does.
+5. A deadlock is reported only with a real closed chain of waiting processors, none of which can ever move again.
+6. Skipping blocked processors changes nothing: the picture and the waiting cycles are those of a machine that looks at every processor on every cycle.
