@@ -1,0 +1,184 @@
+// Turns the text of a programs file into each processor's bytes.
+//
+//   [A1]     top: get right, put beam, jmp top
+//   [B1 C1]  get right, put left
+import ./code { Address, Condition, Destination, Instruction, Operation, Program, Register, Source }
+import ./grid { Id, Side }
+import ./source { Mistake }
+
+// One program for each processor. It's empty if the processor isn't used.
+pub type Programs = List<Program> where it.size == grid.count
+
+// A jump names its label until the whole section has been read.
+type Draft = finished(Instruction) | jump(Condition, Text)
+type Statement { line: Int, draft: Draft }
+
+// A heading, and the program below it.
+type Section {
+  line: Int,
+  ids: List<Id>,
+  statements: List<Statement> = [],
+  labels: Map<Text, Int> = Map(),
+  size: Int = 0,
+}
+
+pub fn assemble(text: Str) -> Programs {
+  var programs = List.filled_by<Program>(grid.count, _ => []), named = Set<Id>()
+  for section in read_sections(text) {
+    program = section.link()
+    for id in section.ids {
+      if named.has(id) {
+        fail Mistake { line: section.line, message: "{grid.name(id)} already has a program" }
+      }
+
+      named.add(id)
+      for statement in section.statements { statement.check_wiring(id) }
+      programs[id] = program
+    }
+  }
+
+  programs
+}
+
+fn read_sections(text: Str) -> List<Section> {
+  var sections = List<Section>()
+  source.each_line(text, (line, content) => {
+    var rest = content
+    if content.strip_prefix("[") is some(heading) {
+      (names, some(after)) = heading.cut(']') else fail Mistake { line, message: "expected ]" }
+      sections.push(Section { line, ids: read_heading(line, names) })
+      rest = after
+    }
+
+    edit section = sections.last()
+      else fail Mistake { line, message: "expected a heading such as [A1] before any instruction" }
+    for piece in rest.split(',') { section.add(line, piece) }
+  })
+
+  sections
+}
+
+fn read_heading(line: Int, names: Str) -> List<Id> {
+  var ids = List<Id>()
+  for word in names.words() {
+    id = grid.from_name(word)
+      else fail Mistake { line, message: "'{word}' isn't a processor from A1 to F6" }
+    ids.push(id)
+  }
+
+  if ids.is_empty() {
+    fail Mistake { line, message: "the heading names no processor" }
+  }
+
+  ids
+}
+
+// Adds some labels, an instruction, or both.
+fn Section.add(edit self, line: Int, piece: Str) {
+  var rest = piece
+  while rest.cut(':') is (before, some(after)) {
+    label = before.trim()
+    if label.words().count() != 1 { fail Mistake { line, message: "a label must be one word" } }
+    if @labels.has(label) {
+      fail Mistake { line, message: "the label '{label}' is used twice" }
+    }
+
+    @labels[label] = @size
+    rest = after
+  }
+
+  if rest.is_blank() { return }
+  draft = read_instruction(line, rest.words().list())
+  @statements.push(Statement { line, draft })
+  @size += if draft is :finished(instruction) { instruction.size() } else { 1 }
+  if @size > code.capacity {
+    fail Mistake { line, message: "this doesn't fit in a processor's {code.capacity} bytes" }
+  }
+}
+
+fn read_instruction(line: Int, words: [Str]) -> Draft {
+  mnemonic = words[0]
+  operand = if words.size == 2 { words[1] } else { "" }
+  if Operation.all.first_where(known => known.mnemonic == mnemonic) is some(operation) {
+    from = read_source(operand) else fail Mistake {
+      line,
+      message: "{mnemonic} takes up, down, left, right, a, x, y or a number from 0 to 255",
+    }
+
+    return :finished(:calculate(operation, from))
+  }
+
+  if Condition.all.first_where(known => known.mnemonic == mnemonic) is some(condition) {
+    if operand.is_empty() { fail Mistake { line, message: "{mnemonic} takes a label" } }
+    return :jump(condition, operand)
+  }
+
+  if mnemonic == "put" {
+    to = read_destination(operand)
+      else fail Mistake { line, message: "put takes up, down, left, right, a, x, y or beam" }
+    return :finished(:put(to))
+  }
+
+  if mnemonic != "halt" {
+    fail Mistake { line, message: "'{mnemonic}' isn't an instruction" }
+  }
+
+  if words.size > 1 { fail Mistake { line, message: "halt takes nothing" } }
+  :finished(:halt)
+}
+
+fn read_source(word: Str) -> Source? {
+  if Side.from_name(word) is some(side) { return :neighbor(side) }
+  if Register.from_name(word) is some(register) { return :register(register) }
+  number = if word.strip_prefix("0x") is some(hex) {
+    hex.parse_digits(16)
+  } else {
+    word.parse_digits(10)
+  }
+
+  :number(try u8.of(try number))
+}
+
+fn read_destination(word: Str) -> Destination? {
+  if Side.from_name(word) is some(side) { return :neighbor(side) }
+  if Register.from_name(word) is some(register) { return :register(register) }
+  if word == "beam" { :beam } else { none }
+}
+
+fn Section.link(self) -> Program {
+  var bytes = List<u8>()
+  for statement in @statements {
+    instruction: Instruction = match statement.draft {
+      :finished(finished) => finished
+      :jump(condition, label) => :jump(condition, @address_of(statement.line, label))
+    }
+
+    bytes.append(instruction.encode())
+  }
+
+  bytes
+}
+
+// A program starts again when it runs off its end, so a label at the end means the start.
+fn Section.address_of(self, line: Int, label: Str) -> Address {
+  offset = @labels.get(label) else fail Mistake { line, message: "there's no label '{label}'" }
+  if offset == @size { 0 } else { offset }
+}
+
+// Refuses an instruction that this processor could only wait on forever.
+fn Statement.check_wiring(self, id: Id) {
+  match @draft {
+    :finished(:calculate(_, :neighbor(side))) | :finished(:put(:neighbor(side))) => {
+      if grid.neighbor(id, side) is none {
+        fail Mistake {
+          line: @line,
+          message: "{grid.name(id)} is at the edge, so it can't use {side.name}",
+        }
+      }
+    }
+    :finished(:put(:beam)) if id != grid.corner => {
+      fail Mistake { line: @line, message: "only A1 reaches the beam, and this is {grid.name(id)}" }
+    }
+    else => {}
+  }
+}

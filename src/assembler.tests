@@ -1,0 +1,56 @@
+fn mistake_in(text: Str) -> Text {
+  _ = assemble(text) catch e { return "{e.line}: {e.message}" }
+  "none"
+}
+
+test "a program becomes bytes, with its labels resolved" {
+  programs = assemble("# stripes\n[A1]\n  get 0x1f\ntop: put beam  # draw\n  loopx top, halt\n")
+  expect programs[0] == [0x07, 0x1f, 0x7f, 0xd2, 0xff]
+  expect programs[1..].all(program => program.is_empty())
+}
+
+test "a heading can name several processors, and labels belong to their section" {
+  programs = assemble("[B1 c1] again: get right, jmp again\r\n[A2] put up, again: jmp again")
+  expect programs[1] == [0x03, 0x80] and programs[2] == programs[1]
+  expect programs[6] == [0x78, 0x81]
+}
+
+test "a label at the end means the start, even in a full processor" {
+  expect assemble("[A1] jz end, {"put a,".repeat(15)} end:")[0][0] == 0x90
+}
+
+test "sixteen bytes fit, and seventeen don't" {
+  expect assemble("[A1] {"add 1,".repeat(8)}")[0].size == 16
+  expect mistake_in("[A1] put x\n{"add 1\n".repeat(8)}")
+    == "9: this doesn't fit in a processor's 16 bytes"
+}
+
+test "each mistake names its line" {
+  expect mistake_in("\nget 1") == "2: expected a heading such as [A1] before any instruction"
+  expect mistake_in("[A1") == "1: expected ]"
+  expect mistake_in("[]") == "1: the heading names no processor"
+  expect mistake_in("[G1]") == "1: 'G1' isn't a processor from A1 to F6"
+  expect mistake_in("[A1]\n[B1 a1]") == "2: A1 already has a program"
+  expect mistake_in("[A1] fly up") == "1: 'fly' isn't an instruction"
+  expect mistake_in("[A1] halt now") == "1: halt takes nothing"
+  expect mistake_in("[A1] jmp") == "1: jmp takes a label"
+  expect mistake_in("[A1] here:\n[B1] jmp here") == "2: there's no label 'here'"
+  expect mistake_in("[A1] here:\nhere:") == "2: the label 'here' is used twice"
+  expect mistake_in("[A1] get 1 here: halt") == "1: a label must be one word"
+  expect mistake_in("[A1] put 3") == "1: put takes up, down, left, right, a, x, y or beam"
+  expect mistake_in("[A1] add {each("", "256", "-1", "beam", "1 2", "0x", "9".repeat(30))}")
+    == "1: add takes up, down, left, right, a, x, y or a number from 0 to 255"
+}
+
+test "nobody may reach over the edge, and only the corner reaches the beam" {
+  expect mistake_in("[E1 F1]\nget right") == "2: F1 is at the edge, so it can't use right"
+  expect mistake_in("[A2] put left") == "1: A2 is at the edge, so it can't use left"
+  expect mistake_in("[A1 B1] put beam") == "1: only A1 reaches the beam, and this is B1"
+}
+
+test "damaged text is assembled or refused, without a panic" (position: u8, byte: u8?) {
+  var text = copy "[A1] top: get 0x1f, put beam # hi\n[B2 C2]\nsub up, loopy end, halt, end:".bytes
+  at = Int(position) % text.size
+  if byte is some(new) { text[at] = new } else { text.truncate(at) }
+  _ = mistake_in(text.utf8_lossy())
+}
