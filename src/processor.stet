@@ -1,0 +1,120 @@
+// One processor on its own: what it needs before it can move, and what an instruction does to it.
+import ./code { Address, Condition, Instruction, Program, Register }
+import ./grid { Id, Side }
+
+pub data Processor {
+  a: u8 = 0,
+  x: u8 = 0,
+  y: u8 = 0,
+  address: Address = 0,
+  worked: Int = 0,  // how many instructions it has finished, at one cycle each
+  since: Int = 0,   // the cycle on which it came to the current one
+}
+
+// What an instruction has to wait for.
+pub type Need =
+  | nothing
+  | get_up
+  | get_down
+  | get_left
+  | get_right
+  | put_up
+  | put_down
+  | put_left
+  | put_right
+  | beam
+  | halted
+
+pub table to_get(side: Side) -> Need {
+  :up    => :get_up
+  :down  => :get_down
+  :left  => :get_left
+  :right => :get_right
+}
+
+pub table to_put(side: Side) -> Need {
+  :up    => :put_up
+  :down  => :put_down
+  :left  => :put_left
+  :right => :put_right
+}
+
+pub fn need_of(instruction: Instruction) -> Need {
+  match instruction {
+    :calculate(_, :neighbor(side)) => to_get(side)
+    :put(:neighbor(side)) => to_put(side)
+    :put(:beam) => :beam
+    :halt => :halted
+    :calculate(_, _) | :put(:register(_)) | :jump(_, _) => :nothing
+  }
+}
+
+// Returns the neighbor that processor id has to meet for this instruction, if there is one.
+pub fn partner_for(instruction: Instruction, id: Id) -> Id? {
+  match instruction {
+    :calculate(_, :neighbor(side)) | :put(:neighbor(side)) => grid.neighbor(id, side)
+    else => none
+  }
+}
+
+// What's at one address, decoded once so that no cycle has to. With no partner, it names its owner.
+pub data Slot { instruction: Instruction, next: Address, need: Need, partner: Id }
+
+pub fn Slot.new(program: Program, address: Address, id: Id) -> Slot {
+  instruction = code.decode(program[min(address, program.size)..])
+  end = address + instruction.size()
+  Slot {
+    instruction,
+    next: if end < program.size { end } else { 0 },
+    need: need_of(instruction),
+    partner: partner_for(instruction, id) else id,
+  }
+}
+
+// Returns the processor as it is once it has carried out the slot on this cycle. Offered is the
+// partner's register a, which only an instruction that reads from a neighbor looks at.
+pub inline fn Processor.after(self, slot: Slot, offered: u8, cycle: Int) -> Processor {
+  var next = Processor { ..self, address: slot.next, worked: @worked + 1, since: cycle + 1 }
+  match slot.instruction {
+    :calculate(operation, source) => {
+      value = match source {
+        :neighbor(_) => offered
+        :register(register) => @read(register)
+        :number(number) => number
+      }
+
+      next.a = operation.apply(@a, value)
+    }
+    :put(:register(:x)) => next.x = @a
+    :put(:register(:y)) => next.y = @a
+    :jump(condition, target) => {
+      if condition == :count_x { next.x -%= 1 }
+      if condition == :count_y { next.y -%= 1 }
+      if next.meets(condition) { next.address = target }
+    }
+    // A sender's a stays as it is, so its receiver may read it before or after the sender moves.
+    :put(:register(:a) | :neighbor(_) | :beam) | :halt => {}
+  }
+
+  next
+}
+
+inline fn Processor.read(self, register: Register) -> u8 {
+  match register {
+    :a => @a
+    :x => @x
+    :y => @y
+  }
+}
+
+inline fn Processor.meets(self, condition: Condition) -> Bool {
+  match condition {
+    :always => true
+    :zero => @a == 0
+    :not_zero => @a != 0
+    :negative => @a >= 128
+    :not_negative => @a < 128
+    :count_x => @x != 0
+    :count_y => @y != 0
+  }
+}
