@@ -1,3 +1,6 @@
+import random
+import ./plain { Plain }
+
 fn running(text: Str, cycles: Int) -> Machine {
   var machine = Machine.new(assembler.assemble(text))
   machine.run_until(cycles)
@@ -49,4 +52,89 @@ test "a halted or empty processor isn't waiting" {
 
 test "cycles on which nobody can move are skipped" {
   expect running("[A1] put beam", 1 << 60).waiting_cycles(0) == 1 << 60
+}
+
+fn loaded(programs: [List<u8>]) -> Machine {
+  Machine.new(programs.map<code.Program>(bytes => bytes))
+}
+
+fn expect_same(machine: Machine, model: Plain) {
+  for id, cell in model.cells {
+    actual = machine.processors[id]
+    expect [Int(actual.a), Int(actual.x), Int(actual.y)] == cell.registers
+    expect actual.address == cell.at
+    expect machine.waiting_cycles(id) == cell.waited
+  }
+}
+
+test "it agrees with a machine that looks at everybody on every cycle" (seed: u64) {
+  programs = plain.random_programs(seed)
+  var machine = loaded(programs), model = Plain.new(programs), rng = random.new(seed)
+  for _ in 0..20 {
+    gap = rng.below(8)
+    machine.run_until(machine.cycle + gap)
+    for _ in 0..gap { _ = model.step(with_beam: false) }
+    expect machine.meet_beam().map(value => Int(value)) == model.step(with_beam: true)
+    expect_same(machine, model)
+  }
+
+  // On every link, the values that went in are the ones that came out.
+  for id, cell in model.cells {
+    for side in 0..4 {
+      arrived = if plain.beside(id, side) is some(other) {
+        model.cells[other].received[plain.back(side)]
+      } else {
+        []
+      }
+
+      expect cell.sent[side] == arrived
+    }
+  }
+}
+
+test "every byte does what the plain machine does" {
+  for byte in 0..256 {
+    for a in [u8(0), 3, 127, 128] {
+      var programs = List.filled(36, List<u8>())
+      programs[0] = [0x07, 2, 0x7d, 0x07, 1, 0x7e, 0x07, a, u8(byte), 5]
+      programs[1] = [0x07, 6, 0x7a]
+      programs[6] = [0x00]
+      var machine = loaded(programs), model = Plain.new(programs)
+      machine.run_until(7)
+      for _ in 0..7 { _ = model.step(with_beam: false) }
+      expect_same(machine, model)
+    }
+  }
+}
+
+test "any order of the ready processors gives the same machine" (seed: u64) {
+  var machine = loaded(plain.random_programs(seed)), rng = random.new(seed)
+  var order = List.filled_by(grid.count, id => id)
+  for _ in 0..60 {
+    var shuffled = copy machine
+    ready = shuffled.ready(with_beam: true)
+    rng.shuffle(edit order)
+    for id in order {
+      if grid.has(ready, id) { shuffled.execute(id) }
+    }
+
+    shuffled.cycle += 1
+
+    _ = machine.meet_beam()
+    expect shuffled.processors == machine.processors and shuffled.needing == machine.needing
+  }
+}
+
+test "the random programs are lively enough to show something" {
+  var passes = 0, pixels = 0
+  for seed in 0..20 {
+    var model = Plain.new(plain.random_programs(u64(seed)))
+    for _ in 0..100 {
+      if model.step(with_beam: true) is not none { pixels += 1 }
+    }
+
+    passes += model.cells.sum(cell => cell.sent.sum(values => values.size))
+  }
+
+  expect passes > 2000 and pixels > 100
 }
