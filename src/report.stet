@@ -1,0 +1,99 @@
+// Runs one frame, judges it against the target, and words what happened.
+import ./assembler { Programs }
+import ./beam { Pixel, Screen }
+import ./display
+import ./grid
+import ./machine { Machine }
+import ./picture { Picture }
+
+pub data Report { text: Text, is_match: Bool }
+
+data Spot { row: Size, column: Size }
+
+// How many pixels missed in one way, and where the beam first saw that.
+data Misses { count: Int = 0, first: Spot? = none }
+data Score { late: Misses = Misses {}, wrong: Misses = Misses {} }
+
+pub fn run(programs: Programs, target: Picture) -> Report {
+  var machine = Machine.new(programs)
+  screen = beam.sweep(edit machine, target.timing, target.width, target.rows.size)
+  score = judge(screen, target)
+  is_match = score.late.count == 0 and score.wrong.count == 0
+
+  sections = [
+    if is_match { result_alone(screen) } else { result_and_target(screen, target) },
+    summary(score, screen, target),
+    waiting_table(machine, programs),
+  ]
+  Report { text: sections.join("\n"), is_match }
+}
+
+// A late pixel isn't also counted as wrong.
+fn judge(screen: Screen, target: Picture) -> Score {
+  var score = Score {}
+  for row, pixels in screen {
+    for column, pixel in pixels {
+      match pixel {
+        :late => score.late.add(Spot { row, column })
+        :drawn(color) => if color != target.rows[row][column] {
+          score.wrong.add(Spot { row, column })
+        }
+      }
+    }
+  }
+
+  score
+}
+
+fn Misses.add(edit self, spot: Spot) {
+  @count += 1
+  if @first is none { @first = spot }
+}
+
+fn result_alone(screen: Screen) -> Text { "Result\n{display.lines(screen).join("\n")}\n" }
+
+fn result_and_target(screen: Screen, target: Picture) -> Text {
+  wanted = display.lines(target.rows.map(row => row.map(color => Pixel.drawn(color))))
+  target_column = max(target.width, "Result".size) + 3
+  gap = " ".repeat(target_column - target.width)
+  var text = "{"Result".pad_end(target_column)}Target\n"
+  for index, line in display.lines(screen) { text.add("{line}{gap}{wanted[index]}\n") }
+  text
+}
+
+fn summary(score: Score, screen: Screen, target: Picture) -> Text {
+  total = target.width * target.rows.size
+  right = total - score.late.count - score.wrong.count
+  var text = if right == total { "The picture matches.\n" } else { "The picture doesn't match.\n" }
+  text.add("Right pixels: {right} of {total}\nLate pixels:  {score.late.count}")
+  if score.late.first is some(spot) { text.add(", first at {describe(spot, target)}") }
+
+  text.add("\nWrong pixels: {score.wrong.count}")
+  if score.wrong.first is some(spot) and screen[spot.row][spot.column] is :drawn(color) {
+    wanted = target.rows[spot.row][spot.column]
+    text.add(", first at {describe(spot, target)}: color {color} should be {wanted}")
+  }
+
+  text + "\n"
+}
+
+fn describe(spot: Spot, target: Picture) -> Text {
+  cycle = beam.due_cycle(target.timing, target.width, spot.column, spot.row)
+  "row {spot.row}, column {spot.column} (cycle {cycle})"
+}
+
+// The counts are laid out like the grid, with a dash for a processor that has no program.
+fn waiting_table(machine: Machine, programs: Programs) -> Text {
+  cell_width = "{machine.cycle}".size + 2
+  var text = "Waiting cycles, out of {machine.cycle}\n "
+  for id in 0..grid.width { text.add(grid.name(id)[..1].pad_start(cell_width)) }
+  for id, program in programs {
+    if id % grid.width == 0 { text.add("\n{grid.name(id)[1..]}") }
+    cell = if program.is_empty() { "-" } else { "{machine.waiting_cycles(id)}" }
+    text.add(cell.pad_start(cell_width))
+  }
+
+  used = programs.count(program => not program.is_empty())
+  bytes = programs.sum(program => program.size)
+  text + "\n{bytes.with_noun("byte", "bytes")} in {used.with_noun("processor", "processors")}\n"
+}
