@@ -54,6 +54,12 @@ pub fn Machine.waiting_cycles(self, id: Id) -> Int {
   end - @processors[id].worked
 }
 
+// Returns the neighbor that's holding a processor up, by not being ready for their pass.
+pub fn Machine.waits_for(self, id: Id) -> Id? {
+  if grid.has(@ready(with_beam: false), id) { return none }
+  processor.partner_for(@instruction(id), id)
+}
+
 inline fn Machine.slot(self, id: Id) -> Slot { @slots[id][@processors[id].address] }
 
 inline fn Machine.those_needing(self, need: Need) -> Mask { @needing[Int(need)] }

@@ -5,6 +5,11 @@ const files = [
   ("relay", "[A1] get right, put beam\n[B1] add 1, put left\n"),
   ("ramp", "lead 2\npace 2\n123\n456\n"),
   ("smudged", "lead 2\npace 2\n123\n4f6\n"),
+  (
+    "stuck",
+    "[A1] get 1, put beam, get right\n[B1] get left\n[C1] put down\n[D1] get right\n[E1] halt",
+  ),
+  ("dot", "1"),
   ("typo", "[A1]\nget rihgt\n"),
 ]
 
@@ -61,6 +66,28 @@ test "one wrong pixel fails the run" with scenarios {
     outcome = run_command("relay smudged")
     expect outcome.exit_code == 1
     expect outcome.stdout.contains("1, first at row 1, column 1 (cycle 10): color 5 should be 15\n")
+  })
+}
+
+test "a deadlock is told apart from a wait for a stopped processor" with scenarios {
+  expected = """
+    8 bytes in 5 processors
+
+    Deadlock since cycle 3:
+      A1 waits to receive from B1
+      B1 waits to receive from A1
+
+    C1 waits to send to C2, which has no program.
+    D1 waits to receive from E1, which has halted.
+
+    """
+  with_tool(() => {
+    outcome = run_command("stuck ramp")
+    expect outcome.exit_code == 1 and outcome.stdout.ends_with(expected)
+
+    // The picture alone decides the exit code.
+    finished = run_command("stuck dot")
+    expect finished.exit_code == 0 and finished.stdout.contains("Deadlock since cycle 17:")
   })
 }
 

@@ -1,8 +1,9 @@
 // Runs one frame, judges it against the target, and words what happened.
 import ./assembler { Programs }
 import ./beam { Pixel, Screen }
+import ./deadlock
 import ./display
-import ./grid
+import ./grid { Id }
 import ./machine { Machine }
 import ./picture { Picture }
 
@@ -24,8 +25,10 @@ pub fn run(programs: Programs, target: Picture) -> Report {
     if is_match { result_alone(screen) } else { result_and_target(screen, target) },
     summary(score, screen, target),
     waiting_table(machine, programs),
+    deadlocks(machine),
+    stranded(machine, programs),
   ]
-  Report { text: sections.join("\n"), is_match }
+  Report { text: sections.filter(section => not section.is_empty()).join("\n"), is_match }
 }
 
 // A late pixel isn't also counted as wrong.
@@ -96,4 +99,34 @@ fn waiting_table(machine: Machine, programs: Programs) -> Text {
   used = programs.count(program => not program.is_empty())
   bytes = programs.sum(program => program.size)
   text + "\n{bytes.with_noun("byte", "bytes")} in {used.with_noun("processor", "processors")}\n"
+}
+
+fn deadlocks(machine: Machine) -> Text {
+  var text = ""
+  for chain in deadlock.find_all(machine) {
+    text.add("Deadlock since cycle {deadlock.closing_cycle(machine, chain)}:\n")
+    for index, id in chain {
+      text.add("  {wait(machine, id, chain[(index + 1) % chain.size])}\n")
+    }
+  }
+
+  text
+}
+
+// Waiting for a processor that has stopped is just as hopeless, but no chain is closed.
+fn stranded(machine: Machine, programs: Programs) -> Text {
+  var text = ""
+  for id in 0..grid.count {
+    if machine.waits_for(id) is some(other) and machine.instruction(other) == :halt {
+      reason = if programs[other].is_empty() { "has no program" } else { "has halted" }
+      text.add("{wait(machine, id, other)}, which {reason}.\n")
+    }
+  }
+
+  text
+}
+
+fn wait(machine: Machine, id: Id, other: Id) -> Text {
+  action = if machine.instruction(id) is :put(_) { "send to" } else { "receive from" }
+  "{grid.name(id)} waits to {action} {grid.name(other)}"
 }
