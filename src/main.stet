@@ -6,6 +6,7 @@ import cli
 import io
 import system
 import ./assembler
+import ./display
 import ./picture
 import ./report
 import ./source
@@ -14,10 +15,13 @@ import ./source
 data Options {
   programs: cli.File,
   picture: cli.File,
-  pace: picture.Pace?,  // give the beam N cycles a pixel, whatever the picture says
+  pace: picture.Pace?,    // give the beam N cycles a pixel, whatever the picture says
+  style: display.Style?,  // how to draw; the default is color on a terminal, and text elsewhere
 }
 
-Options is cli.Cli { programs as "PROGRAMS", picture as "PICTURE" }
+Options is cli.Cli {
+  programs as "PROGRAMS", picture as "PICTURE", style as "--style"
+}
 
 type BadInput { message: Text }
 
@@ -32,7 +36,8 @@ fn run(options: Options) -> report.Report {
   programs = load(options.programs, assembler.assemble)
   var target = load(options.picture, picture.parse)
   if options.pace is some(pace) { target.timing.pace = pace }
-  report.run(programs, target)
+  usual_style: display.Style = if Terminal.is_terminal(:output) { :color } else { :text }
+  report.run(programs, target, options.style else usual_style)
 }
 
 fn main() -> u8 {

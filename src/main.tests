@@ -61,6 +61,13 @@ test "a beam that's too fast leaves late pixels, and the rest slip" with scenari
   })
 }
 
+test "in color, late pixels are magenta" with scenarios {
+  with_tool(() => {
+    expect run_command("relay ramp --style color --pace 1").stdout.contains("255;0;255")
+    expect not run_command("relay ramp --style color").stdout.contains("255;0;255")
+  })
+}
+
 test "one wrong pixel fails the run" with scenarios {
   with_tool(() => {
     outcome = run_command("relay smudged")

@@ -2,7 +2,7 @@
 import ./assembler { Programs }
 import ./beam { Pixel, Screen }
 import ./deadlock
-import ./display
+import ./display { Style }
 import ./grid { Id }
 import ./machine { Machine }
 import ./picture { Picture }
@@ -15,14 +15,14 @@ data Spot { row: Size, column: Size }
 data Misses { count: Int = 0, first: Spot? = none }
 data Score { late: Misses = Misses {}, wrong: Misses = Misses {} }
 
-pub fn run(programs: Programs, target: Picture) -> Report {
+pub fn run(programs: Programs, target: Picture, style: Style) -> Report {
   var machine = Machine.new(programs)
   screen = beam.sweep(edit machine, target.timing, target.width, target.rows.size)
   score = judge(screen, target)
   is_match = score.late.count == 0 and score.wrong.count == 0
 
   sections = [
-    if is_match { result_alone(screen) } else { result_and_target(screen, target) },
+    if is_match { result_alone(screen, style) } else { result_and_target(screen, target, style) },
     summary(score, screen, target),
     waiting_table(machine, programs),
     deadlocks(machine),
@@ -53,14 +53,16 @@ fn Misses.add(edit self, spot: Spot) {
   if @first is none { @first = spot }
 }
 
-fn result_alone(screen: Screen) -> Text { "Result\n{display.lines(screen).join("\n")}\n" }
+fn result_alone(screen: Screen, style: Style) -> Text {
+  "Result\n{display.lines(screen, style).join("\n")}\n"
+}
 
-fn result_and_target(screen: Screen, target: Picture) -> Text {
-  wanted = display.lines(target.rows.map(row => row.map(color => Pixel.drawn(color))))
+fn result_and_target(screen: Screen, target: Picture, style: Style) -> Text {
+  wanted = display.lines(target.rows.map(row => row.map(color => Pixel.drawn(color))), style)
   target_column = max(target.width, "Result".size) + 3
   gap = " ".repeat(target_column - target.width)
   var text = "{"Result".pad_end(target_column)}Target\n"
-  for index, line in display.lines(screen) { text.add("{line}{gap}{wanted[index]}\n") }
+  for index, line in display.lines(screen, style) { text.add("{line}{gap}{wanted[index]}\n") }
   text
 }
 
