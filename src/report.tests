@@ -1,0 +1,31 @@
+// The targets were worked out from formulas, and not by running the machine.
+const examples = embed "../examples/"
+
+fn example(name: Str) -> Text {
+  found = examples.first_where(file => file.0 == name) else panic("there's no such example")
+  found.1.utf8_lossy()
+}
+
+fn run_example(programs: Str, target: Str) -> Report {
+  run(assembler.assemble(example(programs)), picture.parse(example(target)), :text)
+}
+
+test "each example draws its picture, with nobody stuck" {
+  name = each("stripes", "carpet", "sunset")
+  report = run_example("{name}.asm", "{name}.pic")
+  expect report.is_match and not report.text.contains("waits")
+}
+
+test "the gridlock example stops after 151 pixels, in a chain of four" {
+  expected = """
+    Deadlock since cycle 922:
+      A1 waits to receive from A2
+      A2 waits to receive from B2
+      B2 waits to receive from B1
+      B1 waits to receive from A1
+
+    """
+  report = run_example("gridlock.asm", "stripes.pic")
+  expect not report.is_match and report.text.ends_with(expected)
+  expect report.text.contains("Right pixels: 151 of 396\nLate pixels:  245,")
+}
