@@ -7,6 +7,8 @@ import ./grid { Id }
 import ./machine { Machine }
 import ./picture { Picture }
 
+const terminal_columns = 80
+
 pub data Report { text: Text, is_match: Bool }
 
 data Spot { row: Size, column: Size }
@@ -22,7 +24,11 @@ pub fn run(programs: Programs, target: Picture, style: Style) -> Report {
   is_match = score.late.count == 0 and score.wrong.count == 0
 
   sections = [
-    if is_match { result_alone(screen, style) } else { result_and_target(screen, target, style) },
+    if is_match {
+      titled("Result", display.lines(screen, style))
+    } else {
+      result_and_target(screen, target, style)
+    },
     summary(score, screen, target),
     waiting_table(machine, programs),
     deadlocks(machine),
@@ -53,16 +59,20 @@ fn Misses.add(edit self, spot: Spot) {
   if @first is none { @first = spot }
 }
 
-fn result_alone(screen: Screen, style: Style) -> Text {
-  "Result\n{display.lines(screen, style).join("\n")}\n"
-}
+fn titled(title: Str, lines: [Text]) -> Text { "{title}\n{lines.join("\n")}\n" }
 
+// They're side by side, unless that would wrap on an ordinary terminal.
 fn result_and_target(screen: Screen, target: Picture, style: Style) -> Text {
+  drawn = display.lines(screen, style)
   wanted = display.lines(target.rows.map(row => row.map(color => Pixel.drawn(color))), style)
   target_column = max(target.width, "Result".size) + 3
+  if target_column + target.width > terminal_columns {
+    return "{titled("Result", drawn)}\n{titled("Target", wanted)}"
+  }
+
   gap = " ".repeat(target_column - target.width)
   var text = "{"Result".pad_end(target_column)}Target\n"
-  for index, line in display.lines(screen, style) { text.add("{line}{gap}{wanted[index]}\n") }
+  for index, line in drawn { text.add("{line}{gap}{wanted[index]}\n") }
   text
 }
 

@@ -29,3 +29,10 @@ test "the gridlock example stops after 151 pixels, in a chain of four" {
   expect not report.is_match and report.text.ends_with(expected)
   expect report.text.contains("Right pixels: 151 of 396\nLate pixels:  245,")
 }
+
+test "a wide target goes below the result" {
+  nobody = assembler.assemble("")
+  expect run(nobody, picture.parse("1".repeat(38)), :text).text.lines()[1].size == 79
+  expect run(nobody, picture.parse("1".repeat(39)), :text).text
+    .starts_with("Result\n{"!".repeat(39)}\n\nTarget\n{"1".repeat(39)}\n\n")
+}
