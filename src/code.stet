@@ -100,6 +100,10 @@ pub fn decode(bytes: [u8]) -> Instruction {
   :calculate(operation, :register(Register.all[operand - first_register]))
 }
 
+pub proof fn instructions_read_back(instruction: Instruction) {
+  claim decode(instruction.encode()) == instruction
+}
+
 // Values are bytes, so arithmetic wraps around, and bits that are shifted out are gone.
 pub inline fn Operation.apply(self, a: u8, value: u8) -> u8 {
   match self {

@@ -30,5 +30,5 @@ fn chain_from(machine: Machine, start: Id) -> Chain? {
 
 // Returns the first cycle on which the whole chain was waiting.
 pub fn closing_cycle(machine: Machine, chain: Chain) -> Int {
-  chain.map(id => machine.processors[id].since).max() else panic("a chain is never empty")
+  chain.map(id => machine.activity[id].since).max() else panic("a chain is never empty")
 }

@@ -46,7 +46,7 @@ pub fn from_name(word: Str) -> Id? {
 // A set of processors, in which bit n stands for the one whose id is n.
 pub type Mask = u64
 
-const everyone: Mask = (1 << count) - 1
+pub const everyone: Mask = (1 << count) - 1
 const left_column: Mask = 0b000001_000001_000001_000001_000001_000001
 const right_column: Mask = left_column << (width - 1)
 
@@ -54,8 +54,35 @@ pub inline fn has(mask: Mask, id: Id) -> Bool { (mask >> id) & 1 == 1 }
 
 pub inline fn only(id: Id) -> Mask { u64(1) << id }
 
+pub inline fn adding(mask: Mask, id: Id) -> Mask {
+  claim every other in 0..count { has(result, other) == (other == id or has(mask, other)) } by bits
+
+  mask | only(id)
+}
+
+pub inline fn without(mask: Mask, id: Id) -> Mask {
+  claim every other in 0..count { has(result, other) == (other != id and has(mask, other)) } by bits
+
+  mask & ~only(id)
+}
+
+// Removes the lowest id from a mask that isn't empty, and returns it.
+pub inline fn pop(edit mask: Mask) -> Id {
+  proved require 0 < mask <= everyone
+  claim has(old mask, result) and mask < old mask by bits
+  claim every id in 0..count { has(mask, id) == (id != result and has(old mask, id)) } by bits
+
+  lowest = mask.trailing_zeros()
+  mask &= mask - 1
+  lowest
+}
+
 // Returns the processors whose neighbor on that side is in the mask.
 pub inline fn facing(mask: Mask, side: Side) -> Mask {
+  claim every id in 0..count {
+    has(result, id) == (neighbor(id, side) is some(other) and has(mask, other))
+  }
+
   match side {
     :up => (mask <<% width) & everyone
     :down => (mask & everyone) >> width

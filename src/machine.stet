@@ -9,40 +9,85 @@ import ./processor { Need, Processor, Slot, to_get, to_put }
 
 const need_count = Need.all.size
 
+type Slots = [[Slot; code.capacity]; grid.count]
+
+pub data Activity {
+  worked: Int = 0,  // how many instructions a processor has finished, at one cycle each
+  since: Int = 0,   // the cycle on which it came to the current one
+}
+
 pub type Machine {
-  slots: [[Slot; code.capacity]; grid.count],
+  slots: Slots,
   pub readonly processors: [Processor; grid.count],
+  pub readonly activity: [Activity; grid.count],
   needing: [Mask; need_count],
   pub readonly cycle: Int,  // the next one to run
 }
-
-pub fn Machine.new(programs: Programs) -> Machine {
-  var slots = [[Slot.new([], 0, 0); code.capacity]; grid.count], needing = [Mask(0); need_count]
-  for id in 0..grid.count {
-    for address in 0..code.capacity { slots[id][address] = Slot.new(programs[id], address, id) }
-    needing[Int(slots[id][0].need)] |= grid.only(id)
+  claim every id in 0..grid.count {
+    every address in 0..code.capacity { @slots[id][address].suits(id) }
+  }
+  // The masks are never stale.
+  claim every id in 0..grid.count {
+    every need in 0..need_count {
+      grid.has(@needing[need], id) == (Int(@slots[id][@processors[id].address].need) == need)
+    }
   }
 
-  Machine { slots, processors: [Processor {}; grid.count], needing, cycle: 0 }
+pub fn Machine.new(programs: Programs) -> Machine {
+  claim result.cycle == 0
+
+  var slots: Slots = [[Slot.new([], 0, 0); code.capacity]; grid.count]
+  for id in 0..grid.count {
+    invariant every done in 0..id {
+      every address in 0..code.capacity { slots[done][address].suits(done) }
+    }
+
+    slots[id] = processor.decode_all(programs[id], id)
+  }
+
+  var needing = [Mask(0); need_count]
+  for id in 0..grid.count {
+    invariant every other in 0..grid.count {
+      every need in 0..need_count {
+        grid.has(needing[need], other) == (other < id and Int(slots[other][0].need) == need)
+      }
+    }
+
+    need = Int(slots[id][0].need)
+    needing[need] = grid.adding(needing[need], id)
+  }
+
+  Machine {
+    slots,
+    processors: [Processor {}; grid.count],
+    activity: [Activity {}; grid.count],
+    needing,
+    cycle: 0,
+  }
 }
 
 // Runs the cycles before this one, with the beam away.
 pub fn Machine.run_until(edit self, cycle: Int) {
   require cycle >= @cycle
+  claim @cycle == cycle
 
   while @cycle < cycle {
-    ready = @ready(with_beam: false)
-
     // If nobody can move now, nobody can until the beam comes.
-    if ready == 0 { @cycle = cycle } else { @tick(ready) }
+    if not @step(with_beam: false) { @cycle = cycle }
   }
 }
 
 // Runs one cycle with the beam at the corner, and returns the value that it took, if one was there.
 pub fn Machine.meet_beam(edit self) -> u8? {
-  is_offered = grid.has(@those_needing(:beam), grid.corner)
+  claim @cycle == old @cycle + 1
+  claim (result is not none) == ((old self).instruction(grid.corner) == :put(:beam))
+  claim if result is some(value) {
+    value == (old self).processors[grid.corner].a and has_moved(old self, self, grid.corner)
+  }
+
+  is_offered = @slot(grid.corner).need == :beam
   value = @processors[grid.corner].a
-  @tick(@ready(with_beam: true))
+  _ = @step(with_beam: true)
   if is_offered { value } else { none }
 }
 
@@ -50,8 +95,8 @@ pub fn Machine.instruction(self, id: Id) -> Instruction { @slot(id).instruction 
 
 // Returns how many cycles a processor has spent blocked. One that has halted isn't waiting.
 pub fn Machine.waiting_cycles(self, id: Id) -> Int {
-  end = if @instruction(id) == :halt { @processors[id].since } else { @cycle }
-  end - @processors[id].worked
+  end = if @instruction(id) == :halt { @activity[id].since } else { @cycle }
+  end - @activity[id].worked
 }
 
 // Returns the neighbor that's holding a processor up, by not being ready for their pass.
@@ -66,33 +111,107 @@ inline fn Machine.those_needing(self, need: Need) -> Mask { @needing[Int(need)] 
 
 // Returns the processors that can finish an instruction on this cycle.
 inline fn Machine.ready(self, with_beam: Bool) -> Mask {
+  claim result <= grid.everyone
+  claim every id in 0..grid.count { grid.has(result, id) == @can_move(id, with_beam) }
+
   drawing = if with_beam { @those_needing(:beam) & grid.only(grid.corner) } else { 0 }
   meeting = @meeting(:up) | @meeting(:down) | @meeting(:left) | @meeting(:right)
-  @those_needing(:nothing) | drawing | meeting
+  (@those_needing(:nothing) | drawing | meeting) & grid.everyone
 }
 
 // Returns the processors whose neighbor on that side is ready for the other half of their pass.
 inline fn Machine.meeting(self, side: Side) -> Mask {
+  claim every id in 0..grid.count { grid.has(result, id) == @meets(id, side) }
+
   back = grid.opposite(side)
   senders = @those_needing(to_put(side)) & grid.facing(@those_needing(to_get(back)), side)
   receivers = @those_needing(to_get(side)) & grid.facing(@those_needing(to_put(back)), side)
   senders | receivers
 }
 
-// Who moves was settled before anyone did, so the order of this loop doesn't matter.
-fn Machine.tick(edit self, ready: Mask) {
+// Runs one cycle, and returns whether anybody moved.
+fn Machine.step(edit self, with_beam: Bool) -> Bool {
+  claim @cycle == old @cycle + 1 and @slots == old @slots
+  claim result == any id in 0..grid.count { (old self).can_move(id, with_beam) }
+
+  // What becomes of each processor depends only on the grid as it was when the cycle began.
+  claim every id in 0..grid.count {
+    if (old self).can_move(id, with_beam) {
+      has_moved(old self, self, id)
+    } else {
+      has_stayed(old self, self, id)
+    }
+  }
+
+  ready = @ready(with_beam)
   var remaining = ready
   while remaining != 0 {
-    @execute(remaining.trailing_zeros())
-    remaining &= remaining - 1
+    invariant remaining <= grid.everyone and @cycle == old @cycle and @slots == old @slots
+    invariant every id in 0..grid.count {
+      if grid.has(remaining, id) { grid.has(ready, id) }
+    }
+
+    invariant every id in 0..grid.count {
+      if grid.has(ready, id) and not grid.has(remaining, id) {
+        has_moved(old self, self, id)
+      } else {
+        has_stayed(old self, self, id)
+      }
+    }
+
+    @execute(grid.pop(edit remaining))
   }
 
   @cycle += 1
+  ready != 0
 }
 
 inline fn Machine.execute(edit self, id: Id) {
+  claim @cycle == old @cycle and @slots == old @slots and has_moved(old self, self, id)
+  claim every other in 0..grid.count { other == id or has_stayed(old self, self, other) }
+
   slot = @slot(id)
-  @processors[id] = @processors[id].after(slot, @processors[slot.partner].a, @cycle)
-  @needing[Int(slot.need)] &= ~grid.only(id)
-  @needing[Int(@slot(id).need)] |= grid.only(id)
+  next = @processors[id].after(slot, @processors[slot.partner].a)
+  (was, now) = (Int(slot.need), Int(@slots[id][next.address].need))
+  @processors[id] = next
+  @activity[id] = Activity { worked: @activity[id].worked + 1, since: @cycle + 1 }
+  @needing[was] = grid.without(@needing[was], id)
+  @needing[now] = grid.adding(@needing[now], id)
+}
+
+// The rules of the machine, a processor at a time and without any masks.
+
+pub spec fn Machine.is_sending(self, id: Id, side: Side) -> Bool {
+  @instruction(id) == :put(:neighbor(side))
+}
+
+pub spec fn Machine.is_receiving(self, id: Id, side: Side) -> Bool {
+  @instruction(id) is :calculate(_, :neighbor(from)) and from == side
+}
+
+pub spec fn Machine.meets(self, id: Id, side: Side) -> Bool {
+  grid.neighbor(id, side) is some(other)
+    and ((@is_sending(id, side) and @is_receiving(other, grid.opposite(side)))
+      or (@is_receiving(id, side) and @is_sending(other, grid.opposite(side))))
+}
+
+pub spec fn Machine.can_move(self, id: Id, with_beam: Bool) -> Bool {
+  match @instruction(id) {
+    :calculate(_, :neighbor(side)) | :put(:neighbor(side)) => @meets(id, side)
+    :put(:beam) => with_beam and id == grid.corner
+    :halt => false
+    else => true
+  }
+}
+
+// It carried out one instruction, with the value that its partner had before.
+pub spec fn has_moved(before: Machine, after: Machine, id: Id) -> Bool {
+  slot = before.slot(id)
+  after.processors[id] == before.processors[id].after(slot, before.processors[slot.partner].a)
+    and after.activity[id].worked == before.activity[id].worked + 1
+    and after.activity[id].since == before.cycle + 1
+}
+
+pub spec fn has_stayed(before: Machine, after: Machine, id: Id) -> Bool {
+  after.processors[id] == before.processors[id] and after.activity[id] == before.activity[id]
 }

@@ -42,7 +42,7 @@ test "the beam takes a value only when it's there, and only once" {
 
 test "a loop counts its register down, and 0 means 256 times" {
   expect running("[A1] get 3, put x, top: add 10, loopx top, halt", 99).processors[0].a == 33
-  expect running("[A1] top: loopy top, halt", 999).processors[0].worked == 256
+  expect running("[A1] top: loopy top, halt", 999).activity[0].worked == 256
 }
 
 test "a halted or empty processor isn't waiting" {
@@ -121,7 +121,7 @@ test "any order of the ready processors gives the same machine" (seed: u64) {
     shuffled.cycle += 1
 
     _ = machine.meet_beam()
-    expect shuffled.processors == machine.processors and shuffled.needing == machine.needing
+    expect shuffled == machine
   }
 }
 

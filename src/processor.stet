@@ -2,14 +2,7 @@
 import ./code { Address, Condition, Instruction, Program, Register }
 import ./grid { Id, Side }
 
-pub data Processor {
-  a: u8 = 0,
-  x: u8 = 0,
-  y: u8 = 0,
-  address: Address = 0,
-  worked: Int = 0,  // how many instructions it has finished, at one cycle each
-  since: Int = 0,   // the cycle on which it came to the current one
-}
+pub data Processor { a: u8 = 0, x: u8 = 0, y: u8 = 0, address: Address = 0 }
 
 // What an instruction has to wait for.
 pub type Need =
@@ -61,6 +54,8 @@ pub fn partner_for(instruction: Instruction, id: Id) -> Id? {
 pub data Slot { instruction: Instruction, next: Address, need: Need, partner: Id }
 
 pub fn Slot.new(program: Program, address: Address, id: Id) -> Slot {
+  claim result.suits(id)
+
   instruction = code.decode(program[min(address, program.size)..])
   end = address + instruction.size()
   Slot {
@@ -71,10 +66,22 @@ pub fn Slot.new(program: Program, address: Address, id: Id) -> Slot {
   }
 }
 
-// Returns the processor as it is once it has carried out the slot on this cycle. Offered is the
+pub fn decode_all(program: Program, id: Id) -> [Slot; code.capacity] {
+  claim every address in 0..code.capacity { result[address].suits(id) }
+
+  var slots = [Slot.new(program, 0, id); code.capacity]
+  for address in 1..code.capacity { slots[address] = Slot.new(program, address, id) }
+  slots
+}
+
+pub spec fn Slot.suits(self, id: Id) -> Bool {
+  @need == need_of(@instruction) and @partner == (partner_for(@instruction, id) else id)
+}
+
+// Returns the processor as it is once it has carried out the slot. Offered is the
 // partner's register a, which only an instruction that reads from a neighbor looks at.
-pub inline fn Processor.after(self, slot: Slot, offered: u8, cycle: Int) -> Processor {
-  var next = Processor { ..self, address: slot.next, worked: @worked + 1, since: cycle + 1 }
+pub inline fn Processor.after(self, slot: Slot, offered: u8) -> Processor {
+  var next = Processor { ..self, address: slot.next }
   match slot.instruction {
     :calculate(operation, source) => {
       value = match source {
