@@ -2,6 +2,8 @@
 //
 // There's a mask for each thing that a processor can need. A few shifts of those find every pair
 // that's ready to pass a value, so a blocked processor costs nothing, not even to count its wait.
+part rules
+
 import ./assembler { Programs }
 import ./code { Instruction }
 import ./grid { Id, Mask, Side }
@@ -79,7 +81,7 @@ pub fn Machine.run_until(edit self, cycle: Int) {
 
 // Runs one cycle with the beam at the corner, and returns the value that it took, if one was there.
 pub fn Machine.meet_beam(edit self) -> u8? {
-  claim @cycle == old @cycle + 1
+  claim follows(old self, self, with_beam: true)
   claim (result is not none) == ((old self).instruction(grid.corner) == :put(:beam))
   claim if result is some(value) {
     value == (old self).processors[grid.corner].a and has_moved(old self, self, grid.corner)
@@ -101,6 +103,8 @@ pub fn Machine.waiting_cycles(self, id: Id) -> Int {
 
 // Returns the neighbor that's holding a processor up, by not being ready for their pass.
 pub fn Machine.waits_for(self, id: Id) -> Id? {
+  claim every other in 0..grid.count { (result == other) == @is_waiting_for(id, other) }
+
   if grid.has(@ready(with_beam: false), id) { return none }
   processor.partner_for(@instruction(id), id)
 }
@@ -131,17 +135,8 @@ inline fn Machine.meeting(self, side: Side) -> Mask {
 
 // Runs one cycle, and returns whether anybody moved.
 fn Machine.step(edit self, with_beam: Bool) -> Bool {
-  claim @cycle == old @cycle + 1 and @slots == old @slots
+  claim follows(old self, self, with_beam)
   claim result == any id in 0..grid.count { (old self).can_move(id, with_beam) }
-
-  // What becomes of each processor depends only on the grid as it was when the cycle began.
-  claim every id in 0..grid.count {
-    if (old self).can_move(id, with_beam) {
-      has_moved(old self, self, id)
-    } else {
-      has_stayed(old self, self, id)
-    }
-  }
 
   ready = @ready(with_beam)
   var remaining = ready
@@ -177,41 +172,4 @@ inline fn Machine.execute(edit self, id: Id) {
   @activity[id] = Activity { worked: @activity[id].worked + 1, since: @cycle + 1 }
   @needing[was] = grid.without(@needing[was], id)
   @needing[now] = grid.adding(@needing[now], id)
-}
-
-// The rules of the machine, a processor at a time and without any masks.
-
-pub spec fn Machine.is_sending(self, id: Id, side: Side) -> Bool {
-  @instruction(id) == :put(:neighbor(side))
-}
-
-pub spec fn Machine.is_receiving(self, id: Id, side: Side) -> Bool {
-  @instruction(id) is :calculate(_, :neighbor(from)) and from == side
-}
-
-pub spec fn Machine.meets(self, id: Id, side: Side) -> Bool {
-  grid.neighbor(id, side) is some(other)
-    and ((@is_sending(id, side) and @is_receiving(other, grid.opposite(side)))
-      or (@is_receiving(id, side) and @is_sending(other, grid.opposite(side))))
-}
-
-pub spec fn Machine.can_move(self, id: Id, with_beam: Bool) -> Bool {
-  match @instruction(id) {
-    :calculate(_, :neighbor(side)) | :put(:neighbor(side)) => @meets(id, side)
-    :put(:beam) => with_beam and id == grid.corner
-    :halt => false
-    else => true
-  }
-}
-
-// It carried out one instruction, with the value that its partner had before.
-pub spec fn has_moved(before: Machine, after: Machine, id: Id) -> Bool {
-  slot = before.slot(id)
-  after.processors[id] == before.processors[id].after(slot, before.processors[slot.partner].a)
-    and after.activity[id].worked == before.activity[id].worked + 1
-    and after.activity[id].since == before.cycle + 1
-}
-
-pub spec fn has_stayed(before: Machine, after: Machine, id: Id) -> Bool {
-  after.processors[id] == before.processors[id] and after.activity[id] == before.activity[id]
 }
