@@ -44,6 +44,8 @@ fn channels(pixel: Pixel) -> Text {
 }
 
 fn rgb(pixel: Pixel) -> u32 {
+  claim (result == error_rgb) == (pixel == :late)
+
   match pixel {
     :drawn(color) => palette[color]
     :late => error_rgb
@@ -51,6 +53,8 @@ fn rgb(pixel: Pixel) -> u32 {
 }
 
 fn symbol(pixel: Pixel) -> u8 {
+  claim (result == error_symbol) == (pixel == :late)
+
   match pixel {
     :drawn(color) => picture.symbol(color)
     :late => error_symbol
