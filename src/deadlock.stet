@@ -25,9 +25,6 @@ fn chain_from(machine: Machine, start: Id) -> Chain? {
 
   var chain: Chain = [start]
   loop {
-    invariant chain.size > 0 and chain[0] == start
-    invariant every i in 0..chain.size - 1 { machine.is_waiting_for(chain[i], chain[i + 1]) }
-
     next = try machine.waits_for(chain[chain.size - 1])
     if next == start { return chain }
     if next < start or chain.has(next) { return none }

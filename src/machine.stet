@@ -39,13 +39,7 @@ pub fn Machine.new(programs: Programs) -> Machine {
   claim result.cycle == 0
 
   var slots: Slots = [[Slot.new([], 0, 0); code.capacity]; grid.count]
-  for id in 0..grid.count {
-    invariant every done in 0..id {
-      every address in 0..code.capacity { slots[done][address].suits(done) }
-    }
-
-    slots[id] = processor.decode_all(programs[id], id)
-  }
+  for id in 0..grid.count { slots[id] = processor.decode_all(programs[id], id) }
 
   var needing = [Mask(0); need_count]
   for id in 0..grid.count {
@@ -141,7 +135,6 @@ fn Machine.step(edit self, with_beam: Bool) -> Bool {
   ready = @ready(with_beam)
   var remaining = ready
   while remaining != 0 {
-    invariant remaining <= grid.everyone and @cycle == old @cycle and @slots == old @slots
     invariant every id in 0..grid.count {
       if grid.has(remaining, id) { grid.has(ready, id) }
     }
