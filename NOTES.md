@@ -13,3 +13,13 @@ SPEC.md is a brief, so the grid's size, the instructions and the file formats ar
 4. A late pixel shows the error color, and no other pixel does.
 5. A deadlock is reported only with a real closed chain of waiting processors, none of which can ever move again.
 6. Skipping blocked processors changes nothing: the picture and the waiting cycles are those of a machine that looks at every processor on every cycle.
+
+## Other rules
+- Cycles, rows and columns are counted from 0. A run is one frame, and ends with the last pixel's cycle.
+- A processor is waiting on each cycle that it spends blocked on a neighbor or on the beam. One that has halted or has no program isn't waiting, and `halt` takes no cycle.
+- Waiting for a processor that has halted or has no program is reported, but not as a deadlock. One that only waits on a closed chain isn't listed in it.
+- A late pixel isn't also counted as wrong. The picture marks every late pixel, and the summary names the first.
+- The target is shown only if the result differs: beside it if both fit in 80 columns, and otherwise below it.
+- A program is refused if it uses a side with no neighbor, or the beam from anywhere but A1.
+- Processors' names and hex digits may be in either case. Instructions are in lower case, and a label belongs to its heading.
+- Shifting by 8 or more gives 0, and a loop whose register starts at 0 runs 256 times.
