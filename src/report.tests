@@ -1,3 +1,8 @@
+import random
+import ./code
+import ./plain
+import ./plain_frame
+
 // The targets were worked out from formulas, and not by running the machine.
 const examples = embed "../examples/"
 
@@ -35,4 +40,19 @@ test "a wide target goes below the result" {
   expect run(nobody, picture.parse("1".repeat(38)), :text).text.lines()[1].size == 79
   expect run(nobody, picture.parse("1".repeat(39)), :text).text
     .starts_with("Result\n{"!".repeat(39)}\n\nTarget\n{"1".repeat(39)}\n\n")
+}
+
+test "the pictures and the summary are the plain ones" (seed: u64, style: Style) {
+  var rng = random.new(seed)
+  programs: Programs = plain.random_programs(seed).map<code.Program>(bytes => bytes)
+  (width, height) = (1 + rng.below(70), 1 + rng.below(12))
+  text = plain_frame.random_picture(edit rng, width, height)
+
+  target = plain_frame.parse(text)
+  var machine = Machine.new(programs)
+  drawn = plain_frame.sweep(edit machine, target.timing, width, height)
+
+  report = run(programs, picture.parse(text), style)
+  expect report.text.cut_text("Waiting").0 == plain_frame.report(drawn, target, style == :color)
+  expect report.is_match == (drawn == target.rows)
 }
