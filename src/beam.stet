@@ -1,7 +1,8 @@
 // The beam, which sweeps the screen on its own schedule and never waits.
+import ./bands { Color }
 import ./grid
 import ./machine { Machine }
-import ./picture { Color, Timing }
+import ./picture { Timing }
 
 pub type Pixel = drawn(Color) | late
 
@@ -46,5 +47,5 @@ fn take_pixel(edit machine: Machine) -> Pixel {
   claim if result is :drawn(color) { color == (old machine).processors[grid.corner].a % 16 }
 
   value = machine.meet_beam() else return :late
-  :drawn(value % picture.color_count)
+  :drawn(value % bands.color_count)
 }

@@ -1,11 +1,12 @@
 // Draws a screen as lines of text, in symbols or in a terminal's colors.
+import ./bands
 import ./beam { Pixel, Screen }
 import ./picture
 
 pub type Style = text | color
 
 // 0xRRGGBB. The colors run round the rainbow, so that arithmetic on them makes smooth shades.
-const palette: [u32; picture.color_count] = [
+const palette: [u32; bands.color_count] = [
   0x14121f, 0x3b1f4a, 0x7a2548, 0xc4373f, 0xef7135, 0xfbb040, 0xfdea7a, 0xa5d957,
   0x45ad5a, 0x1b7f70, 0x1d4e89, 0x2f7fd1, 0x5fbcf0, 0xb4e6f5, 0x8a93a6, 0xffffff,
 ]

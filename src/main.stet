@@ -11,6 +11,8 @@ import ./picture
 import ./report
 import ./source
 
+const read_size = 64 * 1024
+
 // Runs a grid of tiny processors for one frame, and compares what they draw with a target picture.
 data Options {
   programs: cli.File,
@@ -32,9 +34,33 @@ fn load<T: Owned>(file: cli.File, parse: fn(Str) -> T fails source.Mistake) -> T
   }
 }
 
+// A mistake, a pipe or a file that's being changed is left to `load`, which reads the whole text.
+fn load_picture(file: cli.File) -> picture.Picture {
+  (stream_picture(file.path()) catch _ { none }) else load(file, picture.parse)
+}
+
+fn stream_picture(path: Path) -> picture.Picture? {
+  if io.stat(path)?.kind != :file { return none }
+  file = io.open(path)
+  file.fail_if_changed(() => {
+    var parser = picture.Parser.new(), buffer = List.filled(read_size, u8(0)), offset = 0, kept = 0
+    loop {
+      end = kept + file.read_at(offset, edit buffer[kept..])
+      if end < buffer.size { return parser.finish(buffer[..end]) }
+      offset += end - kept
+
+      // A line that's cut short moves to the front.
+      used = parser.add_lines(buffer)
+      kept = end - used
+      buffer.copy_items(used, 0, kept)
+      buffer.grow_to(2 * kept, 0)
+    }
+  })
+}
+
 fn run(options: Options) -> report.Report {
   programs = load(options.programs, assembler.assemble)
-  var target = load(options.picture, picture.parse)
+  var target = load_picture(options.picture)
   if options.pace is some(pace) { target.timing.pace = pace }
   usual_style: display.Style = if Terminal.is_terminal(:output) { :color } else { :text }
   report.run(programs, target, options.style else usual_style)

@@ -1,5 +1,5 @@
 // These tests run the real main on a simulated machine.
-import server/scenarios { CommandResult, run_command, start_command }
+import server/scenarios { CommandResult, run_command, start_command, write_file }
 
 const files = [
   ("relay", "[A1] get right, put beam\n[B1] add 1, put left\n"),
@@ -115,5 +115,21 @@ test "a reader that goes away ends the tool with 141" with scenarios {
     process = start_command("relay ramp")
     process.close_output()
     expect process.wait_for_exit(1m) == 141
+  })
+}
+
+test "a row may be longer than a read" with scenarios {
+  with_tool(() => {
+    write_file("wide", "{"1".repeat(read_size + 5)}\n".repeat(2))
+    expect run_command("stuck wide").stdout.contains("Right pixels: 1 of {2 * read_size + 10}\n")
+  })
+}
+
+test "a picture that isn't UTF-8 is refused as that, whatever else is wrong" with scenarios {
+  start = each("1\n# ", "1\n22\n# ")
+  with_tool(() => {
+    write_file("bad", concat([start, [u8(0xff)]]))
+    expect run_command("relay bad")
+      == CommandResult { exit_code: 2, stderr: run_command("bad ramp").stderr }
   })
 }

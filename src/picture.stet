@@ -3,11 +3,9 @@
 //   pace 4
 //   .22.
 //   2ff2
+import masks
+import ./bands { Bands, Color, lanes }
 import ./source { Mistake }
-
-pub const color_count = 16
-
-pub type Color = u8 where it < color_count
 
 // The beam's timers have 16 bits.
 pub type Cycles = Int where 0 <= it <= 65_535
@@ -20,34 +18,85 @@ pub data Timing {
 }
 
 // Every row has the same number of pixels.
-pub data Picture { timing: Timing, width: Size, rows: List<List<Color>> }
+pub data Picture { timing: Timing, width: Size, height: Size, bands: Bands }
 
 type Setting = lead | pace | blank
 
 // Color 0 is shown as a period, which lets a drawing stand out from its background.
 pub fn symbol(color: Color) -> u8 { ".123456789abcdef"[color] }
 
-pub fn parse(text: Str) -> Picture {
-  var picture = Picture { timing: Timing {}, width: 0, rows: [] }, given = List<Setting>()
-  source.each_line(text, (line, content) => {
-    words = content.words().list()
-    if Setting.from_name(words[0]) is some(setting) {
-      if given.has(setting) {
-        fail Mistake { line, message: "{setting.name} is given twice" }
-      }
+pub fn Picture.rows(self) -> List<List<Color>> {
+  band_rows = bands.rows_per_band(@width)
+  var colors = List.filled(band_rows * @width, u8(0)), rows = List<List<Color>>()
+  for row in 0..@height {
+    if row % band_rows == 0 { @bands.unpack(@bands.ids[row / band_rows], edit colors) }
+    rows.push(colors.chunk(row % band_rows, @width).map<Color>(color => color))
+  }
 
-      given.push(setting)
-      picture.timing.set(line, setting, if words.size == 2 { words[1] } else { "" })
-    } else {
-      picture.add_row(line, content)
+  rows
+}
+
+pub fn parse(text: Str) -> Picture { Parser.new().finish(text) }
+
+// Reads a picture a piece at a time, so that its file needn't be in memory.
+pub type Parser {
+  picture: Picture,
+  given: List<Setting> = [],
+  line: Int = 0,        // how many lines have been read
+  band: List<u8> = [],  // the colors of the band that's being read
+  band_size: Size = 0,  // how many it will have
+  filled: Size = 0,     // how many it has so far
+}
+
+pub fn Parser.new() -> Parser {
+  Parser { picture: Picture { timing: Timing {}, width: 0, height: 0, bands: Bands.new() } }
+}
+
+// Reads the lines that end in this text, and returns how many bytes they took.
+pub fn Parser.add_lines(edit self, text: [u8]) -> Size {
+  var at: Size = 0
+  loop {
+    if @picture.height > 0 {
+      (rows, size) = read_bare_rows(text[at..], @picture.width, edit @band[@filled..])
+      at += size
+      @line += rows
+      @count_rows(rows)
+      if rows > 0 { continue }
     }
-  })
 
-  if picture.rows.is_empty() {
+    size = text[at..].find('\n') else return at
+    @add_line(text[at..at + size])
+    at += size + 1
+  }
+}
+
+// Reads the rest of the file, whose last line needs no ending.
+pub fn Parser.finish(take self, rest: [u8]) -> Picture {
+  used = @add_lines(rest)
+  @add_line(rest[used..])
+  if @picture.height == 0 {
     fail Mistake { line: 1, message: "the picture has no pixels" }
   }
 
-  picture
+  @band[@filled] = 0
+  if @filled > 0 { @picture.bands.push(@band[..@filled.round_up(2)]) }
+  take @picture
+}
+
+fn Parser.add_line(edit self, bytes: [u8]) {
+  @line += 1
+  line = @line
+  text = bytes.utf8() else fail Mistake { line, message: "this line isn't UTF-8" }
+  content = source.content(if line == 1 { text.trim_prefix("\u{feff}") } else { text })
+  name = content.words().first() else return
+  setting = Setting.from_name(name) else return @add_row(content)
+  if @given.has(setting) {
+    fail Mistake { line, message: "{setting.name} is given twice" }
+  }
+
+  @given.push(setting)
+  words = content.words().list()
+  @picture.timing.set(line, setting, if words.size == 2 { words[1] } else { "" })
 }
 
 fn Timing.set(edit self, line: Int, setting: Setting, digits: Str) {
@@ -65,25 +114,91 @@ fn Timing.set(edit self, line: Int, setting: Setting, digits: Str) {
   }
 }
 
-fn Picture.add_row(edit self, line: Int, symbols: Str) {
-  var row = List<Color>()
-  for byte in symbols.bytes {
-    digit = if byte == '.' {
-      0
+fn Parser.add_row(edit self, symbols: [u8]) {
+  if @picture.height == 0 {
+    @picture.width = symbols.size
+    @band_size = bands.rows_per_band(symbols.size) * symbols.size
+    @band = List.filled(@band_size + lanes, u8(0))
+  }
+
+  (line, width) = (@line, @picture.width)
+  if not are_colors(symbols) {
+    fail Mistake { line, message: "expected lead, pace, blank or a row of hex digits and periods" }
+  }
+
+  if symbols.size != width {
+    fail Mistake { line, message: "this row is {symbols.size} wide, and the first is {width}" }
+  }
+
+  read_colors(symbols, edit @band[@filled..@filled + width])
+  @count_rows(1)
+}
+
+fn Parser.count_rows(edit self, rows: Size) {
+  @picture.height += rows
+  @filled += rows * @picture.width
+  if @filled == @band_size {
+    @picture.bands.push(@band[..@filled])
+    @filled = 0
+  }
+}
+
+const not_a_color: u8 = 0xff
+
+inline fn color_of(byte: u8) -> u8 {
+  // Each subtraction wraps the bytes below its range round to above it.
+  digit = byte -% '0'
+  letter = (byte | 0x20) -% 'a'
+  other = if byte == '.' { 0 } else { not_a_color }
+  if digit < 10 { digit } else if letter < 6 { letter + 10 } else { other }
+}
+
+simd fn are_colors(symbols: [u8]) -> Bool {
+  var highest: u8 = 0
+  for byte in symbols { highest = max(highest, color_of(byte)) }
+  highest != not_a_color
+}
+
+simd fn read_colors(symbols: [u8], edit colors: [u8]) {
+  require colors.size == symbols.size
+
+  for at in 0..symbols.size { colors[at] = color_of(symbols[at]) }
+}
+
+// Reads lines that are a row and nothing else, as nearly all are, while both buffers have a vector
+// to spare. Returns how many lines and how many bytes that was.
+simd fn read_bare_rows(text: [u8], width: Size, edit colors: [u8]) -> (Size, Size) {
+  var rows: Size = 0, at: Size = 0, to: Size = 0
+  last_block = (width - 1) / lanes
+  last_lanes = u32.max_value() >> (lanes * (last_block + 1) - width)
+  while at + width + lanes <= text.size and to + width + lanes <= colors.size {
+    line = text[at..at + width + lanes]
+    edit row = colors[to..to + width + lanes]
+    var strays = read_block(line, lanes * last_block, edit row) & last_lanes
+    for block in 0..last_block { strays |= read_block(line, lanes * block, edit row) }
+
+    if strays != 0 { break }
+    if line[width] == '\n' {
+      at += width + 1
+    } else if line[width] == '\r' and line[width + 1] == '\n' {
+      at += width + 2
     } else {
-      byte.to_digit(16) else fail Mistake {
-        line,
-        message: "expected lead, pace, blank or a row of hex digits and periods",
-      }
+      break
     }
 
-    row.push(u8(digit))
+    to += width
+    rows += 1
   }
 
-  if @rows.is_empty() { @width = row.size }
-  if row.size != @width {
-    fail Mistake { line, message: "this row is {row.size} wide, and the first is {@width}" }
-  }
+  (rows, at)
+}
 
-  @rows.push(row)
+// Returns a bit for each byte that isn't a color.
+inline fn read_block(line: [u8], column: Size, edit row: [u8]) -> u32 {
+  require column + lanes <= line.size, column + lanes <= row.size
+
+  var colors = [u8(0); lanes]
+  for k in 0..lanes { colors[k] = color_of(line[column + k]) }
+  for k in 0..lanes { row[column + k] = colors[k] }
+  masks.bitmask_x32(k => colors[k] == not_a_color)
 }

@@ -1,3 +1,6 @@
+import random
+import ./plain_frame
+
 fn mistake_in(text: Str) -> Text {
   _ = parse(text) catch e { return "{e.line}: {e.message}" }
   "none"
@@ -6,11 +9,11 @@ fn mistake_in(text: Str) -> Text {
 test "a picture has its timing and its rows" {
   picture = parse("# a face\npace 2\nblank 65535\r\n\n  .0aF  # hair\n1234\n")
   expect picture.timing == Timing { lead: 16, pace: 2, blank: 65_535 }
-  expect picture.width == 4 and picture.rows == [[0, 0, 10, 15], [1, 2, 3, 4]]
+  expect picture.width == 4 and picture.rows() == [[0, 0, 10, 15], [1, 2, 3, 4]]
 }
 
 test "a color's symbol reads back" (color: Color) {
-  expect parse("{Char(symbol(color))}").rows == [[color]]
+  expect parse("{Char(symbol(color))}").rows() == [[color]]
 }
 
 test "each mistake names its line" {
@@ -29,4 +32,52 @@ test "damaged text is read or refused, without a panic" (position: u8, byte: u8?
   at = Int(position) % text.size
   if byte is some(new) { text[at] = new } else { text.truncate(at) }
   _ = mistake_in(text.utf8_lossy())
+}
+
+fn parse_in_pieces(text: [u8], piece_size: Size) -> Picture {
+  var parser = Parser.new(), at = 0
+  for end in 0..text.size by piece_size { at += parser.add_lines(text[at..end]) }
+  parser.finish(text[at..])
+}
+
+fn expect_plain_answer(text: Str, piece_size: Size) {
+  wanted = plain_frame.parse(text) catch mistake {
+    _ = parse_in_pieces(text, piece_size) catch e {
+      expect e == mistake
+      return
+    }
+
+    panic("this should have been refused")
+  }
+
+  found = parse_in_pieces(text, piece_size)
+  expect found.timing == wanted.timing
+  expect found.rows().map(row => row.map(color => u8(color))) == wanted.rows
+}
+
+test "any file, whole or damaged, reads as the plain parser reads it" (seed: u64) {
+  var rng = random.new(seed)
+  (width, height) = (1 + rng.below(100), 1 + rng.below(40))
+  var text = plain_frame.random_picture(edit rng, width, height).into_bytes()
+  for _ in 0..rng.below(3) {
+    text[rng.below(text.size)] = "\n\r #g0/:@G`\u{b}"[rng.below(12)]
+  }
+
+  expect_plain_answer(text.utf8_lossy(), 1 + rng.below(2000))
+}
+
+test "so does a picture of several bands" {
+  (width, height) = each((3, 9001), (32, 1024), (33, 777), (9001, 5))
+  var rng = random.new(each(1, 2, 3))
+  expect_plain_answer(plain_frame.random_picture(edit rng, width, height), 20_000)
+}
+
+test "so does every character, at each edge of a vector" {
+  row = "1".repeat(40)
+  for code in 0..256 {
+    for column in [0, 31, 32, 39] {
+      odd_row = "{row[..column]}{Char(u8(code))}{row[column + 1..]}"
+      expect_plain_answer("{row}\n{odd_row}\n{row}\n{row}", 1000)
+    }
+  }
 }

@@ -19,7 +19,7 @@ data Score { late: Misses = Misses {}, wrong: Misses = Misses {} }
 
 pub fn run(programs: Programs, target: Picture, style: Style) -> Report {
   var machine = Machine.new(programs)
-  screen = beam.sweep(edit machine, target.timing, target.width, target.rows.size)
+  screen = beam.sweep(edit machine, target.timing, target.width, target.height)
   score = judge(screen, target)
   is_match = score.late.count == 0 and score.wrong.count == 0
 
@@ -40,13 +40,12 @@ pub fn run(programs: Programs, target: Picture, style: Style) -> Report {
 // A late pixel isn't also counted as wrong.
 fn judge(screen: Screen, target: Picture) -> Score {
   var score = Score {}
+  wanted = target.rows()
   for row, pixels in screen {
     for column, pixel in pixels {
       match pixel {
         :late => score.late.add(Spot { row, column })
-        :drawn(color) => if color != target.rows[row][column] {
-          score.wrong.add(Spot { row, column })
-        }
+        :drawn(color) => if color != wanted[row][column] { score.wrong.add(Spot { row, column }) }
       }
     }
   }
@@ -64,7 +63,7 @@ fn titled(title: Str, lines: [Text]) -> Text { "{title}\n{lines.join("\n")}\n" }
 // They're side by side, unless that would wrap on an ordinary terminal.
 fn result_and_target(screen: Screen, target: Picture, style: Style) -> Text {
   drawn = display.lines(screen, style)
-  wanted = display.lines(target.rows.map(row => row.map(color => Pixel.drawn(color))), style)
+  wanted = display.lines(target.rows().map(row => row.map(color => Pixel.drawn(color))), style)
   target_column = max(target.width, "Result".size) + 3
   if target_column + target.width > terminal_columns {
     return "{titled("Result", drawn)}\n{titled("Target", wanted)}"
@@ -77,7 +76,7 @@ fn result_and_target(screen: Screen, target: Picture, style: Style) -> Text {
 }
 
 fn summary(score: Score, screen: Screen, target: Picture) -> Text {
-  total = target.width * target.rows.size
+  total = target.width * target.height
   right = total - score.late.count - score.wrong.count
   var text = if right == total { "The picture matches.\n" } else { "The picture doesn't match.\n" }
   text.add("Right pixels: {right} of {total}\nLate pixels:  {score.late.count}")
@@ -85,7 +84,7 @@ fn summary(score: Score, screen: Screen, target: Picture) -> Text {
 
   text.add("\nWrong pixels: {score.wrong.count}")
   if score.wrong.first is some(spot) and screen[spot.row][spot.column] is :drawn(color) {
-    wanted = target.rows[spot.row][spot.column]
+    wanted = target.rows()[spot.row][spot.column]
     text.add(", first at {describe(spot, target)}: color {color} should be {wanted}")
   }
 
