@@ -1,12 +1,6 @@
 // Keeps a picture's colors in little memory, as bands of rows that fit in a processor's cache.
 // A byte holds two colors, and a band that comes again is kept only once.
-
-pub const color_count = 16
-
-pub type Color = u8 where it < color_count
-
-// Rows are handled a whole vector at a time, so a buffer has this much room past its last row.
-pub const lanes = 32
+import ./pixel { Pixel }
 
 const most_band_pixels = 16_384
 
@@ -45,7 +39,7 @@ pub fn Bands.push(edit self, colors: [u8]) {
 }
 
 // Puts a band's colors at the start of the buffer.
-pub simd fn Bands.unpack(self, id: u32, edit colors: [u8]) {
+pub simd fn Bands.unpack(self, id: u32, edit colors: [Pixel]) {
   packed = @packed[id][..]
   edit first_half = colors[..packed.size]
   for at in 0..packed.size { first_half[at] = packed[at] & 15 }

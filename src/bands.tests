@@ -1,3 +1,5 @@
+import ./pixel { Color, late }
+
 test "bands come back as they went in" (halves: List<List<Color>>, order: List<u8>) {
   if halves.is_empty() { return }
   all = order.map(pick => {
@@ -8,9 +10,9 @@ test "bands come back as they went in" (halves: List<List<Color>>, order: List<u
   var bands = Bands.new()
   for colors in all { bands.push(colors) }
   for index, colors in all {
-    var found = List.filled(colors.size, u8(99))
+    var found = List<Pixel>.filled(colors.size, late)
     bands.unpack(bands.ids[index], edit found)
-    expect found == colors
+    expect found.map(color => u8(color)) == colors
   }
 }
 

@@ -1,14 +1,12 @@
 import ./assembler
 import ./code
 import ./plain { Plain }
+import ./plain_frame
 
 fn swept(programs: Str, timing: Timing, width: Size, height: Size) -> Text {
   var machine = Machine.new(assembler.assemble(programs))
-  rows = sweep(edit machine, timing, width, height).map(row => {
-    row.map(pixel => if pixel is :drawn(color) { picture.symbol(color) } else { '!' }).utf8_lossy()
-  })
-
-  rows.join("/")
+  rows = plain_frame.rows_of(sweep(edit machine, timing, width, height), width)
+  plain_frame.lines(rows, is_colored: false).join("/")
 }
 
 test "a corner that keeps up draws every value, by its low four bits" {
@@ -40,7 +38,8 @@ test "the screen is the one that the plain machine draws" (
 ) {
   programs = plain.random_programs(seed)
   var machine = Machine.new(programs.map<code.Program>(bytes => bytes))
-  screen = sweep(edit machine, Timing { lead: lead - 1, pace, blank: blank - 1 }, width, height)
+  timing = Timing { lead: lead - 1, pace, blank: blank - 1 }
+  screen = plain_frame.rows_of(sweep(edit machine, timing, width, height), width)
 
   var model = Plain.new(programs), idle = lead - 1, cycles = 0
   expect screen.size == height and screen.all(row => row.size == width)
@@ -48,7 +47,7 @@ test "the screen is the one that the plain machine draws" (
     for pixel in row {
       for _ in 0..idle { _ = model.step(with_beam: false) }
       taken = model.step(with_beam: true)
-      expect pixel == if taken is some(value) { Pixel.drawn(u8(value & 15)) } else { Pixel.late }
+      expect pixel == if taken is some(value) { u8(value & 15) } else { late }
       cycles += idle + 1
       idle = pace - 1
     }

@@ -1,12 +1,11 @@
 // Draws a screen as lines of text, in symbols or in a terminal's colors.
-import ./bands
-import ./beam { Pixel, Screen }
-import ./picture
+import ./pixel { Pixel, late }
+import ./window { Window }
 
 pub type Style = text | color
 
 // 0xRRGGBB. The colors run round the rainbow, so that arithmetic on them makes smooth shades.
-const palette: [u32; bands.color_count] = [
+const palette: [u32; pixel.color_count] = [
   0x14121f, 0x3b1f4a, 0x7a2548, 0xc4373f, 0xef7135, 0xfbb040, 0xfdea7a, 0xa5d957,
   0x45ad5a, 0x1b7f70, 0x1d4e89, 0x2f7fd1, 0x5fbcf0, 0xb4e6f5, 0x8a93a6, 0xffffff,
 ]
@@ -15,7 +14,13 @@ const error_rgb: u32 = 0xff00ff
 const error_symbol: u8 = '!'
 
 // Each line takes one of the terminal's columns for each pixel.
-pub fn lines(screen: Screen, style: Style) -> List<Text> {
+pub fn lines(take window: Window, style: Style) -> List<Text> {
+  var screen = List<List<Pixel>>()
+  for band in 0..window.band_count() {
+    _ = window.move_to(band)
+    for row in 0..window.rows { screen.push(window.pixels.chunk(row, window.width)) }
+  }
+
   match style {
     :text => screen.map(row => row.map(symbol).utf8_lossy())
     :color => screen.chunks(2).map(rows => colored_line(rows))
@@ -45,19 +50,15 @@ fn channels(pixel: Pixel) -> Text {
 }
 
 fn rgb(pixel: Pixel) -> u32 {
-  claim (result == error_rgb) == (pixel == :late)
+  claim (result == error_rgb) == (pixel == late)
 
-  match pixel {
-    :drawn(color) => palette[color]
-    :late => error_rgb
-  }
+  if pixel == late { error_rgb } else { palette[pixel] }
 }
 
-fn symbol(pixel: Pixel) -> u8 {
-  claim (result == error_symbol) == (pixel == :late)
+// Color 0 is shown as a period, which lets a drawing stand out from its background.
+pub inline fn symbol(pixel: Pixel) -> u8 {
+  claim (result == error_symbol) == (pixel == late)
 
-  match pixel {
-    :drawn(color) => picture.symbol(color)
-    :late => error_symbol
-  }
+  digit = if pixel == 0 { '.' } else if pixel < 10 { '0' + pixel } else { 'a' - 10 + pixel }
+  if pixel == late { error_symbol } else { digit }
 }

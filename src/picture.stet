@@ -4,7 +4,8 @@
 //   .22.
 //   2ff2
 import masks
-import ./bands { Bands, Color, lanes }
+import ./bands { Bands }
+import ./pixel { lanes }
 import ./source { Mistake }
 
 // The beam's timers have 16 bits.
@@ -21,20 +22,6 @@ pub data Timing {
 pub data Picture { timing: Timing, width: Size, height: Size, bands: Bands }
 
 type Setting = lead | pace | blank
-
-// Color 0 is shown as a period, which lets a drawing stand out from its background.
-pub fn symbol(color: Color) -> u8 { ".123456789abcdef"[color] }
-
-pub fn Picture.rows(self) -> List<List<Color>> {
-  band_rows = bands.rows_per_band(@width)
-  var colors = List.filled(band_rows * @width, u8(0)), rows = List<List<Color>>()
-  for row in 0..@height {
-    if row % band_rows == 0 { @bands.unpack(@bands.ids[row / band_rows], edit colors) }
-    rows.push(colors.chunk(row % band_rows, @width).map<Color>(color => color))
-  }
-
-  rows
-}
 
 pub fn parse(text: Str) -> Picture { Parser.new().finish(text) }
 

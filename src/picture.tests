@@ -1,5 +1,20 @@
 import random
+import ./display
+import ./pixel { Color }
 import ./plain_frame
+import ./window { Window }
+
+fn Picture.rows(self) -> plain_frame.Rows {
+  var view = Window.on_target(self), rows: plain_frame.Rows = []
+  for band in 0..view.band_count() {
+    _ = view.move_to(band)
+    for row in 0..view.rows {
+      rows.push(view.pixels.chunk(row, @width).map(color => u8(color)))
+    }
+  }
+
+  rows
+}
 
 fn mistake_in(text: Str) -> Text {
   _ = parse(text) catch e { return "{e.line}: {e.message}" }
@@ -13,7 +28,7 @@ test "a picture has its timing and its rows" {
 }
 
 test "a color's symbol reads back" (color: Color) {
-  expect parse("{Char(symbol(color))}").rows() == [[color]]
+  expect parse("{Char(display.symbol(color))}").rows() == [[color]]
 }
 
 test "each mistake names its line" {
@@ -52,7 +67,7 @@ fn expect_plain_answer(text: Str, piece_size: Size) {
 
   found = parse_in_pieces(text, piece_size)
   expect found.timing == wanted.timing
-  expect found.rows().map(row => row.map(color => u8(color))) == wanted.rows
+  expect found.rows() == wanted.rows
 }
 
 test "any file, whole or damaged, reads as the plain parser reads it" (seed: u64) {

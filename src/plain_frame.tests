@@ -3,6 +3,8 @@
 import random
 import ./machine { Machine }
 import ./picture { Timing }
+import ./pixel { Pixel }
+import ./screen { Screen }
 import ./source { Mistake }
 
 // A pixel is a color from 0 to 15, or this.
@@ -69,12 +71,18 @@ pub fn sweep(edit machine: Machine, timing: Timing, width: Size, height: Size) -
   rows
 }
 
+pub fn rows_of(screen: Screen, width: Size) -> Rows {
+  var pixels = List<Pixel>.filled(screen.size, 0)
+  screen.read(0, edit pixels)
+  pixels.chunks(width).map(row => row.map(each => u8(each)))
+}
+
 const palette = [
   0x14121f, 0x3b1f4a, 0x7a2548, 0xc4373f, 0xef7135, 0xfbb040, 0xfdea7a, 0xa5d957, 0x45ad5a,
   0x1b7f70, 0x1d4e89, 0x2f7fd1, 0x5fbcf0, 0xb4e6f5, 0x8a93a6, 0xffffff, 0xff00ff,
 ]
 
-fn lines(rows: Rows, is_colored: Bool) -> List<Text> {
+pub fn lines(rows: Rows, is_colored: Bool) -> List<Text> {
   if is_colored { return rows.chunks(2).map(pair => colored_line(pair)) }
   rows.map(row => row.map(pixel => ".123456789abcdef!"[pixel]).utf8_lossy())
 }

@@ -1,35 +1,32 @@
 // Runs one frame, judges it against the target, and words what happened.
 import ./assembler { Programs }
-import ./beam { Pixel, Screen }
+import ./beam
 import ./deadlock
 import ./display { Style }
 import ./grid { Id }
+import ./judge { Miss, Score }
 import ./machine { Machine }
 import ./picture { Picture }
+import ./screen { Screen }
+import ./window { Window }
 
 const terminal_columns = 80
 
 pub data Report { text: Text, is_match: Bool }
 
-data Spot { row: Size, column: Size }
-
-// How many pixels missed in one way, and where the beam first saw that.
-data Misses { count: Int = 0, first: Spot? = none }
-data Score { late: Misses = Misses {}, wrong: Misses = Misses {} }
-
 pub fn run(programs: Programs, target: Picture, style: Style) -> Report {
   var machine = Machine.new(programs)
   screen = beam.sweep(edit machine, target.timing, target.width, target.height)
-  score = judge(screen, target)
-  is_match = score.late.count == 0 and score.wrong.count == 0
+  score = judge.score(screen, target)
+  is_match = score.is_match()
 
   sections = [
     if is_match {
-      titled("Result", display.lines(screen, style))
+      titled("Result", display.lines(Window.on_result(screen, target), style))
     } else {
       result_and_target(screen, target, style)
     },
-    summary(score, screen, target),
+    summary(score, target),
     waiting_table(machine, programs),
     deadlocks(machine),
     stranded(machine, programs),
@@ -37,33 +34,12 @@ pub fn run(programs: Programs, target: Picture, style: Style) -> Report {
   Report { text: sections.filter(section => not section.is_empty()).join("\n"), is_match }
 }
 
-// A late pixel isn't also counted as wrong.
-fn judge(screen: Screen, target: Picture) -> Score {
-  var score = Score {}
-  wanted = target.rows()
-  for row, pixels in screen {
-    for column, pixel in pixels {
-      match pixel {
-        :late => score.late.add(Spot { row, column })
-        :drawn(color) => if color != wanted[row][column] { score.wrong.add(Spot { row, column }) }
-      }
-    }
-  }
-
-  score
-}
-
-fn Misses.add(edit self, spot: Spot) {
-  @count += 1
-  if @first is none { @first = spot }
-}
-
 fn titled(title: Str, lines: [Text]) -> Text { "{title}\n{lines.join("\n")}\n" }
 
 // They're side by side, unless that would wrap on an ordinary terminal.
 fn result_and_target(screen: Screen, target: Picture, style: Style) -> Text {
-  drawn = display.lines(screen, style)
-  wanted = display.lines(target.rows().map(row => row.map(color => Pixel.drawn(color))), style)
+  drawn = display.lines(Window.on_result(screen, target), style)
+  wanted = display.lines(Window.on_target(target), style)
   target_column = max(target.width, "Result".size) + 3
   if target_column + target.width > terminal_columns {
     return "{titled("Result", drawn)}\n{titled("Target", wanted)}"
@@ -75,25 +51,24 @@ fn result_and_target(screen: Screen, target: Picture, style: Style) -> Text {
   text
 }
 
-fn summary(score: Score, screen: Screen, target: Picture) -> Text {
+fn summary(score: Score, target: Picture) -> Text {
   total = target.width * target.height
   right = total - score.late.count - score.wrong.count
   var text = if right == total { "The picture matches.\n" } else { "The picture doesn't match.\n" }
   text.add("Right pixels: {right} of {total}\nLate pixels:  {score.late.count}")
-  if score.late.first is some(spot) { text.add(", first at {describe(spot, target)}") }
+  if score.late.first is some(miss) { text.add(", first at {describe(miss, target)}") }
 
   text.add("\nWrong pixels: {score.wrong.count}")
-  if score.wrong.first is some(spot) and screen[spot.row][spot.column] is :drawn(color) {
-    wanted = target.rows()[spot.row][spot.column]
-    text.add(", first at {describe(spot, target)}: color {color} should be {wanted}")
+  if score.wrong.first is some(miss) {
+    text.add(", first at {describe(miss, target)}: color {miss.drawn} should be {miss.wanted}")
   }
 
   text + "\n"
 }
 
-fn describe(spot: Spot, target: Picture) -> Text {
-  cycle = beam.due_cycle(target.timing, target.width, spot.column, spot.row)
-  "row {spot.row}, column {spot.column} (cycle {cycle})"
+fn describe(miss: Miss, target: Picture) -> Text {
+  cycle = beam.due_cycle(target.timing, target.width, miss.column, miss.row)
+  "row {miss.row}, column {miss.column} (cycle {cycle})"
 }
 
 // The counts are laid out like the grid, with a dash for a processor that has no program.
