@@ -1,5 +1,7 @@
 // Draws a screen as lines of text, in symbols or in a terminal's colors.
-import ./pixel { Pixel, late }
+import masks
+import ./page { Page }
+import ./pixel { Pixel, lanes, late }
 import ./window { Window }
 
 pub type Style = text | color
@@ -13,35 +15,136 @@ const palette: [u32; pixel.color_count] = [
 const error_rgb: u32 = 0xff00ff
 const error_symbol: u8 = '!'
 
-// Each line takes one of the terminal's columns for each pixel.
-pub fn lines(take window: Window, style: Style) -> List<Text> {
-  var screen = List<List<Pixel>>()
-  for band in 0..window.band_count() {
-    _ = window.move_to(band)
-    for row in 0..window.rows { screen.push(window.pixels.chunk(row, window.width)) }
+const widest_gap = 8
+
+// The spaces between two pictures.
+pub type Gap = Int where 0 <= it <= widest_gap
+
+// Prints pictures of one size side by side. Each takes one of the terminal's columns for a pixel.
+pub fn print<E>(take windows: List<Window>, gap: Gap, style: Style, write: fn([u8]) fails E) {
+  var out = Page.new()
+  for band in 0..windows[0].band_count() {
+    var is_new = false
+    for edit view in windows { is_new |= view.move_to(band) }
+
+    if is_new or not out.repeat_band() {
+      out.begin_band()
+      match style {
+        :text => put_text_lines(edit out, windows, gap, write)
+        :color => put_colored_lines(edit out, windows, gap, write)
+      }
+    }
+
+    out.end_band(write)
   }
 
-  match style {
-    :text => screen.map(row => row.map(symbol).utf8_lossy())
-    :color => screen.chunks(2).map(rows => colored_line(rows))
+  out.flush(write)
+}
+
+simd fn put_text_lines<E>(edit out: Page, windows: [Window], gap: Gap, write: fn([u8]) fails E) {
+  (width, rows) = (windows[0].width, windows[0].rows)
+  for row in 0..rows {
+    for index, view in windows {
+      if index > 0 { out.put([u8(' '); widest_gap], gap) }
+      pixels = view.pixels[row * width..][..width + lanes]
+      for column in 0..width by lanes {
+        out.make_room(write)
+        var symbols = [u8(0); lanes]
+        for k in 0..lanes { symbols[k] = symbol(pixels[column + k]) }
+        out.put(symbols, min(lanes, width - column))
+      }
+    }
+
+    out.put([u8('\n')], 1)
   }
 }
 
 // A character is twice as tall as it's wide, so each shows two rows: one in the upper half block,
 // and one in the background.
-fn colored_line(rows: [List<Pixel>]) -> Text {
-  var line = ""
-  for column, upper in rows[0] {
-    if column == 0 or rows.any(row => row[column] != row[column - 1]) {
-      line.add("\u{1b}[38;2;{channels(upper)}")
-      if rows.get(1) is some(lower) { line.add(";48;2;{channels(lower[column])}") }
-      line.add("m")
+simd fn put_colored_lines<E>(edit out: Page, windows: [Window], gap: Gap, write: fn([u8]) fails E) {
+  (width, rows) = (windows[0].width, windows[0].rows)
+  for row in 0..rows by 2 {
+    (lower_row, cells) = if row + 1 < rows {
+      (row + 1, full_cells[..])
+    } else {
+      (row, top_cells[..])
     }
 
-    line.add("▀")
-  }
+    for index, view in windows {
+      if index > 0 { out.put([u8(' '); widest_gap], gap) }
+      upper = view.pixels[row * width..][..width + lanes]
+      lower = view.pixels[lower_row * width..][..width + lanes]
+      put_cells(edit out, upper, lower, width, cells, write)
+      out.put(reset, reset.size)
+    }
 
-  line + "\u{1b}[0m"
+    out.put([u8('\n')], 1)
+  }
+}
+
+// Colors are only set where they change, so this goes by runs of equal columns.
+inline fn put_cells<E>(
+  edit out: Page,
+  upper: [Pixel],
+  lower: [Pixel],
+  width: Size,
+  cells: [Cell],
+  write: fn([u8]) fails E,
+) {
+  var changes: u64 = 1
+  for column in 0..width by lanes {
+    out.make_room(write)
+    (tops, bottoms) = (upper[column..][..lanes + 1], lower[column..][..lanes + 1])
+    edges = masks.bitmask_x32(k => (tops[k] != tops[k + 1]) | (bottoms[k] != bottoms[k + 1]))
+
+    // A bit past the last column ends the last run.
+    end = min(lanes, width - column)
+    changes |= (u64(edges) << 1) | (u64(1) << end)
+    var at = changes.trailing_zeros()
+    out.put(half_blocks, at * half_block.size)
+    while at < end {
+      changes = masks.clear_first_set_bit(changes)
+      run = changes.trailing_zeros() - at
+      cell = cells[Int(tops[at]) * pixel_count + Int(bottoms[at])]
+      if run <= short_run {
+        out.put(cell, Int(cell[cell.size - 1]) + run * half_block.size)
+      } else {
+        out.put(cell, cell[cell.size - 1])
+        out.put(half_blocks, run * half_block.size)
+      }
+
+      at += run
+    }
+
+    changes = u64(edges >> (lanes - 1))
+  }
+}
+
+// The escape that sets two colors, then a short run of half blocks, and last the escape's size.
+type Cell = [u8; 64]
+
+const short_run = 9
+const pixel_count = pixel.color_count + 1
+const half_block = "▀"
+const half_blocks: [u8; 96] = padded(half_block.repeat(lanes))
+const reset: [u8; 4] = padded("\u{1b}[0m")
+const full_cells: List<Cell> = all_cells(has_background: true)
+const top_cells: List<Cell> = all_cells(has_background: false)  // for an odd last row
+
+fn all_cells(has_background: Bool) -> List<Cell> {
+  List.filled_by(pixel_count * pixel_count, pair => {
+    background = if has_background { ";48;2;{channels(u8(pair % pixel_count))}" } else { "" }
+    escape = "\u{1b}[38;2;{channels(u8(pair / pixel_count))}{background}m"
+    var cell: Cell = padded(escape + half_block.repeat(short_run))
+    cell[cell.size - 1] = u8(escape.size)
+    cell
+  })
+}
+
+fn padded<n>(text: Str) -> [u8; n] {
+  var block = [u8(0); n]
+  block[..text.size].copy_from(text)
+  block
 }
 
 fn channels(pixel: Pixel) -> Text {

@@ -5,7 +5,9 @@ fn lines_of(rows: [List<Pixel>], style: Style) -> List<Text> {
   var screen = Screen.new()
   for row in rows { screen.extend(row) }
   target = picture.parse("{"0".repeat(rows[0].size)}\n".repeat(rows.size))
-  lines(Window.on_result(screen, target), style)
+  var bytes = List<u8>()
+  print([Window.on_result(screen, target)], 0, style, piece => bytes.extend(piece))
+  bytes.lines().map(line => line.utf8_lossy())
 }
 
 test "no two pixels look alike, so none can pass for a late one" {

@@ -62,8 +62,7 @@ fn run(options: Options) -> report.Report {
   programs = load(options.programs, assembler.assemble)
   var target = load_picture(options.picture)
   if options.pace is some(pace) { target.timing.pace = pace }
-  usual_style: display.Style = if Terminal.is_terminal(:output) { :color } else { :text }
-  report.run(programs, target, options.style else usual_style)
+  report.run(programs, target)
 }
 
 fn main() -> u8 {
@@ -72,7 +71,8 @@ fn main() -> u8 {
     return io.report(2, "brigade: {system.unquoted_line(e.message)}")
   }
 
-  io.with_stdout(add => add(outcome.text)) catch e {
+  usual_style: display.Style = if Terminal.is_terminal(:output) { :color } else { :text }
+  io.with_stdout(write => outcome.print(options.style else usual_style, write)) catch e {
     return io.report(3, "brigade: the output is incomplete: {e}")
   }
 

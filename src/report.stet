@@ -12,43 +12,46 @@ import ./window { Window }
 
 const terminal_columns = 80
 
-pub data Report { text: Text, is_match: Bool }
+// A finished frame. Its text can be hundreds of megabytes, so it's only made as it's printed.
+pub type Report {
+  pub readonly is_match: Bool,
+  screen: Screen,
+  target: Picture,
+  findings: Text,  // all that goes below the pictures
+}
 
-pub fn run(programs: Programs, target: Picture, style: Style) -> Report {
+pub fn run(programs: Programs, take target: Picture) -> Report {
   var machine = Machine.new(programs)
   screen = beam.sweep(edit machine, target.timing, target.width, target.height)
   score = judge.score(screen, target)
-  is_match = score.is_match()
-
   sections = [
-    if is_match {
-      titled("Result", display.lines(Window.on_result(screen, target), style))
-    } else {
-      result_and_target(screen, target, style)
-    },
     summary(score, target),
     waiting_table(machine, programs),
     deadlocks(machine),
     stranded(machine, programs),
   ]
-  Report { text: sections.filter(section => not section.is_empty()).join("\n"), is_match }
+  findings = sections.filter(section => not section.is_empty()).join("\n")
+  Report { is_match: score.is_match(), screen, target, findings }
 }
 
-fn titled(title: Str, lines: [Text]) -> Text { "{title}\n{lines.join("\n")}\n" }
-
-// They're side by side, unless that would wrap on an ordinary terminal.
-fn result_and_target(screen: Screen, target: Picture, style: Style) -> Text {
-  drawn = display.lines(Window.on_result(screen, target), style)
-  wanted = display.lines(Window.on_target(target), style)
-  target_column = max(target.width, "Result".size) + 3
-  if target_column + target.width > terminal_columns {
-    return "{titled("Result", drawn)}\n{titled("Target", wanted)}"
+// A target that differs goes beside the result, unless that would wrap on an ordinary terminal.
+pub fn Report.print<E>(self, style: Style, write: fn([u8]) fails E) {
+  drawn = Window.on_result(@screen, @target)
+  wanted = Window.on_target(@target)
+  target_column = max(@target.width, "Result".size) + 3
+  if not @is_match and target_column + @target.width <= terminal_columns {
+    write("{"Result".pad_end(target_column)}Target\n")
+    display.print([drawn, wanted], target_column - @target.width, style, write)
+  } else {
+    write("Result\n")
+    display.print([drawn], 0, style, write)
+    if not @is_match {
+      write("\nTarget\n")
+      display.print([wanted], 0, style, write)
+    }
   }
 
-  gap = " ".repeat(target_column - target.width)
-  var text = "{"Result".pad_end(target_column)}Target\n"
-  for index, line in drawn { text.add("{line}{gap}{wanted[index]}\n") }
-  text
+  write("\n{@findings}")
 }
 
 fn summary(score: Score, target: Picture) -> Text {

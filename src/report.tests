@@ -11,14 +11,20 @@ fn example(name: Str) -> Text {
   found.1.utf8_lossy()
 }
 
+fn Report.text(self, style: Style = :text) -> Text {
+  var bytes = List<u8>()
+  @print(style, piece => bytes.extend(piece))
+  bytes.into_text() else panic("a report is UTF-8")
+}
+
 fn run_example(programs: Str, target: Str) -> Report {
-  run(assembler.assemble(example(programs)), picture.parse(example(target)), :text)
+  run(assembler.assemble(example(programs)), picture.parse(example(target)))
 }
 
 test "each example draws its picture, with nobody stuck" {
   name = each("stripes", "carpet", "sunset")
   report = run_example("{name}.asm", "{name}.pic")
-  expect report.is_match and not report.text.contains("waits")
+  expect report.is_match and not report.text().contains("waits")
 }
 
 test "the gridlock example stops after 151 pixels, in a chain of four" {
@@ -31,28 +37,48 @@ test "the gridlock example stops after 151 pixels, in a chain of four" {
 
     """
   report = run_example("gridlock.asm", "stripes.pic")
-  expect not report.is_match and report.text.ends_with(expected)
-  expect report.text.contains("Right pixels: 151 of 396\nLate pixels:  245,")
+  expect not report.is_match and report.text().ends_with(expected)
+  expect report.text().contains("Right pixels: 151 of 396\nLate pixels:  245,")
 }
 
 test "a wide target goes below the result" {
   nobody = assembler.assemble("")
-  expect run(nobody, picture.parse("1".repeat(38)), :text).text.lines()[1].size == 79
-  expect run(nobody, picture.parse("1".repeat(39)), :text).text
+  expect run(nobody, picture.parse("1".repeat(38))).text().lines()[1].size == 79
+  expect run(nobody, picture.parse("1".repeat(39)))
+    .text()
     .starts_with("Result\n{"!".repeat(39)}\n\nTarget\n{"1".repeat(39)}\n\n")
+}
+
+fn expect_plain_report(programs: Programs, text: Str, style: Style) {
+  target = plain_frame.parse(text)
+  var machine = Machine.new(programs)
+  drawn = plain_frame.sweep(edit machine, target.timing, target.rows[0].size, target.rows.size)
+
+  report = run(programs, picture.parse(text))
+  expected = plain_frame.report(drawn, target, style == :color)
+  expect report.text(style).cut_text("Waiting").0 == expected
+  expect report.is_match == (drawn == target.rows)
 }
 
 test "the pictures and the summary are the plain ones" (seed: u64, style: Style) {
   var rng = random.new(seed)
   programs: Programs = plain.random_programs(seed).map<code.Program>(bytes => bytes)
   (width, height) = (1 + rng.below(70), 1 + rng.below(12))
-  text = plain_frame.random_picture(edit rng, width, height)
+  expect_plain_report(programs, plain_frame.random_picture(edit rng, width, height), style)
+}
 
-  target = plain_frame.parse(text)
-  var machine = Machine.new(programs)
-  drawn = plain_frame.sweep(edit machine, target.timing, width, height)
+test "so are those with runs of one color, of every length" {
+  text = List.filled_by(70, size => ["c", "d"][size % 2].repeat(size)).join("")
+  expect_plain_report(assembler.assemble(""), "{text}\n".repeat(3), :color)
+}
 
-  report = run(programs, picture.parse(text), style)
-  expect report.text.cut_text("Waiting").0 == plain_frame.report(drawn, target, style == :color)
-  expect report.is_match == (drawn == target.rows)
+test "so are those of several bands, whether or not they repeat" {
+  programs = assembler.assemble(example(each("stripes.asm", "gridlock.asm")))
+  rows = "0123456789abcdef0123456789abcdef\n".repeat(1100)
+  expect_plain_report(programs, "{rows}{"1".repeat(32)}\n{rows}", each(Style.all))
+}
+
+test "so are those whose bands are too long for one write" {
+  rows = "{"cd".repeat(12_000)}\n".repeat(4)
+  expect_plain_report(assembler.assemble(""), rows, :color)
 }
