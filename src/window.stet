@@ -40,7 +40,7 @@ pub fn Window.move_to(edit self, band: Size) -> Bool {
   @first_row = band * most_rows
   rows = min(most_rows, @height - @first_row)
   origin = match @subject {
-    :drawn(_) => @first_row * @width
+    :drawn(screen) => screen.origin(@first_row * @width, rows * @width)
     :wanted(target) => Int(target.bands.ids[band])
   }
 
