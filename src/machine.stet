@@ -41,25 +41,43 @@ pub fn Machine.new(programs: Programs) -> Machine {
   var slots: Slots = [[Slot.new([], 0, 0); code.capacity]; grid.count]
   for id in 0..grid.count { slots[id] = processor.decode_all(programs[id], id) }
 
+  processors = [Processor {}; grid.count]
+  needing = masks_for(slots, processors)
+  Machine { slots, processors, activity: [Activity {}; grid.count], needing, cycle: 0 }
+}
+
+// Carries on from another moment of a run of the same programs.
+pub fn Machine.resume(
+  edit self,
+  processors: [Processor; grid.count],
+  activity: [Activity; grid.count],
+  cycle: Int,
+) {
+  @needing = masks_for(@slots, processors)
+  (@processors, @activity, @cycle) = (processors, activity, cycle)
+}
+
+fn masks_for(slots: Slots, processors: [Processor; grid.count]) -> [Mask; need_count] {
+  claim every id in 0..grid.count {
+    every need in 0..need_count {
+      grid.has(result[need], id) == (Int(slots[id][processors[id].address].need) == need)
+    }
+  }
+
   var needing = [Mask(0); need_count]
   for id in 0..grid.count {
     invariant every other in 0..grid.count {
       every need in 0..need_count {
-        grid.has(needing[need], other) == (other < id and Int(slots[other][0].need) == need)
+        grid.has(needing[need], other)
+          == (other < id and Int(slots[other][processors[other].address].need) == need)
       }
     }
 
-    need = Int(slots[id][0].need)
+    need = Int(slots[id][processors[id].address].need)
     needing[need] = grid.adding(needing[need], id)
   }
 
-  Machine {
-    slots,
-    processors: [Processor {}; grid.count],
-    activity: [Activity {}; grid.count],
-    needing,
-    cycle: 0,
-  }
+  needing
 }
 
 // Runs the cycles before this one, with the beam away.
