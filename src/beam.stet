@@ -3,7 +3,12 @@ import ./grid
 import ./machine { Machine }
 import ./picture { Timing }
 import ./pixel { Pixel, late }
+import ./replay { Progress, Replayer }
 import ./screen { Screen }
+import ./snapshot { Snapshot }
+
+// A row of this many pixels is worth searching for repeats inside it.
+const wide_row = 256
 
 // Returns the cycle on which the beam needs a pixel.
 pub fn due_cycle(timing: Timing, width: Size, column: Size, row: Size) -> Int {
@@ -13,24 +18,59 @@ pub fn due_cycle(timing: Timing, width: Size, column: Size, row: Size) -> Int {
 // Runs a new machine for one frame, which ends with the last pixel's cycle.
 pub fn sweep(edit machine: Machine, timing: Timing, width: Size, height: Size) -> Screen {
   require machine.cycle == 0, width > 0
-  claim result.size == height * width
-  claim if height > 0 {
+  tested claim result.size == height * width
+  tested claim if height > 0 {
     machine.cycle
       == timing.lead + (height * width - 1) * timing.pace + (height - 1) * timing.blank + 1
   }
 
-  var screen = Screen.new()
-  for row in 0..height {
-    for column in 0..width {
-      machine.run_until(due_cycle(timing, width, column, row))
+  var frame = Progress { state: Snapshot.of(machine), screen: Screen.new() }
+  if height == 0 { return frame.screen }
 
-      // The beam is on time for every pixel, whatever the programs have done.
-      prove machine.cycle == timing.lead + (row * width + column) * timing.pace + row * timing.blank
-      screen.extend([take_pixel(edit machine)])
-    }
+  // The first pixel has a timing of its own, and so does each row's first if there's a blank.
+  var beam = Beam { machine, timing, width }, pixels = Replayer.new(step: 1)
+  beam.draw(edit frame, 1)
+  if timing.blank == 0 {
+    pixels.cover(edit frame, width * height, (edit same, count) => beam.draw(edit same, count))
+  } else {
+    beam.finish_row(edit frame, edit pixels)
+    var rows = Replayer.new(step: width)
+    rows.cover(edit frame, width * height, (edit same, count) => {
+      beam.draw_rows(edit same, count, edit pixels)
+    })
   }
 
-  screen
+  frame.state.restore(edit machine)
+  frame.screen
+}
+
+type Beam { machine: Machine, timing: Timing, width: Size }
+
+fn Beam.draw_rows(edit self, edit frame: Progress, count: Size, edit pixels: Replayer) {
+  if @width < wide_row { return @draw(edit frame, count) }
+  for _ in 0..count / @width {
+    @draw(edit frame, 1)
+    @finish_row(edit frame, edit pixels)
+  }
+}
+
+fn Beam.finish_row(edit self, edit frame: Progress, edit pixels: Replayer) {
+  end = frame.screen.size + @width - 1
+  pixels.cover(edit frame, end, (edit same, count) => @draw(edit same, count))
+}
+
+fn Beam.draw(edit self, edit frame: Progress, count: Size) {
+  frame.state.restore(edit @machine)
+  for position in frame.screen.size..frame.screen.size + count {
+    row = position / @width
+    @machine.run_until(due_cycle(@timing, @width, position % @width, row))
+
+    // The beam is on time for every pixel, whatever the programs have done.
+    prove @machine.cycle == @timing.lead + position * @timing.pace + row * @timing.blank
+    frame.screen.extend([take_pixel(edit @machine)])
+  }
+
+  frame.state = Snapshot.of(@machine)
 }
 
 // The beam has four wires, so the color is the value's low four bits.

@@ -1,4 +1,5 @@
-import ./assembler
+import random
+import ./assembler { Programs }
 import ./code
 import ./plain { Plain }
 import ./plain_frame
@@ -57,4 +58,48 @@ test "the screen is the one that the plain machine draws" (
 
   expect machine.cycle == cycles
   for id, cell in model.cells { expect machine.waiting_cycles(id) == cell.waited }
+}
+
+fn expect_plain_sweep(programs: Programs, timing: Timing, width: Size, height: Size) {
+  var machine = Machine.new(programs), model = Machine.new(programs)
+  screen = sweep(edit machine, timing, width, height)
+  expect plain_frame.rows_of(screen, width) == plain_frame.sweep(edit model, timing, width, height)
+  expect machine == model
+}
+
+fn random_timing(edit rng: random.Rng) -> Timing {
+  Timing { lead: rng.below(40), pace: 1 + rng.below(8), blank: rng.below(2) * rng.below(6) }
+}
+
+test "a long frame ends as it does if every cycle is run" (seed: u64) {
+  var rng = random.new(seed)
+  width = 1 + rng.below([8, 70, 600][rng.below(3)])
+  programs: Programs = plain.random_programs(seed).map<code.Program>(bytes => bytes)
+  expect_plain_sweep(programs, random_timing(edit rng), width, 1 + rng.below(3000) / width)
+}
+
+// Like an odometer's wheels, each of these moves far less often than the one before, and what it
+// counts reaches the picture only now and then. The last may stop or deadlock.
+fn random_odometer(edit rng: random.Rng) -> Programs {
+  mask = [0, 1, 4, 255][rng.below(4)]
+  ending = ["", "", "halt", "get left"][rng.below(4)]
+  assembler.assemble("""
+    [A1] {["get", "add", "xor"][rng.below(3)]} right, put beam
+    [B1] get {rng.below(256)}, put x, get right, again: put left, loopx again
+    [C1] get {1 + rng.below(6)}, put x, get right, again: put left, loopx again
+    [D1] top: get y, add {1 + rng.below(64)}, put y, and {mask}, put left, get y, jpos top, {ending}
+    """)
+}
+
+test "so does one with processors that seldom move" (seed: u64) {
+  var rng = random.new(seed)
+  width = 1 + rng.below([70, 2000][rng.below(2)])
+  expect_plain_sweep(random_odometer(edit rng), random_timing(edit rng), width, 8000 / width)
+}
+
+test "a frame that repeats takes no time, however long it is" {
+  var machine = Machine.new(assembler.assemble("[A1] put beam, add 1"))
+  timing = Timing { lead: 0, pace: 3, blank: each(0, 2) }
+  expect sweep(edit machine, timing, 1000, 1 << 40).size == 1000 << 40
+  expect machine.activity[0].worked == (2000 << 40) - 1
 }
