@@ -126,7 +126,7 @@ inline fn Machine.slot(self, id: Id) -> Slot { @slots[id][@processors[id].addres
 inline fn Machine.those_needing(self, need: Need) -> Mask { @needing[Int(need)] }
 
 // Returns the processors that can finish an instruction on this cycle.
-inline fn Machine.ready(self, with_beam: Bool) -> Mask {
+pub inline fn Machine.ready(self, with_beam: Bool) -> Mask {
   claim result <= grid.everyone
   claim every id in 0..grid.count { grid.has(result, id) == @can_move(id, with_beam) }
 

@@ -1,0 +1,159 @@
+// Writes down what the machine does from one pixel to the next, as straight-line code.
+//
+// Who moves on each cycle depends only on the addresses and on which way the jumps go. So a trace
+// has no waits, sends or addresses, but just the arithmetic and a test for each jump.
+import ./code { Condition, Operation }
+import ./grid { Id }
+import ./machine { Machine }
+import ./pixel { Pixel }
+import ./processor
+import ./snapshot { cell_count, register_cell }
+
+// A snapshot's cells, and then every number, so that all operands are read alike.
+const memory_size = cell_count + 256
+pub type Memory = [u8; memory_size]
+type Cell = u16 where it < memory_size
+
+pub fn new_memory() -> Memory {
+  var memory: Memory = [0; memory_size]
+  for number in 0..256 { memory[cell_count + number] = u8(number) }
+  memory
+}
+
+// The cases aren't nested, so that choosing one takes a single jump.
+pub type Kind =
+  | get
+  | add
+  | subtract
+  | multiply
+  | bit_and
+  | bit_or
+  | bit_xor
+  | shift_left
+  | shift_right
+  | minimum
+  | maximum
+  | is_zero
+  | is_not_zero
+  | is_negative
+  | is_not_negative
+  | counts_to_zero
+  | counts_on
+  | draw
+  | miss
+  | unknown
+
+// A test that fails goes to the action `link`. In a draw or a miss, that's the trace's number.
+pub data Action { kind: Kind, cell: Cell = 0, operand: Cell = 0, link: u16 = 0 }
+
+pub const most_actions = 65_535
+
+// Runs the machine through the pixel that's due on this cycle, or gives up if that's too long.
+pub fn record(edit machine: Machine, due: Int) -> List<Action>? {
+  var actions = List<Action>()
+  while machine.cycle < due {
+    if actions.size > most_actions { return none }
+    is_busy = note_cycle(machine, with_beam: false, edit actions)
+    machine.run_until(if is_busy { machine.cycle + 1 } else { due })
+  }
+
+  _ = note_cycle(machine, with_beam: true, edit actions)
+  actions.push(Action { kind: if machine.meet_beam() is none { :miss } else { :draw } })
+  actions
+}
+
+// Adds the actions of the next cycle, and returns whether anybody will move on it.
+fn note_cycle(machine: Machine, with_beam: Bool, edit actions: List<Action>) -> Bool {
+  ready = machine.ready(with_beam)
+  var remaining = ready
+  while remaining != 0 {
+    if action_of(machine, grid.pop(edit remaining)) is some(action) { actions.push(action) }
+  }
+
+  ready != 0
+}
+
+fn action_of(machine: Machine, id: Id) -> Action? {
+  a = u16(register_cell(id, :a))
+  match machine.instruction(id) {
+    :calculate(operation, source) => {
+      operand = match source {
+        :neighbor(side) => register_cell(grid.neighbor(id, side) else panic("it's ready"), :a)
+        :register(register) => register_cell(id, register)
+        :number(number) => cell_count + Int(number)
+      }
+
+      Action { kind: kind_of(operation), cell: a, operand: u16(operand) }
+    }
+    :put(:register(to)) => Action { kind: :get, cell: u16(register_cell(id, to)), operand: a }
+    :jump(condition, _) => test_for(condition, id, machine.processors[id])
+    :put(:neighbor(_) | :beam) | :halt => none
+  }
+}
+
+// Returns a test that passes if the jump goes the way that it's about to.
+fn test_for(condition: Condition, id: Id, now: processor.Processor) -> Action? {
+  (kind, register): (Kind, code.Register) = match condition {
+    :always => return none
+    :zero | :not_zero => (if now.a == 0 { :is_zero } else { :is_not_zero }, :a)
+    :negative | :not_negative => (if now.a >= 128 { :is_negative } else { :is_not_negative }, :a)
+    :count_x => (if now.x == 1 { :counts_to_zero } else { :counts_on }, :x)
+    :count_y => (if now.y == 1 { :counts_to_zero } else { :counts_on }, :y)
+  }
+
+  Action { kind, cell: u16(register_cell(id, register)) }
+}
+
+table kind_of(operation: Operation) -> Kind {
+  :get         => :get
+  :add         => :add
+  :subtract    => :subtract
+  :multiply    => :multiply
+  :bit_and     => :bit_and
+  :bit_or      => :bit_or
+  :bit_xor     => :bit_xor
+  :shift_left  => :shift_left
+  :shift_right => :shift_right
+  :minimum     => :minimum
+  :maximum     => :maximum
+}
+
+// Runs the actions from `start` to a pixel, and returns that with its trace's number. It returns
+// none, with the memory partly changed, if a jump goes a way that hasn't been recorded.
+pub inline fn play(actions: [Action], start: u16, edit memory: Memory) -> (Pixel, u16)? {
+  var at: Size = start
+  loop {
+    action = actions[at]
+    at += 1
+    value = memory[action.operand]
+    edit cell = memory[action.cell]
+    match action.kind {
+      :get => cell = value
+      :add => cell = Operation.add.apply(cell, value)
+      :subtract => cell = Operation.subtract.apply(cell, value)
+      :multiply => cell = Operation.multiply.apply(cell, value)
+      :bit_and => cell = Operation.bit_and.apply(cell, value)
+      :bit_or => cell = Operation.bit_or.apply(cell, value)
+      :bit_xor => cell = Operation.bit_xor.apply(cell, value)
+      :shift_left => cell = Operation.shift_left.apply(cell, value)
+      :shift_right => cell = Operation.shift_right.apply(cell, value)
+      :minimum => cell = Operation.minimum.apply(cell, value)
+      :maximum => cell = Operation.maximum.apply(cell, value)
+      :is_zero => if cell != 0 { at = action.link }
+      :is_not_zero => if cell == 0 { at = action.link }
+      :is_negative => if cell < 128 { at = action.link }
+      :is_not_negative => if cell >= 128 { at = action.link }
+      :counts_to_zero => {
+        cell -%= 1
+        if cell != 0 { at = action.link }
+      }
+      :counts_on => {
+        cell -%= 1
+        if cell == 0 { at = action.link }
+      }
+      :draw => return (memory[register_cell(grid.corner, :a)] % pixel.color_count, action.link)
+      :miss => return (pixel.late, action.link)
+      :unknown => return none
+    }
+  }
+}

@@ -1,0 +1,52 @@
+import ./assembler
+import ./plain
+import ./snapshot { Snapshot }
+
+fn memory_of(machine: Machine) -> Memory {
+  var memory = new_memory()
+  memory[..cell_count].copy_from(Snapshot.of(machine).cells)
+  for id in 0..grid.count { memory[snapshot.address_cell(id)] = 0 }
+  memory
+}
+
+// Plays a trace whose tests all lead to an unknown action.
+fn played(actions: List<Action>?, edit memory: Memory) -> Pixel? {
+  all: List<Action> = [Action { kind: :unknown }] + (actions else panic("it's short"))
+  play(all, 1, edit memory)?.0
+}
+
+test "a trace changes the registers as the machine does" (seed: u64) {
+  var running = Machine.new(plain.random_programs(seed).map<code.Program>(bytes => bytes))
+  for gap in 0..20 {
+    var memory = memory_of(running), model = copy running
+    model.run_until(running.cycle + gap)
+    wanted = model.meet_beam().map(value => value % 16) else pixel.late
+    actions = record(edit running, model.cycle - 1)
+    expect played(actions, edit memory) == wanted
+    expect memory == memory_of(model) and running == model
+  }
+}
+
+test "a trace is left just when a jump would go the other way" {
+  condition = each(Condition.all)
+  programs = assembler.assemble("[A1] top: {condition.mnemonic} top, halt")
+  (recorded, replayed) = (each(u8(0), 1, 2, 127, 128), each(u8(0), 1, 2, 127, 128))
+  var first = started_with(programs, recorded), second = started_with(programs, replayed)
+  var memory = memory_of(second)
+  is_finished = played(record(edit first, 0), edit memory) is not none
+  second.run_until(1)
+  expect is_finished == (first.processors[0].address == second.processors[0].address)
+  expect memory == memory_of(second)
+}
+
+fn started_with(programs: assembler.Programs, value: u8) -> Machine {
+  var started = Machine.new(programs), state = Snapshot {}
+  state.cells[..3].copy_from([value, value ^ 1, value ^ 3])
+  state.restore(edit started)
+  started
+}
+
+test "a pixel that takes too many actions has no trace" {
+  var running = Machine.new(assembler.assemble("[A1 B1] add 1"))
+  expect record(edit running, 40_000) is none
+}
