@@ -6,6 +6,7 @@ import ./pixel { Pixel, late }
 import ./replay { Progress, Replayer }
 import ./screen { Screen }
 import ./snapshot { Snapshot }
+import ./tracer { Tracer }
 
 // A row of this many pixels is worth searching for repeats inside it.
 const wide_row = 256
@@ -28,7 +29,8 @@ pub fn sweep(edit machine: Machine, timing: Timing, width: Size, height: Size) -
   if height == 0 { return frame.screen }
 
   // The first pixel has a timing of its own, and so does each row's first if there's a blank.
-  var beam = Beam { machine, timing, width }, pixels = Replayer.new(step: 1)
+  tracer = Tracer.new(row_size: if timing.blank == 0 { width * height } else { width })
+  var beam = Beam { machine, tracer, timing, width }, pixels = Replayer.new(step: 1)
   beam.draw(edit frame, 1)
   if timing.blank == 0 {
     pixels.cover(edit frame, width * height, (edit same, count) => beam.draw(edit same, count))
@@ -44,7 +46,13 @@ pub fn sweep(edit machine: Machine, timing: Timing, width: Size, height: Size) -
   frame.screen
 }
 
-type Beam { machine: Machine, timing: Timing, width: Size }
+type Beam {
+  machine: Machine,
+  tracer: Tracer,
+  timing: Timing,
+  width: Size,
+  untraced: Size = 1,  // how many more pixels to draw a cycle at a time
+}
 
 fn Beam.draw_rows(edit self, edit frame: Progress, count: Size, edit pixels: Replayer) {
   if @width < wide_row { return @draw(edit frame, count) }
@@ -60,13 +68,30 @@ fn Beam.finish_row(edit self, edit frame: Progress, edit pixels: Replayer) {
 }
 
 fn Beam.draw(edit self, edit frame: Progress, count: Size) {
+  end = frame.screen.size + count
+  loop {
+    slow = min(@untraced, end - frame.screen.size)
+    if slow > 0 { @draw_by_cycles(edit frame, slow) }
+    @untraced -= slow
+
+    @tracer.follow(edit frame, end)
+    if frame.screen.size == end { return }
+    @untraced = @tracer.learn(edit @machine, frame, @due(frame.screen.size))
+  }
+}
+
+fn Beam.due(self, position: Size) -> Int {
+  due_cycle(@timing, @width, position % @width, position / @width)
+}
+
+fn Beam.draw_by_cycles(edit self, edit frame: Progress, count: Size) {
   frame.state.restore(edit @machine)
   for position in frame.screen.size..frame.screen.size + count {
-    row = position / @width
-    @machine.run_until(due_cycle(@timing, @width, position % @width, row))
+    @machine.run_until(@due(position))
 
     // The beam is on time for every pixel, whatever the programs have done.
-    prove @machine.cycle == @timing.lead + position * @timing.pace + row * @timing.blank
+    prove @machine.cycle
+      == @timing.lead + position * @timing.pace + position / @width * @timing.blank
     frame.screen.extend([take_pixel(edit @machine)])
   }
 

@@ -103,3 +103,10 @@ test "a frame that repeats takes no time, however long it is" {
   expect sweep(edit machine, timing, 1000, 1 << 40).size == 1000 << 40
   expect machine.activity[0].worked == (2000 << 40) - 1
 }
+
+test "a frame is the same if its traces don't fit, and are forgotten" {
+  programs =
+    assembler.assemble("[A1] add 1, put beam\n[B1 C1] top: mul 5, add 3, jneg top, loopx top")
+  expect_plain_sweep(programs, Timing { pace: 4001, blank: 1 }, 5, 4)
+  expect_plain_sweep(programs, Timing { pace: 40_000 }, 3, 1)
+}

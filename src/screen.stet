@@ -15,6 +15,7 @@ pub fn Screen.new() -> Screen { Screen {} }
 pub fn Screen.extend(edit self, pixels: [Pixel]) {
   claim @size == old @size + pixels.size
 
+  if pixels.is_empty() { return }
   if not (@pieces.last() is some(last) and last.period is none) {
     @pieces.push(Piece { start: @size, source: @fresh.size, period: none })
   }
