@@ -12,7 +12,8 @@ import ./snapshot { cell_count, register_cell }
 // A snapshot's cells, and then every number, so that all operands are read alike.
 const memory_size = cell_count + 256
 pub type Memory = [u8; memory_size]
-type Cell = u16 where it < memory_size
+type Cell = u8 where it < cell_count
+type Operand = u16 where it < memory_size
 
 pub fn new_memory() -> Memory {
   var memory: Memory = [0; memory_size]
@@ -23,6 +24,7 @@ pub fn new_memory() -> Memory {
 // The cases aren't nested, so that choosing one takes a single jump.
 pub type Kind =
   | get
+  | gets  // a get that does those after it too, since a brigade has long runs of them
   | add
   | subtract
   | multiply
@@ -43,8 +45,13 @@ pub type Kind =
   | miss
   | unknown
 
-// A test that fails goes to the action `link`. In a draw or a miss, that's the trace's number.
-pub data Action { kind: Kind, cell: Cell = 0, operand: Cell = 0, link: u16 = 0 }
+pub data Action {
+  kind: Kind,
+  cell: Cell = 0,
+  operand: Operand = 0,
+  link: u16 = 0,    // the action to go to if a test fails, or after a pixel
+  number: u16 = 0,  // how many more gets there are, or which trace a pixel ends
+}
 
 pub const most_actions = 65_535
 
@@ -52,13 +59,20 @@ pub const most_actions = 65_535
 pub fn record(edit machine: Machine, due: Int) -> List<Action>? {
   var actions = List<Action>()
   while machine.cycle < due {
-    if actions.size > most_actions { return none }
+    if actions.size + 2 * grid.count >= most_actions { return none }
     is_busy = note_cycle(machine, with_beam: false, edit actions)
     machine.run_until(if is_busy { machine.cycle + 1 } else { due })
   }
 
   _ = note_cycle(machine, with_beam: true, edit actions)
   actions.push(Action { kind: if machine.meet_beam() is none { :miss } else { :draw } })
+  for at in reverse 0..actions.size - 1 {
+    if actions[at].kind == :get and actions[at + 1].kind is :get | :gets {
+      actions[at].kind = :gets
+      actions[at].number = actions[at + 1].number + 1
+    }
+  }
+
   actions
 }
 
@@ -74,7 +88,7 @@ fn note_cycle(machine: Machine, with_beam: Bool, edit actions: List<Action>) -> 
 }
 
 fn action_of(machine: Machine, id: Id) -> Action? {
-  a = u16(register_cell(id, :a))
+  a = u8(register_cell(id, :a))
   match machine.instruction(id) {
     :calculate(operation, source) => {
       operand = match source {
@@ -85,7 +99,7 @@ fn action_of(machine: Machine, id: Id) -> Action? {
 
       Action { kind: kind_of(operation), cell: a, operand: u16(operand) }
     }
-    :put(:register(to)) => Action { kind: :get, cell: u16(register_cell(id, to)), operand: a }
+    :put(:register(to)) => Action { kind: :get, cell: u8(register_cell(id, to)), operand: a }
     :jump(condition, _) => test_for(condition, id, machine.processors[id])
     :put(:neighbor(_) | :beam) | :halt => none
   }
@@ -101,7 +115,7 @@ fn test_for(condition: Condition, id: Id, now: processor.Processor) -> Action? {
     :count_y => (if now.y == 1 { :counts_to_zero } else { :counts_on }, :y)
   }
 
-  Action { kind, cell: u16(register_cell(id, register)) }
+  Action { kind, cell: u8(register_cell(id, register)) }
 }
 
 table kind_of(operation: Operation) -> Kind {
@@ -118,10 +132,18 @@ table kind_of(operation: Operation) -> Kind {
   :maximum     => :maximum
 }
 
-// Runs the actions from `start` to a pixel, and returns that with its trace's number. It returns
-// none, with the memory partly changed, if a jump goes a way that hasn't been recorded.
-pub inline fn play(actions: [Action], start: u16, edit memory: Memory) -> (Pixel, u16)? {
-  var at: Size = start
+// Runs the actions from `start` until it has filled the pixels, and notes each one's trace. If it
+// comes to an unknown action, it leaves the memory partly changed. Returns how many it filled.
+pub fn play(
+  actions: [Action],
+  start: u16,
+  edit memory: Memory,
+  edit pixels: [Pixel],
+  edit taken: [u16],
+) -> Size {
+  require pixels.size > 0, taken.size == pixels.size
+
+  var at: Size = start, done: Size = 0
   loop {
     action = actions[at]
     at += 1
@@ -129,6 +151,11 @@ pub inline fn play(actions: [Action], start: u16, edit memory: Memory) -> (Pixel
     edit cell = memory[action.cell]
     match action.kind {
       :get => cell = value
+      :gets => {
+        cell = value
+        for more in actions[at..at + action.number] { memory[more.cell] = memory[more.operand] }
+        at += action.number
+      }
       :add => cell = Operation.add.apply(cell, value)
       :subtract => cell = Operation.subtract.apply(cell, value)
       :multiply => cell = Operation.multiply.apply(cell, value)
@@ -151,9 +178,15 @@ pub inline fn play(actions: [Action], start: u16, edit memory: Memory) -> (Pixel
         cell -%= 1
         if cell == 0 { at = action.link }
       }
-      :draw => return (memory[register_cell(grid.corner, :a)] % pixel.color_count, action.link)
-      :miss => return (pixel.late, action.link)
-      :unknown => return none
+      :draw | :miss => {
+        color = memory[register_cell(grid.corner, :a)] % pixel.color_count
+        pixels[done] = if action.kind == :draw { color } else { pixel.late }
+        taken[done] = action.number
+        done += 1
+        if done == pixels.size { return done }
+        at = action.link
+      }
+      :unknown => return done
     }
   }
 }

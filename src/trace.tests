@@ -12,7 +12,8 @@ fn memory_of(machine: Machine) -> Memory {
 // Plays a trace whose tests all lead to an unknown action.
 fn played(actions: List<Action>?, edit memory: Memory) -> Pixel? {
   all: List<Action> = [Action { kind: :unknown }] + (actions else panic("it's short"))
-  play(all, 1, edit memory)?.0
+  var pixels: [Pixel; 1] = [0], taken = [u16(0)]
+  if play(all, 1, edit memory, edit pixels, edit taken) == 1 { pixels[0] } else { none }
 }
 
 test "a trace changes the registers as the machine does" (seed: u64) {

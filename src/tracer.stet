@@ -20,8 +20,11 @@ const unknown: u16 = 0
 
 type Addresses = [u8; grid.count]
 
-// It has one tree for a pixel within a row, and one for a pixel after a blank.
-data Pose { addresses: Addresses, roots: [u16; 2] = [unknown; 2] }
+data Pose {
+  addresses: Addresses,
+  roots: [u16; 2] = [unknown; 2],  // its trees for a pixel within a row, and for one after a blank
+  unlinked: List<u16> = [],        // the last actions of traces that lead here, until it has a tree
+}
 
 data Trace {
   end: u16,        // the pose that it leads to
@@ -71,13 +74,19 @@ pub fn Tracer.follow(edit self, edit frame: Progress, end: Size) {
 // Plays up to `count` pixels from these cells, and returns how many had a trace.
 fn Tracer.play(edit self, cells: Cells, first_pose: u16, first_column: Size, count: Size) -> Size {
   @memory[..cell_count].copy_from(cells)
-  var pose = first_pose, column = first_column
-  for done in 0..count {
+  var pose = first_pose, column = first_column, done: Size = 0
+  while done < count {
     root = @poses[pose].roots[Int(column == 0)]
-    (drawn, number) = traces.play(@actions, root, edit @memory) else return done
-    (@pixels[done], @taken[done]) = (drawn, number)
-    pose = @traces[number].end
-    column = if column + 1 == @row_size { 0 } else { column + 1 }
+    end = min(done + @row_size - column, count)
+    done += traces.play(
+      @actions,
+      root,
+      edit @memory,
+      edit @pixels[done..end],
+      edit @taken[done..end],
+    )
+    if done < end { return done }
+    (pose, column) = (@traces[@taken[done - 1]].end, 0)
   }
 
   for id, address in @poses[pose].addresses { @memory[address_cell(id)] = address }
@@ -119,11 +128,24 @@ pub fn Tracer.learn(edit self, edit machine: Machine, frame: Progress, due: Int)
     return @forget()
   }
 
-  @graft(@pose_of(frame.state.cells), is_after_blank: frame.screen.size % @row_size == 0, actions)
-  @actions[@actions.size - 1].link = u16(@traces.size)
   after = Snapshot.of(machine)
-  @traces.push(Trace { end: @pose_of(after.cells), tally: after.tally.after(frame.state.tally) })
+  (start, end) = (@pose_of(frame.state.cells), @pose_of(after.cells))
+  @graft(start, is_after_blank: frame.screen.size % @row_size == 0, actions)
+
+  last = @actions.size - 1
+  @actions[last].number = u16(@traces.size)
+  @traces.push(Trace { end, tally: after.tally.after(frame.state.tally) })
+  @poses[end].unlinked.push(u16(last))
+  @link_to(start)
+  @link_to(end)
   0
+}
+
+// Within a row, a trace goes straight on to the tree of the pose that it ends in.
+fn Tracer.link_to(edit self, pose: u16) {
+  root = @poses[pose].roots[0]
+  if root == unknown { return }
+  for last in @poses[pose].unlinked.take() { @actions[last].link = root }
 }
 
 // Follows the tree as far as it agrees with a new trace, and adds the rest of the trace there.
