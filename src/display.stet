@@ -1,16 +1,19 @@
 // Draws a screen as lines of text, in symbols or in a terminal's colors.
 import masks
 import ./page { Page }
-import ./pixel { Pixel, lanes, late }
+import ./pixel { Pixel, color_count, lanes, late }
 import ./window { Window }
 
 pub type Style = text | color
 
 // 0xRRGGBB. The colors run round the rainbow, so that arithmetic on them makes smooth shades.
-const palette: [u32; pixel.color_count] = [
+const palette: [u32; color_count] = [
   0x14121f, 0x3b1f4a, 0x7a2548, 0xc4373f, 0xef7135, 0xfbb040, 0xfdea7a, 0xa5d957,
   0x45ad5a, 0x1b7f70, 0x1d4e89, 0x2f7fd1, 0x5fbcf0, 0xb4e6f5, 0x8a93a6, 0xffffff,
 ]
+
+// Color 0 is shown as a period, which lets a drawing stand out from its background.
+const digits: [u8; color_count] = padded(".123456789abcdef")
 
 const error_rgb: u32 = 0xff00ff
 const error_symbol: u8 = '!'
@@ -124,7 +127,7 @@ inline fn put_cells<E>(
 type Cell = [u8; 64]
 
 const short_run = 9
-const pixel_count = pixel.color_count + 1
+const pixel_count = color_count + 1
 const half_block = "▀"
 const half_blocks: [u8; 96] = padded(half_block.repeat(lanes))
 const reset: [u8; 4] = padded("\u{1b}[0m")
@@ -158,10 +161,8 @@ fn rgb(pixel: Pixel) -> u32 {
   if pixel == late { error_rgb } else { palette[pixel] }
 }
 
-// Color 0 is shown as a period, which lets a drawing stand out from its background.
 pub inline fn symbol(pixel: Pixel) -> u8 {
   claim (result == error_symbol) == (pixel == late)
 
-  digit = if pixel == 0 { '.' } else if pixel < 10 { '0' + pixel } else { 'a' - 10 + pixel }
-  if pixel == late { error_symbol } else { digit }
+  if pixel == late { error_symbol } else { digits[pixel % color_count] }
 }

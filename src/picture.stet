@@ -130,20 +130,33 @@ fn Parser.count_rows(edit self, rows: Size) {
   }
 }
 
-const not_a_color: u8 = 0xff
+// These tables are indexed by half a byte, which takes one instruction for a whole vector. Bit 1 is
+// for the period, 2 for a digit and 4 for a letter, and a symbol's two halves have one in common.
+const high_classes: [u8; 16] = [0, 0, 1, 2, 4, 0, 4, 0, 0, 0, 0, 0, 0, 0, 0, 0]
+const low_classes: [u8; 16] = [2, 6, 6, 6, 6, 6, 6, 2, 2, 2, 0, 0, 0, 0, 1, 0]
+const offsets: [u8; 16] = [0, 0, '.', '0', 'A' - 10, 0, 'a' - 10, 0, 0, 0, 0, 0, 0, 0, 0, 0]
 
+inline fn is_stray(byte: u8) -> Bool {
+  tested claim result == (byte != '.' and byte.to_digit(16) is none)
+
+  high_classes[byte >> 4] & low_classes[byte & 15] == 0
+}
+
+// The answer means nothing for a stray byte.
 inline fn color_of(byte: u8) -> u8 {
-  // Each subtraction wraps the bytes below its range round to above it.
-  digit = byte -% '0'
-  letter = (byte | 0x20) -% 'a'
-  other = if byte == '.' { 0 } else { not_a_color }
-  if digit < 10 { digit } else if letter < 6 { letter + 10 } else { other }
+  tested claim if byte == '.' { result == 0 }
+  tested claim if byte.to_digit(16) is some(digit) { result == digit }
+
+  byte -% offsets[byte >> 4]
 }
 
 simd fn are_colors(symbols: [u8]) -> Bool {
-  var highest: u8 = 0
-  for byte in symbols { highest = max(highest, color_of(byte)) }
-  highest != not_a_color
+  var strays: u8 = 0
+  for byte in symbols {
+    strays |= if is_stray(byte) { 1 } else { 0 }
+  }
+
+  strays == 0
 }
 
 simd fn read_colors(symbols: [u8], edit colors: [u8]) {
@@ -155,37 +168,36 @@ simd fn read_colors(symbols: [u8], edit colors: [u8]) {
 // Reads lines that are a row and nothing else, as nearly all are, while both buffers have a vector
 // to spare. Returns how many lines and how many bytes that was.
 simd fn read_bare_rows(text: [u8], width: Size, edit colors: [u8]) -> (Size, Size) {
-  var rows: Size = 0, at: Size = 0, to: Size = 0
-  last_block = (width - 1) / lanes
-  last_lanes = u32.max_value() >> (lanes * (last_block + 1) - width)
-  while at + width + lanes <= text.size and to + width + lanes <= colors.size {
-    line = text[at..at + width + lanes]
-    edit row = colors[to..to + width + lanes]
-    var strays = read_block(line, lanes * last_block, edit row) & last_lanes
-    for block in 0..last_block { strays |= read_block(line, lanes * block, edit row) }
+  require width > 0
 
-    if strays != 0 { break }
-    if line[width] == '\n' {
-      at += width + 1
-    } else if line[width] == '\r' and line[width + 1] == '\n' {
-      at += width + 2
-    } else {
-      break
+  var rows: Size = 0, at: Size = 0, to: Size = 0
+  last_block = (width - 1) / lanes * lanes
+  last_lanes = u32.max_value() >> (last_block + lanes - width)
+  while at + width + lanes <= text.size and to + width + lanes <= colors.size {
+    var strays: u32 = 0
+    for column in 0..last_block by lanes {
+      strays |= read_block(text, at + column, edit colors, to + column)
     }
 
-    to += width
-    rows += 1
+    strays |= read_block(text, at + last_block, edit colors, to + last_block) & last_lanes
+    if strays != 0 { break }
+    if text[at + width] != '\n' {
+      if text[at + width] != '\r' or text[at + width + 1] != '\n' { break }
+      at += 1
+    }
+
+    (rows, at, to) = (rows + 1, at + width + 1, to + width)
   }
 
   (rows, at)
 }
 
 // Returns a bit for each byte that isn't a color.
-inline fn read_block(line: [u8], column: Size, edit row: [u8]) -> u32 {
-  require column + lanes <= line.size, column + lanes <= row.size
+inline fn read_block(text: [u8], at: Size, edit colors: [u8], to: Size) -> u32 {
+  require at + lanes <= text.size, to + lanes <= colors.size
 
-  var colors = [u8(0); lanes]
-  for k in 0..lanes { colors[k] = color_of(line[column + k]) }
-  for k in 0..lanes { row[column + k] = colors[k] }
-  masks.bitmask_x32(k => colors[k] == not_a_color)
+  var symbols = [u8(0); lanes]
+  for k in 0..lanes { symbols[k] = text[at + k] }
+  for k in 0..lanes { colors[to + k] = color_of(symbols[k]) }
+  masks.bitmask_x32(k => is_stray(symbols[k]))
 }
