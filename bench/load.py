@@ -2,11 +2,12 @@
 
     python3 bench/load.py [--only WORD] [--runs N] [--to null|pipe|file] BUILD...
 
-The inputs are made once, in tmp/load. Each time is the best of the runs.
+The inputs are made once, in tmp/load. The builds take turns, and each time is a median.
 """
 import argparse
 import os
 import random
+import statistics
 import subprocess
 import time
 import zlib
@@ -122,8 +123,9 @@ def main():
         commands = [[build, *files, "--pace", pace, "--style", style] for build in options.builds]
         if len(commands) > 1 and len(set(map(answer, commands))) > 1:
             raise SystemExit(f"{case}: the builds disagree")
-        best = [min(seconds(each, options.to) for _ in range(options.runs)) for each in commands]
-        print(f"{case:26}" + "".join(f"{1000 * each:10.1f} ms" for each in best), flush=True)
+        rounds = [[seconds(each, options.to) for each in commands] for _ in range(options.runs)]
+        times = map(statistics.median, zip(*rounds))
+        print(f"{case:26}" + "".join(f"{1000 * each:10.1f} ms" for each in times), flush=True)
 
 
 main()

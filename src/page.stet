@@ -2,8 +2,9 @@
 
 import hint
 
-// After a band, the buffer is written out if it has this much.
-const write_size = 64 * 1024
+// After a band, the buffer is written out if it has this much. Files and pipes take smaller writes
+// more slowly.
+const write_size = 256 * 1024
 
 // Only very wide rows make a band longer than this, which is then written out in parts.
 const most_bytes = write_size + 768 * 1024
@@ -15,7 +16,8 @@ pub type Page {
   bytes: List<u8>,
   size: Size = 0,
   band_start: Size? = none,  // where the last band's lines are, if they're all still there
-  band_end: Size = 0,
+  band_size: Size = 0,
+  copies_end: Size = 0,  // the buffer is all copies of those lines up to here, even once written
 }
 
 pub fn Page.new() -> Page { Page { bytes: List.filled(most_bytes + room, u8(0)) } }
@@ -34,19 +36,20 @@ pub inline fn Page.make_room<E>(edit self, write: fn([u8]) fails E) {
   }
 }
 
-pub fn Page.begin_band(edit self) { @band_start = @size }
+pub fn Page.begin_band(edit self) { (@band_start, @copies_end) = (@size, 0) }
 
 pub fn Page.end_band<E>(edit self, write: fn([u8]) fails E) {
-  @band_end = @size
+  if @band_start is some(start) { @band_size = @size - start }
   if @size >= write_size { @flush(write) }
 }
 
 // Begins a band with the last one's lines, or returns false if they're gone.
 pub fn Page.repeat_band(edit self) -> Bool {
   start = @band_start else return false
-  if start != @size { @bytes.copy_items(start, @size, @band_end - start) }
-  @begin_band()
-  @size += @band_end - start
+  if @size >= @copies_end { @bytes.copy_items(start, @size, @band_size) }
+  if @size == @copies_end { @copies_end += @band_size }
+  @band_start = @size
+  @size += @band_size
   true
 }
 
