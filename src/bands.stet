@@ -1,8 +1,8 @@
-// Keeps a picture's colors in little memory, as bands of rows that fit in a processor's cache.
-// A byte holds two colors, and a band that comes again is kept only once.
-import ./pixel { Pixel }
+// Keeps pixels in little memory, as bands that fit in the computer's cache. A byte holds two
+// colors, and a band that comes again is kept only once.
+import ./pixel { Pixel, late }
 
-const most_band_pixels = 16_384
+pub const most_band_pixels = 16_384
 
 // The answer is even, since a line in color shows two rows.
 pub fn rows_per_band(width: Size) -> Size {
@@ -13,46 +13,61 @@ pub fn rows_per_band(width: Size) -> Size {
   rows
 }
 
+// A late pixel doesn't fit in half a byte.
+type Band = packed(List<u8>) | unpacked(List<Pixel>)
+
 pub type Bands {
-  pub readonly ids: List<u32> = [],  // from the top down; two that are equal have the same colors
-  packed: List<List<u8>> = [],       // by id
+  pub readonly ids: List<u32> = [],  // in order; two that are equal have the same pixels
+  by_id: List<Band> = [],
   by_fingerprint: Map<u64, u32> = Map(),
-  scratch: List<u8> = [],
 }
 
 pub fn Bands.new() -> Bands { Bands {} }
 
-pub fn Bands.push(edit self, colors: [u8]) {
-  require colors.size % 2 == 0
+pub fn Bands.push(edit self, pixels: [Pixel]) {
+  require pixels.size % 2 == 0
 
-  @scratch.grow_to(colors.size / 2, 0)
-  @scratch.truncate(colors.size / 2)
-  pack(colors, edit @scratch)
-  if @ids.last() is some(id) and @packed[id] == @scratch { return @ids.push(id) }
+  band = pack(pixels)
+  if @ids.last() is some(id) and @by_id[id] == band { return @ids.push(id) }
 
-  key = fingerprint(@scratch)
-  if @by_fingerprint.get(key) is some(id) and @packed[id] == @scratch { return @ids.push(id) }
+  key = match band {
+    :packed(bytes) => fingerprint(bytes)
+    :unpacked(bytes) => fingerprint(bytes)
+  }
 
-  @by_fingerprint[key] = u32(@packed.size)
-  @ids.push(u32(@packed.size))
-  @packed.push(@scratch.take())
+  if @by_fingerprint.get(key) is some(id) and @by_id[id] == band { return @ids.push(id) }
+
+  @by_fingerprint[key] = u32(@by_id.size)
+  @ids.push(u32(@by_id.size))
+  @by_id.push(band)
 }
 
-// Puts a band's colors at the start of the buffer.
-pub simd fn Bands.unpack(self, id: u32, edit colors: [Pixel]) {
-  packed = @packed[id][..]
-  edit first_half = colors[..packed.size]
-  for at in 0..packed.size { first_half[at] = packed[at] & 15 }
-  edit second_half = colors[packed.size..][..packed.size]
-  for at in 0..packed.size { second_half[at] = packed[at] >> 4 }
+// Fills the buffer with a band's pixels, from this offset on.
+pub fn Bands.read(self, id: u32, offset: Size, edit buffer: [Pixel]) {
+  match @by_id[id] {
+    :packed(bytes) => unpack(bytes, offset, edit buffer)
+    :unpacked(pixels) => buffer.copy_from(pixels[offset..offset + buffer.size])
+  }
 }
 
 // A color shares its byte with the one half a band later, so that no vector needs shuffling.
-simd fn pack(colors: [u8], edit packed: [u8]) {
-  require colors.size == 2 * packed.size
+simd fn pack(pixels: [Pixel]) -> Band {
+  half = pixels.size / 2
+  var bytes = List.filled(half, u8(0)), all_bits: u8 = 0
+  for at in 0..half {
+    bytes[at] = pixels[at] | (pixels[half + at] <<% 4)
+    all_bits |= pixels[at] | pixels[half + at]
+  }
 
-  second_half = colors[packed.size..]
-  for at in 0..packed.size { packed[at] = colors[at] | (second_half[at] <<% 4) }
+  if all_bits < late { :packed(bytes) } else { :unpacked(pixels) }
+}
+
+simd fn unpack(bytes: [u8], offset: Size, edit buffer: [Pixel]) {
+  (half, end) = (bytes.size, offset + buffer.size)
+  early = bytes[min(offset, half)..min(end, half)]
+  later = bytes[max(offset, half) - half..max(end, half) - half]
+  for at in 0..early.size { buffer[at] = early[at] & 15 }
+  for at in 0..later.size { buffer[early.size + at] = later[at] >> 4 }
 }
 
 // Fletcher's checksum, in each lane. Two bands that collide only miss a chance to share memory.

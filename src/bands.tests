@@ -1,25 +1,25 @@
-import ./pixel { Color, late }
-
-test "bands come back as they went in" (halves: List<List<Color>>, order: List<u8>) {
+test "bands come back as they went in" (halves: List<List<Pixel>>, order: List<u8>, cut: u8) {
   if halves.is_empty() { return }
   all = order.map(pick => {
-    half = halves[Int(pick) % halves.size].map(color => u8(color))
+    half = halves[Int(pick) % halves.size]
     half + half.reversed()
   })
 
   var bands = Bands.new()
-  for colors in all { bands.push(colors) }
-  for index, colors in all {
-    var found = List<Pixel>.filled(colors.size, late)
-    bands.unpack(bands.ids[index], edit found)
-    expect found.map(color => u8(color)) == colors
+  for pixels in all { bands.push(pixels) }
+  for index, pixels in all {
+    var found = List<Pixel>.filled(pixels.size, late)
+    offset = Int(cut) % (pixels.size + 1)
+    bands.read(bands.ids[index], 0, edit found[..offset])
+    bands.read(bands.ids[index], offset, edit found[offset..])
+    expect found == pixels
   }
 }
 
 test "a band that comes again is kept once" {
   var bands = Bands.new()
-  for color in [u8(1), 2, 2, 1, 3, 2] { bands.push(List.filled(128, color)) }
-  expect bands.ids == [0, 1, 1, 0, 2, 1] and bands.packed.size == 3
+  for color in [u8(16), 2, 2, 16, 3, 2] { bands.push(List<Pixel>.filled(128, color)) }
+  expect bands.ids == [0, 1, 1, 0, 2, 1] and bands.by_id.size == 3
 }
 
 test "a band has an even number of rows, however wide they are" {

@@ -5,7 +5,7 @@
 //   2ff2
 import masks
 import ./bands { Bands }
-import ./pixel { lanes }
+import ./pixel { Color, Pixel, color_count, lanes }
 import ./source { Mistake }
 
 // The beam's timers have 16 bits.
@@ -29,10 +29,10 @@ pub fn parse(text: Str) -> Picture { Parser.new().finish(text) }
 pub type Parser {
   picture: Picture,
   given: List<Setting> = [],
-  line: Int = 0,        // how many lines have been read
-  band: List<u8> = [],  // the colors of the band that's being read
-  band_size: Size = 0,  // how many it will have
-  filled: Size = 0,     // how many it has so far
+  line: Int = 0,           // how many lines have been read
+  band: List<Pixel> = [],  // the colors of the band that's being read
+  band_size: Size = 0,     // how many it will have
+  filled: Size = 0,        // how many it has so far
 }
 
 pub fn Parser.new() -> Parser {
@@ -105,7 +105,7 @@ fn Parser.add_row(edit self, symbols: [u8]) {
   if @picture.height == 0 {
     @picture.width = symbols.size
     @band_size = bands.rows_per_band(symbols.size) * symbols.size
-    @band = List.filled(@band_size + lanes, u8(0))
+    @band = List<Pixel>.filled(@band_size + lanes, 0)
   }
 
   (line, width) = (@line, @picture.width)
@@ -143,11 +143,11 @@ inline fn is_stray(byte: u8) -> Bool {
 }
 
 // The answer means nothing for a stray byte.
-inline fn color_of(byte: u8) -> u8 {
+inline fn color_of(byte: u8) -> Color {
   tested claim if byte == '.' { result == 0 }
   tested claim if byte.to_digit(16) is some(digit) { result == digit }
 
-  byte -% offsets[byte >> 4]
+  (byte -% offsets[byte >> 4]) % color_count
 }
 
 simd fn are_colors(symbols: [u8]) -> Bool {
@@ -159,7 +159,7 @@ simd fn are_colors(symbols: [u8]) -> Bool {
   strays == 0
 }
 
-simd fn read_colors(symbols: [u8], edit colors: [u8]) {
+simd fn read_colors(symbols: [u8], edit colors: [Pixel]) {
   require colors.size == symbols.size
 
   for at in 0..symbols.size { colors[at] = color_of(symbols[at]) }
@@ -167,7 +167,7 @@ simd fn read_colors(symbols: [u8], edit colors: [u8]) {
 
 // Reads lines that are a row and nothing else, as nearly all are, while both buffers have a vector
 // to spare. Returns how many lines and how many bytes that was.
-simd fn read_bare_rows(text: [u8], width: Size, edit colors: [u8]) -> (Size, Size) {
+simd fn read_bare_rows(text: [u8], width: Size, edit colors: [Pixel]) -> (Size, Size) {
   require width > 0
 
   var rows: Size = 0, at: Size = 0, to: Size = 0
@@ -193,7 +193,7 @@ simd fn read_bare_rows(text: [u8], width: Size, edit colors: [u8]) -> (Size, Siz
 }
 
 // Returns a bit for each byte that isn't a color.
-inline fn read_block(text: [u8], at: Size, edit colors: [u8], to: Size) -> u32 {
+inline fn read_block(text: [u8], at: Size, edit colors: [Pixel], to: Size) -> u32 {
   require at + lanes <= text.size, to + lanes <= colors.size
 
   var symbols = [u8(0); lanes]

@@ -2,13 +2,14 @@
 //
 // Pixels that repeat earlier ones are only noted as that, so they take no time or memory until
 // they're read.
+import ./bands { Bands, most_band_pixels }
 import ./pixel { Pixel }
 
 // The pixels from `start` to the next piece. With a period, they go round that many pixels of the
 // screen from `source` on. With none, they're the fresh pixels from `source` on.
 data Piece { start: Size, source: Size, period: Size? }
 
-pub type Screen { pub readonly size: Size = 0, pieces: List<Piece> = [], fresh: List<Pixel> = [] }
+pub type Screen { pub readonly size: Size = 0, pieces: List<Piece> = [], fresh: Tape = Tape {} }
 
 pub fn Screen.new() -> Screen { Screen {} }
 
@@ -17,7 +18,7 @@ pub fn Screen.extend(edit self, pixels: [Pixel]) {
 
   if pixels.is_empty() { return }
   if not (@pieces.last() is some(last) and last.period is none) {
-    @pieces.push(Piece { start: @size, source: @fresh.size, period: none })
+    @pieces.push(Piece { start: @size, source: @fresh.size(), period: none })
   }
 
   @fresh.extend(pixels)
@@ -54,7 +55,7 @@ pub fn Screen.read(self, position: Size, edit buffer: [Pixel]) {
     if piece.period is some(period) {
       @read_round(piece.source, period, offset % period, edit buffer[done..end])
     } else {
-      buffer[done..end].copy_from(@fresh[piece.source + offset..][..end - done])
+      @fresh.read(piece.source + offset, edit buffer[done..end])
     }
 
     (index, done) = (index + 1, end)
@@ -88,3 +89,31 @@ fn Screen.piece_at(self, position: Size) -> Int {
 }
 
 fn Screen.end_of(self, index: Int) -> Size { @pieces.get(index + 1)?.start else @size }
+
+// A list of pixels that's packed as it grows.
+type Tape { full: Bands = Bands.new(), tail: List<Pixel> = [] }
+
+fn Tape.size(self) -> Size { @full.ids.size * most_band_pixels + @tail.size }
+
+fn Tape.extend(edit self, pixels: [Pixel]) {
+  @tail.extend(pixels)
+  while @tail.size >= most_band_pixels {
+    @full.push(@tail[..most_band_pixels])
+    @tail.remove_range(0, most_band_pixels)
+  }
+}
+
+fn Tape.read(self, position: Size, edit buffer: [Pixel]) {
+  var done: Size = 0
+  while done < buffer.size {
+    (band, offset) = ((position + done) / most_band_pixels, (position + done) % most_band_pixels)
+    size = min(buffer.size - done, most_band_pixels - offset)
+    if @full.ids.get(band) is some(id) {
+      @full.read(id, offset, edit buffer[done..done + size])
+    } else {
+      buffer[done..done + size].copy_from(@tail[offset..offset + size])
+    }
+
+    done += size
+  }
+}

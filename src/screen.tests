@@ -38,3 +38,13 @@ test "repeats take no memory, and share their origin" {
   expect screen.part(1 << 40, 6) == [1, 2, 3, 4, 1, 2]
   expect screen.origin(1 << 40, 100) == screen.origin(1 << 41, 100)
 }
+
+test "fresh pixels read back across the bands that they're packed in" {
+  var rng = random.new(1), screen = Screen.new()
+  var model = List.filled_by<Pixel>(60_000, _ => u8(rng.below(16)))
+  model[20_000] = pixel.late
+  for batch in model.chunks(1000) { screen.extend(batch) }
+  for position in 0..30_000 by 4095 {
+    expect screen.part(position, 30_000) == model[position..][..30_000]
+  }
+}

@@ -48,7 +48,7 @@ pub fn Window.move_to(edit self, band: Size) -> Bool {
   (@origin, @rows) = (origin, rows)
   match @subject {
     :drawn(screen) => screen.read(origin, edit @pixels[..rows * @width])
-    :wanted(target) => target.bands.unpack(u32(origin), edit @pixels)
+    :wanted(target) => target.bands.read(u32(origin), 0, edit @pixels[..rows * @width])
   }
 
   true
