@@ -3,7 +3,9 @@
 // A processor that stayed blocked all through a leg had no say in it, so its registers needn't be
 // the same. And once the whole grid has come round to where it was, the remaining laps are
 // added at one go.
+import masks
 import ./grid { Mask }
+import ./pixel { lanes }
 import ./screen { Screen }
 import ./snapshot { Cells, Snapshot, Tally, cell_count }
 
@@ -163,9 +165,15 @@ fn cells_of(processors: Mask) -> Cells {
 }
 
 simd fn agree(one: Cells, other: Cells, picked: Cells) -> Bool {
-  var differences: u8 = 0
-  for k in 0..cell_count { differences |= (one[k] ^ other[k]) & picked[k] }
-  differences == 0
+  var differences = [u8(0); lanes]
+  for block in 0..cell_count / lanes {
+    at = block * lanes
+    for k in 0..lanes {
+      differences[k] |= (one[at + k] ^ other[at + k]) & picked[at + k]
+    }
+  }
+
+  masks.bitmask_x32(k => differences[k] != 0) == 0
 }
 
 fn hash(cells: Cells, picked: Cells) -> u64 {
