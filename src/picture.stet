@@ -137,15 +137,15 @@ const low_classes: [u8; 16] = [2, 6, 6, 6, 6, 6, 6, 2, 2, 2, 0, 0, 0, 0, 1, 0]
 const offsets: [u8; 16] = [0, 0, '.', '0', 'A' - 10, 0, 'a' - 10, 0, 0, 0, 0, 0, 0, 0, 0, 0]
 
 inline fn is_stray(byte: u8) -> Bool {
-  tested claim result == (byte != '.' and byte.to_digit(16) is none)
+  claim result == (byte != '.' and byte.to_digit(16) is none)
 
   high_classes[byte >> 4] & low_classes[byte & 15] == 0
 }
 
 // The answer means nothing for a stray byte.
 inline fn color_of(byte: u8) -> Color {
-  tested claim if byte == '.' { result == 0 }
-  tested claim if byte.to_digit(16) is some(digit) { result == digit }
+  claim if byte == '.' { result == 0 }
+  claim if byte.to_digit(16) is some(digit) { result == digit }
 
   (byte -% offsets[byte >> 4]) % color_count
 }
