@@ -1,7 +1,5 @@
 // Gathers the lines of a picture into large writes, in a buffer that vectors can overshoot into.
 
-import hint
-
 // After a band, the buffer is written out if it has this much. Files and pipes take smaller writes
 // more slowly.
 const write_size = 256 * 1024
@@ -30,7 +28,6 @@ pub inline fn Page.put<n>(edit self, block: [u8; n], size: Size) {
 
 pub inline fn Page.make_room<E>(edit self, write: fn([u8]) fails E) {
   if @size > most_bytes {
-    hint.cold_path()
     @flush(write)
     @band_start = none
   }
