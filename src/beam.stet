@@ -85,6 +85,10 @@ fn Beam.due(self, position: Size) -> Int {
 }
 
 fn Beam.draw_by_cycles(edit self, edit frame: Progress, count: Size) {
+  require count > 0
+  claim frame.screen.size == old frame.screen.size + count
+  claim frame.state.tally.cycles == @due(frame.screen.size - 1) + 1
+
   frame.state.restore(edit @machine)
   for position in frame.screen.size..frame.screen.size + count {
     @machine.run_until(@due(position))
