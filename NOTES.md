@@ -12,7 +12,7 @@ SPEC.md is a brief, so the grid's size, the instructions and the file formats ar
 3. The beam never waits: it comes to each pixel on that pixel's cycle, whatever the programs do.
 4. A late pixel shows the error color, and no other pixel does.
 5. A deadlock is reported only with a real closed chain of waiting processors, none of which can ever move again.
-6. Skipping blocked processors changes nothing: the picture and the waiting cycles are those of a machine that looks at every processor on every cycle.
+6. Skipping blocked processors, playing traces and replaying what repeats change nothing: the picture, the waiting cycles and the deadlocks are those of a machine that looks at every processor on every cycle.
 
 ## Other rules
 - Cycles, rows and columns are counted from 0. A run is one frame, and ends with the last pixel's cycle.
