@@ -110,3 +110,35 @@ test "a frame is the same if its traces don't fit, and are forgotten" {
   expect_plain_sweep(programs, Timing { pace: 4001, blank: 1 }, 5, 4)
   expect_plain_sweep(programs, Timing { pace: 40_000 }, 3, 1)
 }
+
+test "a leg isn't replayed once a processor that stayed blocked in it has moved on" {
+  programs = assembler.assemble("""
+    [A1] top: put beam, loopx top, loopy top, put right
+    [B1] get left, spin: jmp spin
+    """)
+  var machine = Machine.new(programs)
+  _ = sweep(edit machine, Timing { pace: 8 }, 256, 1024)
+  expect machine.waiting_cycles(1) == 524_299
+}
+
+test "a frame is the same if a processor sleeps through hundreds of pixels, and then wakes" (
+  seed: u64,
+) {
+  var rng = random.new(seed)
+  programs = assembler.assemble("""
+    [A1] get {1 + rng.below(6)}, put y, top: put beam, loopx top, loopy top, put right
+    [B1] {"get left, ".repeat(1 + rng.below(2))} {["spin: jmp spin", "halt", "put down"][rng.below(3)]}
+    [B2] add up
+    """)
+  width = 1 + rng.below(300)
+  expect_plain_sweep(programs, random_timing(edit rng), width, 6000 / width)
+}
+
+test "the blanks stay in their places after the traces are forgotten" {
+  programs = assembler.assemble("""
+    [A1] add 1, put beam
+    [B1] top: mul 5, add 1, jneg top, loopx top, xor 1
+    [C1] top: mul 5, add 3, jneg top, loopx top, xor 2
+    """)
+  expect_plain_sweep(programs, Timing { pace: 40, blank: 3 }, 10, 50_000)
+}
