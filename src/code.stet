@@ -6,6 +6,7 @@
 //
 // Every other byte halts.
 import ./grid { Side }
+import ./manual
 
 pub const capacity = 16
 
@@ -106,6 +107,8 @@ pub proof fn instructions_read_back(instruction: Instruction) {
 
 // Values are bytes, so arithmetic wraps around, and bits that are shifted out are gone.
 pub inline fn Operation.apply(self, a: u8, value: u8) -> u8 {
+  claim result == manual.calculated(self, a, value)
+
   match self {
     :get => value
     :add => a +% value

@@ -20,6 +20,11 @@ pub table opposite(side: Side) -> Side {
 
 // Returns none at the edge of the grid, which doesn't wrap around.
 pub fn neighbor(id: Id, side: Side) -> Id? {
+  spec row = id / width + Int(side == :down) - Int(side == :up)
+  spec column = id % width + Int(side == :right) - Int(side == :left)
+  claim (result is not none) == (0 <= row < width and 0 <= column < width)
+  claim if result is some(other) { other == row * width + column }
+
   match side {
     :up => if id >= width { id - width } else { none }
     :down => if id < count - width { id + width } else { none }

@@ -7,6 +7,7 @@ part rules
 import ./assembler { Programs }
 import ./code { Instruction }
 import ./grid { Id, Mask, Side }
+import ./manual
 import ./processor { Need, Processor, Slot, to_get, to_put }
 
 const need_count = Need.all.size
@@ -173,6 +174,10 @@ fn Machine.step(edit self, with_beam: Bool) -> Bool {
 }
 
 inline fn Machine.execute(edit self, id: Id) {
+  proved require if @instruction(id) is :calculate(_, :neighbor(side)) {
+    grid.neighbor(id, side) is not none
+  }
+
   claim @cycle == old @cycle and @slots == old @slots and has_moved(old self, self, id)
   claim every other in 0..grid.count { other == id or has_stayed(old self, self, other) }
 

@@ -1,6 +1,7 @@
 // One processor on its own: what it needs before it can move, and what an instruction does to it.
 import ./code { Address, Condition, Instruction, Program, Register }
 import ./grid { Id, Side }
+import ./manual
 
 pub data Processor { a: u8 = 0, x: u8 = 0, y: u8 = 0, address: Address = 0 }
 
@@ -81,6 +82,8 @@ pub spec fn Slot.suits(self, id: Id) -> Bool {
 // Returns the processor as it is once it has carried out the slot. Offered is the
 // partner's register a, which only an instruction that reads from a neighbor looks at.
 pub inline fn Processor.after(self, slot: Slot, offered: u8) -> Processor {
+  claim result == manual.carried_out(self, slot.instruction, slot.next, offered)
+
   var next = Processor { ..self, address: slot.next }
   match slot.instruction {
     :calculate(operation, source) => {

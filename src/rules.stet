@@ -25,10 +25,20 @@ pub spec fn Machine.can_move(self, id: Id, with_beam: Bool) -> Bool {
   }
 }
 
+// The value that a processor gets if it receives one on this cycle.
+spec fn Machine.heard_by(self, id: Id) -> u8 {
+  if @instruction(id) is :calculate(_, :neighbor(side)) and grid.neighbor(id, side) is some(other) {
+    @processors[other].a
+  } else {
+    0
+  }
+}
+
 // It carried out one instruction, with the value that its partner had before.
 pub spec fn has_moved(before: Machine, after: Machine, id: Id) -> Bool {
   slot = before.slot(id)
-  after.processors[id] == before.processors[id].after(slot, before.processors[slot.partner].a)
+  after.processors[id]
+      == manual.carried_out(before.processors[id], slot.instruction, slot.next, before.heard_by(id))
     and after.activity[id].worked == before.activity[id].worked + 1
     and after.activity[id].since == before.cycle + 1
 }
@@ -96,7 +106,7 @@ pub proof fn each_value_is_received_once(
       and after.processors[sender].address == before.slot(sender).next
       and before.instruction(id) is :calculate(operation, _)
       and after.processors[id].a
-        == operation.apply(before.processors[id].a, before.processors[sender].a)
+        == manual.calculated(operation, before.processors[id].a, before.processors[sender].a)
   }
 
   // None is held back once both sides are ready.
