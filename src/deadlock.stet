@@ -3,13 +3,14 @@
 // A blocked processor waits for just one neighbor, so following the waits from any start either
 // ends or goes round. A closed chain never opens again, so one look at the end of a run finds all.
 import ./grid { Id }
-import ./machine { Machine, follows, has_stayed }
+import ./machine { Machine }
+import ./rules { State, follows, has_stayed }
 
 // Each processor waits for the next, and the last waits for the first.
 pub type Chain = List<Id>
 
 pub fn find_all(machine: Machine) -> List<Chain> {
-  claim every chain in result { is_closed(machine, chain) }
+  claim every chain in result { is_closed(machine.state(), chain) }
 
   var chains = List<Chain>()
   for start in 0..grid.count {
@@ -21,7 +22,7 @@ pub fn find_all(machine: Machine) -> List<Chain> {
 
 // Only a chain's lowest id finds it, so that it's reported once.
 fn chain_from(machine: Machine, start: Id) -> Chain? {
-  claim if result is some(found) { is_closed(machine, found) }
+  claim if result is some(found) { is_closed(machine.state(), found) }
 
   var chain: Chain = [start]
   loop {
@@ -37,10 +38,10 @@ pub fn closing_cycle(machine: Machine, chain: Chain) -> Int {
   chain.map(id => machine.activity[id].since).max() else panic("a chain is never empty")
 }
 
-spec fn is_closed(machine: Machine, chain: [Id]) -> Bool {
+spec fn is_closed(state: State, chain: [Id]) -> Bool {
   chain.size > 0
-    and machine.is_waiting_for(chain[chain.size - 1], chain[0])
-    and every i in 0..chain.size - 1 { machine.is_waiting_for(chain[i], chain[i + 1]) }
+    and state.is_waiting_for(chain[chain.size - 1], chain[0])
+    and every i in 0..chain.size - 1 { state.is_waiting_for(chain[i], chain[i + 1]) }
 }
 
 // Nobody in a closed chain moves on the next cycle, and it's still closed after that. So nobody who
@@ -51,7 +52,7 @@ pub proof fn a_closed_chain_never_moves(
   with_beam: Bool,
   chain: [Id],
 ) {
-  require is_closed(before, chain), follows(before, after, with_beam)
+  require is_closed(before.state(), chain), follows(before, after, with_beam)
   claim every id in chain { has_stayed(before, after, id) }
-  claim is_closed(after, chain)
+  claim is_closed(after.state(), chain)
 }

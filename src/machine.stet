@@ -2,17 +2,16 @@
 //
 // There's a mask for each thing that a processor can need. A few shifts of those find every pair
 // that's ready to pass a value, so a blocked processor costs nothing, not even to count its wait.
-part rules
-
 import ./assembler { Programs }
 import ./code { Instruction }
 import ./grid { Id, Mask, Side }
-import ./manual
+import ./ideal { Run }
 import ./processor { Need, Processor, Slot, to_get, to_put }
+import ./rules { State, follows, has_moved, has_stayed }
 
 const need_count = Need.all.size
 
-type Slots = [[Slot; code.capacity]; grid.count]
+pub type Slots = [[Slot; code.capacity]; grid.count]
 
 pub data Activity {
   worked: Int = 0,  // how many instructions a processor has finished, at one cycle each
@@ -20,7 +19,7 @@ pub data Activity {
 }
 
 pub type Machine {
-  slots: Slots,
+  pub readonly slots: Slots,
   pub readonly processors: [Processor; grid.count],
   pub readonly activity: [Activity; grid.count],
   needing: [Mask; need_count],
@@ -36,8 +35,30 @@ pub type Machine {
     }
   }
 
+pub spec fn Machine.state(self) -> State { State { slots: @slots, processors: @processors } }
+
+// It's just as the ideal machine is, on the same cycle of that run.
+pub spec fn Machine.is_in(self, run: Run) -> Bool {
+  opaque
+
+  @cycle >= 0
+    and @slots == run.slots
+    and @processors == run.processors(@cycle)
+    and every id in 0..grid.count {
+      @activity[id].worked == run.worked(@cycle, id)
+        and @activity[id].since == run.since(@cycle, id)
+    }
+}
+
 pub fn Machine.new(programs: Programs) -> Machine {
   claim result.cycle == 0
+  claim every run: Run {
+    if run.slots == result.slots { result.is_in(run) }
+  }
+
+  claim every id in 0..grid.count {
+    every address in 0..code.capacity { result.slots[id][address].is_at(programs[id], address) }
+  }
 
   var slots: Slots = [[Slot.new([], 0, 0); code.capacity]; grid.count]
   for id in 0..grid.count { slots[id] = processor.decode_all(programs[id], id) }
@@ -85,16 +106,37 @@ fn masks_for(slots: Slots, processors: [Processor; grid.count]) -> [Mask; need_c
 pub fn Machine.run_until(edit self, cycle: Int) {
   require cycle >= @cycle
   claim @cycle == cycle
+  claim every run: Run {
+    if (old self).is_in(run) and run.is_beam_away(old @cycle, cycle) { @is_in(run) }
+  }
 
   while @cycle < cycle {
+    invariant old @cycle <= @cycle <= cycle
+    invariant every run: Run {
+      if (old self).is_in(run) and run.is_beam_away(old @cycle, cycle) { @is_in(run) }
+    }
+
+    spec before = self
+
     // If nobody can move now, nobody can until the beam comes.
-    if not @step(with_beam: false) { @cycle = cycle }
+    if not @step(with_beam: false) {
+      @cycle = cycle
+      prove every run: Run {
+        if before.is_in(run) and run.is_beam_away(before.cycle, cycle) { @is_in(run) }
+      } by {
+        ideal.stays_still(run, before.cycle, cycle)
+      }
+    }
   }
 }
 
 // Runs one cycle with the beam at the corner, and returns the value that it took, if one was there.
 pub fn Machine.meet_beam(edit self) -> u8? {
   claim follows(old self, self, with_beam: true)
+  claim every run: Run {
+    if (old self).is_in(run) and run.has_beam(old @cycle) { @is_in(run) }
+  }
+
   claim (result is not none) == ((old self).instruction(grid.corner) == :put(:beam))
   claim if result is some(value) {
     value == (old self).processors[grid.corner].a and has_moved(old self, self, grid.corner)
@@ -116,7 +158,7 @@ pub fn Machine.waiting_cycles(self, id: Id) -> Int {
 
 // Returns the neighbor that's holding a processor up, by not being ready for their pass.
 pub fn Machine.waits_for(self, id: Id) -> Id? {
-  claim every other in 0..grid.count { (result == other) == @is_waiting_for(id, other) }
+  claim every other in 0..grid.count { (result == other) == @state().is_waiting_for(id, other) }
 
   if grid.has(@ready(with_beam: false), id) { return none }
   processor.partner_for(@instruction(id), id)
@@ -129,7 +171,7 @@ inline fn Machine.those_needing(self, need: Need) -> Mask { @needing[Int(need)] 
 // Returns the processors that can finish an instruction on this cycle.
 pub inline fn Machine.ready(self, with_beam: Bool) -> Mask {
   claim result <= grid.everyone
-  claim every id in 0..grid.count { grid.has(result, id) == @can_move(id, with_beam) }
+  claim every id in 0..grid.count { grid.has(result, id) == @state().can_move(id, with_beam) }
 
   drawing = if with_beam { @those_needing(:beam) & grid.only(grid.corner) } else { 0 }
   meeting = @meeting(:up) | @meeting(:down) | @meeting(:left) | @meeting(:right)
@@ -138,7 +180,7 @@ pub inline fn Machine.ready(self, with_beam: Bool) -> Mask {
 
 // Returns the processors whose neighbor on that side is ready for the other half of their pass.
 inline fn Machine.meeting(self, side: Side) -> Mask {
-  claim every id in 0..grid.count { grid.has(result, id) == @meets(id, side) }
+  claim every id in 0..grid.count { grid.has(result, id) == @state().meets(id, side) }
 
   back = grid.opposite(side)
   senders = @those_needing(to_put(side)) & grid.facing(@those_needing(to_get(back)), side)
@@ -149,7 +191,13 @@ inline fn Machine.meeting(self, side: Side) -> Mask {
 // Runs one cycle, and returns whether anybody moved.
 fn Machine.step(edit self, with_beam: Bool) -> Bool {
   claim follows(old self, self, with_beam)
-  claim result == any id in 0..grid.count { (old self).can_move(id, with_beam) }
+  claim every run: Run {
+    if (old self).is_in(run) and run.has_beam(old @cycle) == with_beam { @is_in(run) }
+  } by {
+    ideal.goes_by_the_rules(run, old self, self)
+  }
+
+  claim result == any id in 0..grid.count { (old self).state().can_move(id, with_beam) }
 
   ready = @ready(with_beam)
   var remaining = ready
@@ -166,7 +214,9 @@ fn Machine.step(edit self, with_beam: Bool) -> Bool {
       }
     }
 
-    @execute(grid.pop(edit remaining))
+    mover = grid.pop(edit remaining)
+    proof rules.order_makes_no_difference((old self).state(), @state(), with_beam, mover)
+    @execute(mover)
   }
 
   @cycle += 1

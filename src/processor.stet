@@ -55,7 +55,7 @@ pub fn partner_for(instruction: Instruction, id: Id) -> Id? {
 pub data Slot { instruction: Instruction, next: Address, need: Need, partner: Id }
 
 pub fn Slot.new(program: Program, address: Address, id: Id) -> Slot {
-  claim result.suits(id)
+  claim result.suits(id) and result.is_at(program, address)
 
   instruction = code.decode(program[min(address, program.size)..])
   end = address + instruction.size()
@@ -68,11 +68,22 @@ pub fn Slot.new(program: Program, address: Address, id: Id) -> Slot {
 }
 
 pub fn decode_all(program: Program, id: Id) -> [Slot; code.capacity] {
-  claim every address in 0..code.capacity { result[address].suits(id) }
+  claim every address in 0..code.capacity {
+    result[address].suits(id) and result[address].is_at(program, address)
+  }
 
   var slots = [Slot.new(program, 0, id); code.capacity]
   for address in 1..code.capacity { slots[address] = Slot.new(program, address, id) }
   slots
+}
+
+// A program starts again when it runs off its end, and there's only `halt` beyond that.
+pub spec fn Slot.is_at(self, program: Program, address: Address) -> Bool {
+  opaque
+
+  end = address + @instruction.size()
+  @instruction == (if address < program.size { code.decode(program[address..]) } else { :halt })
+    and @next == (if end >= program.size { 0 } else { end })
 }
 
 pub spec fn Slot.suits(self, id: Id) -> Bool {

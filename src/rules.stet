@@ -1,22 +1,40 @@
-// The rules of the machine, a processor at a time and without any masks, and what follows from
-// them.
-part of machine
+// The rules of one cycle, a processor at a time and without any masks, and what follows from them.
+import ./code { Instruction }
+import ./grid { Id, Side }
+import ./machine { Machine, Slots }
+import ./manual
+import ./processor { Processor }
 
-pub spec fn Machine.is_sending(self, id: Id, side: Side) -> Bool {
+pub type Processors = [Processor; grid.count]
+
+// All that a cycle depends on, but for the beam.
+pub spec data State { slots: Slots, processors: Processors }
+
+pub spec fn State.instruction(self, id: Id) -> Instruction {
+  @slots[id][@processors[id].address].instruction
+}
+
+pub spec fn State.next_address(self, id: Id) -> code.Address {
+  @slots[id][@processors[id].address].next
+}
+
+pub spec fn State.is_sending(self, id: Id, side: Side) -> Bool {
   @instruction(id) == :put(:neighbor(side))
 }
 
-pub spec fn Machine.is_receiving(self, id: Id, side: Side) -> Bool {
+pub spec fn State.is_receiving(self, id: Id, side: Side) -> Bool {
   @instruction(id) is :calculate(_, :neighbor(from)) and from == side
 }
 
-pub spec fn Machine.meets(self, id: Id, side: Side) -> Bool {
+pub spec fn State.meets(self, id: Id, side: Side) -> Bool {
   grid.neighbor(id, side) is some(other)
     and ((@is_sending(id, side) and @is_receiving(other, grid.opposite(side)))
       or (@is_receiving(id, side) and @is_sending(other, grid.opposite(side))))
 }
 
-pub spec fn Machine.can_move(self, id: Id, with_beam: Bool) -> Bool {
+pub spec fn State.can_move(self, id: Id, with_beam: Bool) -> Bool {
+  opaque
+
   match @instruction(id) {
     :calculate(_, :neighbor(side)) | :put(:neighbor(side)) => @meets(id, side)
     :put(:beam) => with_beam and id == grid.corner
@@ -25,8 +43,16 @@ pub spec fn Machine.can_move(self, id: Id, with_beam: Bool) -> Bool {
   }
 }
 
+pub spec fn State.is_waiting_for(self, id: Id, other: Id) -> Bool {
+  match @instruction(id) {
+    :calculate(_, :neighbor(side)) | :put(:neighbor(side)) =>
+      grid.neighbor(id, side) == other and not @meets(id, side)
+    else => false
+  }
+}
+
 // The value that a processor gets if it receives one on this cycle.
-spec fn Machine.heard_by(self, id: Id) -> u8 {
+pub spec fn State.heard_by(self, id: Id) -> u8 {
   if @instruction(id) is :calculate(_, :neighbor(side)) and grid.neighbor(id, side) is some(other) {
     @processors[other].a
   } else {
@@ -34,11 +60,49 @@ spec fn Machine.heard_by(self, id: Id) -> u8 {
   }
 }
 
-// It carried out one instruction, with the value that its partner had before.
+// A processor once it has carried out one instruction, with the value that its partner had before.
+pub spec fn State.moved(self, id: Id) -> Processor {
+  manual.carried_out(@processors[id], @instruction(id), @next_address(id), @heard_by(id))
+}
+
+// One cycle. No order comes into it: all that happens depends on the grid as the cycle began.
+pub spec fn State.after(self, with_beam: Bool) -> Processors {
+  opaque
+
+  claim every id in 0..grid.count {
+    result[id] == if @can_move(id, with_beam) { @moved(id) } else { @processors[id] }
+  }
+
+  var next = @processors
+  for id in 0..grid.count {
+    invariant every other in 0..grid.count {
+      next[other]
+        == if other < id and @can_move(other, with_beam) {
+          @moved(other)
+        } else {
+          @processors[other]
+        }
+    }
+
+    if @can_move(id, with_beam) { next[id] = @moved(id) }
+  }
+
+  next
+}
+
+// A processor does the same whichever others have already had their turn in this cycle.
+pub proof fn order_makes_no_difference(start: State, now: State, with_beam: Bool, id: Id) {
+  require now.slots == start.slots, now.processors[id] == start.processors[id]
+  require start.can_move(id, with_beam)
+  require every other in 0..grid.count {
+    now.processors[other] == start.processors[other] or now.processors[other] == start.moved(other)
+  }
+
+  claim now.moved(id) == start.moved(id)
+}
+
 pub spec fn has_moved(before: Machine, after: Machine, id: Id) -> Bool {
-  slot = before.slot(id)
-  after.processors[id]
-      == manual.carried_out(before.processors[id], slot.instruction, slot.next, before.heard_by(id))
+  after.processors[id] == before.state().moved(id)
     and after.activity[id].worked == before.activity[id].worked + 1
     and after.activity[id].since == before.cycle + 1
 }
@@ -47,22 +111,14 @@ pub spec fn has_stayed(before: Machine, after: Machine, id: Id) -> Bool {
   after.processors[id] == before.processors[id] and after.activity[id] == before.activity[id]
 }
 
-// One cycle. No order comes into it: all that happens depends on the grid as the cycle began.
+// The same cycle, in a machine that also keeps counts.
 pub spec fn follows(before: Machine, after: Machine, with_beam: Bool) -> Bool {
   after.cycle == before.cycle + 1 and after.slots == before.slots and every id in 0..grid.count {
-    if before.can_move(id, with_beam) {
+    if before.state().can_move(id, with_beam) {
       has_moved(before, after, id)
     } else {
       has_stayed(before, after, id)
     }
-  }
-}
-
-pub spec fn Machine.is_waiting_for(self, id: Id, other: Id) -> Bool {
-  match @instruction(id) {
-    :calculate(_, :neighbor(side)) | :put(:neighbor(side)) =>
-      grid.neighbor(id, side) == other and not @meets(id, side)
-    else => false
   }
 }
 
@@ -89,26 +145,27 @@ pub proof fn each_value_is_received_once(
 ) {
   require follows(before, after, with_beam)
 
+  spec state = before.state()
   spec back = grid.opposite(side)
 
   // None is lost: a send only finishes together with the receive that it faces.
-  claim if before.is_sending(id, side) and has_finished(before, after, id) {
+  claim if state.is_sending(id, side) and has_finished(before, after, id) {
     grid.neighbor(id, side) is some(receiver)
-      and before.is_receiving(receiver, back)
+      and state.is_receiving(receiver, back)
       and has_finished(before, after, receiver)
   }
 
   // None is doubled, made up or changed: a receive uses up a send, and gets the sender's value.
-  claim if before.is_receiving(id, side) and has_finished(before, after, id) {
+  claim if state.is_receiving(id, side) and has_finished(before, after, id) {
     grid.neighbor(id, side) is some(sender)
-      and before.is_sending(sender, back)
+      and state.is_sending(sender, back)
       and has_finished(before, after, sender)
-      and after.processors[sender].address == before.slot(sender).next
-      and before.instruction(id) is :calculate(operation, _)
+      and after.processors[sender].address == state.next_address(sender)
+      and state.instruction(id) is :calculate(operation, _)
       and after.processors[id].a
         == manual.calculated(operation, before.processors[id].a, before.processors[sender].a)
   }
 
   // None is held back once both sides are ready.
-  claim if before.meets(id, side) { has_finished(before, after, id) }
+  claim if state.meets(id, side) { has_finished(before, after, id) }
 }

@@ -1,0 +1,99 @@
+// The ideal machine, which looks at every processor on every cycle, and takes no shortcuts. It's
+// never run: the claims about a frame say that the real one gives its answers.
+import ./grid { Id }
+import ./machine { Machine, Slots }
+import ./picture { Timing }
+import ./processor { Processor }
+import ./rules { Processors, State, follows }
+
+pub type Width = Size where it > 0
+
+// Some programs, started at cycle 0 under a beam. A position counts pixels from the top left.
+pub spec data Run { slots: Slots, timing: Timing, width: Width }
+
+// The cycle on which the beam comes to a pixel. The programs have no say in it.
+pub spec fn Run.due(self, position: Int) -> Int {
+  opaque
+
+  @timing.lead + position * @timing.pace + position / @width * @timing.blank
+}
+
+pub spec fn Run.has_beam(self, cycle: Int) -> Bool {
+  opaque
+
+  any position in 0..cycle + 1 { @due(position) == cycle }
+}
+
+pub spec fn Run.is_beam_away(self, from: Int, until: Int) -> Bool {
+  every cycle in from..until { not @has_beam(cycle) }
+}
+
+// The processors as a cycle begins.
+pub spec fn Run.processors(self, cycle: Int) -> Processors {
+  opaque
+
+  if cycle <= 0 { return [Processor {}; grid.count] }
+  State { slots: @slots, processors: @processors(cycle - 1) }.after(@has_beam(cycle - 1))
+}
+
+pub spec fn Run.state(self, cycle: Int) -> State {
+  State { slots: @slots, processors: @processors(cycle) }
+}
+
+pub spec fn Run.moves(self, cycle: Int, id: Id) -> Bool {
+  @state(cycle).can_move(id, @has_beam(cycle))
+}
+
+// How many instructions a processor has finished before this cycle.
+pub spec fn Run.worked(self, cycle: Int, id: Id) -> Int {
+  opaque
+
+  if cycle <= 0 { 0 } else { @worked(cycle - 1, id) + Int(@moves(cycle - 1, id)) }
+}
+
+// The cycle on which it came to the instruction that it's at.
+pub spec fn Run.since(self, cycle: Int, id: Id) -> Int {
+  opaque
+
+  if cycle <= 0 { 0 } else if @moves(cycle - 1, id) { cycle } else { @since(cycle - 1, id) }
+}
+
+// The definitions above, for one cycle.
+pub proof fn next_cycle(run: Run, cycle: Int) {
+  require cycle >= 0
+  claim every id in 0..grid.count {
+    if run.moves(cycle, id) {
+      run.processors(cycle + 1)[id] == run.state(cycle).moved(id)
+        and run.worked(cycle + 1, id) == run.worked(cycle, id) + 1
+        and run.since(cycle + 1, id) == cycle + 1
+    } else {
+      run.processors(cycle + 1)[id] == run.processors(cycle)[id]
+        and run.worked(cycle + 1, id) == run.worked(cycle, id)
+        and run.since(cycle + 1, id) == run.since(cycle, id)
+    }
+  }
+}
+
+// So all that's proved of `follows` is true of each cycle of a run.
+pub proof fn goes_by_the_rules(run: Run, before: Machine, after: Machine) {
+  require before.is_in(run)
+  claim follows(before, after, run.has_beam(before.cycle))
+    == (after.is_in(run) and after.cycle == before.cycle + 1)
+
+  next_cycle(run, before.cycle)
+}
+
+pub proof fn stays_still(run: Run, from: Int, until: Int) {
+  require 0 <= from <= until, run.is_beam_away(from, until)
+  require every id in 0..grid.count { not run.state(from).can_move(id, with_beam: false) }
+  decreases until - from
+  claim run.processors(until) == run.processors(from)
+  claim every id in 0..grid.count {
+    run.worked(until, id) == run.worked(from, id) and run.since(until, id) == run.since(from, id)
+  }
+
+  if from < until {
+    stays_still(run, from, until - 1)
+    next_cycle(run, until - 1)
+  }
+}
