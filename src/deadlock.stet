@@ -3,6 +3,7 @@
 // A blocked processor waits for just one neighbor, so following the waits from any start either
 // ends or goes round. A closed chain never opens again, so one look at the end of a run finds all.
 import ./grid { Id }
+import ./ideal { Run }
 import ./machine { Machine }
 import ./rules { State, follows, has_stayed }
 
@@ -12,8 +13,26 @@ pub type Chain = List<Id>
 pub fn find_all(machine: Machine) -> List<Chain> {
   claim every chain in result { is_closed(machine.state(), chain) }
 
+  // None is missed: whoever is in any closed chain is in one of these.
+  claim every ring: Chain {
+    if is_closed(machine.state(), ring) {
+      every id in ring {
+        any chain in result { chain.has(id) }
+      }
+    }
+  }
+
   var chains = List<Chain>()
   for start in 0..grid.count {
+    invariant every chain in chains { is_closed(machine.state(), chain) }
+    invariant every ring: Chain {
+      if is_closed(machine.state(), ring) and (any id in ring { id < start }) {
+        any chain in chains {
+          every id in ring { chain.has(id) }
+        }
+      }
+    }
+
     if chain_from(machine, start) is some(chain) { chains.push(chain) }
   }
 
@@ -23,12 +42,45 @@ pub fn find_all(machine: Machine) -> List<Chain> {
 // Only a chain's lowest id finds it, so that it's reported once.
 fn chain_from(machine: Machine, start: Id) -> Chain? {
   claim if result is some(found) { is_closed(machine.state(), found) }
+  claim every ring: Chain {
+    if is_led_by(machine.state(), ring, start) {
+      result is some(found) and every id in ring { found.has(id) }
+    }
+  }
 
   var chain: Chain = [start]
   loop {
+    invariant chain.size > 0 and chain[0] == start and is_path(machine.state(), chain)
+    invariant every at in 1..chain.size { chain[at] != start }
+    invariant every ring: Chain {
+      if is_led_by(machine.state(), ring, start) {
+        every id in chain { ring.has(id) }
+      }
+    }
+
     next = try machine.waits_for(chain[chain.size - 1])
-    if next == start { return chain }
-    if next < start or chain.has(next) { return none }
+    if next == start {
+      prove every ring: Chain {
+        if is_led_by(machine.state(), ring, start) {
+          every id in ring { chain.has(id) }
+        }
+      } by {
+        a_chain_has_no_way_out(machine.state(), ring, chain)
+      }
+
+      return chain
+    }
+
+    if next < start { return none }
+    if chain.find(next) is some(at) {
+      // The chain has a loop that leaves out its start, and so it never comes back there.
+      prove every ring: Chain { not is_led_by(machine.state(), ring, start) } by {
+        a_chain_has_no_way_out(machine.state(), ring, chain[at..])
+      }
+
+      return none
+    }
+
     chain.push(next)
   }
 }
@@ -38,10 +90,34 @@ pub fn closing_cycle(machine: Machine, chain: Chain) -> Int {
   chain.map(id => machine.activity[id].since).max() else panic("a chain is never empty")
 }
 
+spec fn is_path(state: State, chain: [Id]) -> Bool {
+  every i in 0..chain.size - 1 { state.is_waiting_for(chain[i], chain[i + 1]) }
+}
+
 spec fn is_closed(state: State, chain: [Id]) -> Bool {
-  chain.size > 0
-    and state.is_waiting_for(chain[chain.size - 1], chain[0])
-    and every i in 0..chain.size - 1 { state.is_waiting_for(chain[i], chain[i + 1]) }
+  chain.size > 0 and is_path(state, chain) and state.is_waiting_for(chain[chain.size - 1], chain[0])
+}
+
+spec fn is_led_by(state: State, chain: [Id], lowest: Id) -> Bool {
+  is_closed(state, chain) and chain.has(lowest) and every id in chain { id >= lowest }
+}
+
+// Each waits for only one other, so a closed chain that meets another is all inside it.
+proof fn a_chain_has_no_way_out(state: State, inner: [Id], outer: [Id]) {
+  require is_closed(state, inner), is_closed(state, outer)
+  claim if any id in inner { outer.has(id) } {
+    every id in inner { outer.has(id) }
+  }
+
+  prove every i in 0..inner.size - 1 {
+    if outer.has(inner[i]) { outer.has(inner[i + 1]) }
+  }
+
+  if inner.find_where(id => outer.has(id)) is some(first) {
+    prove every i in first..inner.size { outer.has(inner[i]) }
+    prove outer.has(inner[0])
+    prove every i in 0..inner.size { outer.has(inner[i]) }
+  }
 }
 
 // Nobody in a closed chain moves on the next cycle, and it's still closed after that. So nobody who
@@ -55,4 +131,18 @@ pub proof fn a_closed_chain_never_moves(
   require is_closed(before.state(), chain), follows(before, after, with_beam)
   claim every id in chain { has_stayed(before, after, id) }
   claim is_closed(after.state(), chain)
+}
+
+// So it's still closed, and none of them has moved, however much longer the run goes on.
+pub proof fn a_deadlock_is_for_good(run: Run, cycle: Int, later: Int, chain: [Id]) {
+  require 0 <= cycle <= later, is_closed(run.state(cycle), chain)
+  decreases later - cycle
+  claim is_closed(run.state(later), chain)
+  claim every id in chain { run.worked(later, id) == run.worked(cycle, id) }
+
+  if cycle < later {
+    a_deadlock_is_for_good(run, cycle, later - 1, chain)
+    ideal.next_cycle(run, later - 1)
+    prove every id in chain { not run.moves(later - 1, id) }
+  }
 }

@@ -58,6 +58,15 @@ pub spec fn Run.since(self, cycle: Int, id: Id) -> Int {
   if cycle <= 0 { 0 } else if @moves(cycle - 1, id) { cycle } else { @since(cycle - 1, id) }
 }
 
+// How many of the cycles before this one it spent neither moving nor halted.
+pub spec fn Run.waited(self, cycle: Int, id: Id) -> Int {
+  opaque
+
+  if cycle <= 0 { return 0 }
+  is_blocked = not @moves(cycle - 1, id) and @state(cycle - 1).instruction(id) != :halt
+  @waited(cycle - 1, id) + Int(is_blocked)
+}
+
 // The definitions above, for one cycle.
 pub proof fn next_cycle(run: Run, cycle: Int) {
   require cycle >= 0
@@ -95,5 +104,18 @@ pub proof fn stays_still(run: Run, from: Int, until: Int) {
   if from < until {
     stays_still(run, from, until - 1)
     next_cycle(run, until - 1)
+  }
+}
+
+// A processor works or waits on every cycle until it halts, so its waits needn't be counted.
+pub proof fn waits_are_the_rest(run: Run, cycle: Int, id: Id) {
+  require cycle >= 0
+  decreases cycle
+  claim run.worked(cycle, id) + run.waited(cycle, id)
+    == if run.state(cycle).instruction(id) == :halt { run.since(cycle, id) } else { cycle }
+
+  if cycle > 0 {
+    waits_are_the_rest(run, cycle - 1, id)
+    next_cycle(run, cycle - 1)
   }
 }

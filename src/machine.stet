@@ -152,6 +152,12 @@ pub fn Machine.instruction(self, id: Id) -> Instruction { @slot(id).instruction 
 
 // Returns how many cycles a processor has spent blocked. One that has halted isn't waiting.
 pub fn Machine.waiting_cycles(self, id: Id) -> Int {
+  claim every run: Run {
+    if @is_in(run) { result == run.waited(@cycle, id) }
+  } by {
+    ideal.waits_are_the_rest(run, @cycle, id)
+  }
+
   end = if @instruction(id) == :halt { @activity[id].since } else { @cycle }
   end - @activity[id].worked
 }
