@@ -16,16 +16,37 @@ pub fn rows_per_band(width: Size) -> Size {
 // A late pixel doesn't fit in half a byte.
 type Band = packed(List<u8>) | unpacked(List<Pixel>)
 
+spec fn Band.pixels(self) -> [Pixel] {
+  match self {
+    :packed(bytes) => bytes.map<Pixel>(byte => byte % 16) + bytes.map<Pixel>(byte => byte / 16)
+    :unpacked(pixels) => pixels
+  }
+}
+
 pub type Bands {
   pub readonly ids: List<u32> = [],  // in order; two that are equal have the same pixels
   by_id: List<Band> = [],
   by_fingerprint: Map<u64, u32> = Map(),
+}
+  claim every id in @ids { id < @by_id.size }
+
+pub spec fn Bands.pixels_of(self, id: Int) -> [Pixel] {
+  opaque
+
+  if 0 <= id < @by_id.size { @by_id[id].pixels() } else { [] }
+}
+
+// The pixels that were pushed in this turn.
+pub spec fn Bands.pushed(self, index: Int) -> [Pixel] {
+  if 0 <= index < @ids.size { @pixels_of(@ids[index]) } else { [] }
 }
 
 pub fn Bands.new() -> Bands { Bands {} }
 
 pub fn Bands.push(edit self, pixels: [Pixel]) {
   require pixels.size % 2 == 0
+  claim @ids.size == old @ids.size + 1 and @pushed(old @ids.size) == pixels
+  claim every index in 0..old @ids.size { @pushed(index) == (old self).pushed(index) }
 
   band = pack(pixels)
   if @ids.last() is some(id) and @by_id[id] == band { return @ids.push(id) }
@@ -44,6 +65,9 @@ pub fn Bands.push(edit self, pixels: [Pixel]) {
 
 // Fills the buffer with a band's pixels, from this offset on.
 pub fn Bands.read(self, id: u32, offset: Size, edit buffer: [Pixel]) {
+  claim buffer.size == 0 or offset + buffer.size <= @pixels_of(id).size
+  claim every at in 0..buffer.size { buffer[at] == @pixels_of(id)[offset + at] }
+
   match @by_id[id] {
     :packed(bytes) => unpack(bytes, offset, edit buffer)
     :unpacked(pixels) => buffer.copy_from(pixels[offset..offset + buffer.size])
@@ -52,9 +76,19 @@ pub fn Bands.read(self, id: u32, offset: Size, edit buffer: [Pixel]) {
 
 // A color shares its byte with the one half a band later, so that no vector needs shuffling.
 simd fn pack(pixels: [Pixel]) -> Band {
+  proved require pixels.size % 2 == 0
+  claim result.pixels() == pixels
+
   half = pixels.size / 2
   var bytes = List.filled(half, u8(0)), all_bits: u8 = 0
   for at in 0..half {
+    invariant bytes.size == half
+    invariant if all_bits < late {
+      every k in 0..at {
+        bytes[k] % 16 == pixels[k] and bytes[k] / 16 == pixels[half + k]
+      }
+    }
+
     bytes[at] = pixels[at] | (pixels[half + at] <<% 4)
     all_bits |= pixels[at] | pixels[half + at]
   }
@@ -63,6 +97,16 @@ simd fn pack(pixels: [Pixel]) -> Band {
 }
 
 simd fn unpack(bytes: [u8], offset: Size, edit buffer: [Pixel]) {
+  claim buffer.size == 0 or offset + buffer.size <= 2 * bytes.size
+  claim every at in 0..buffer.size {
+    buffer[at]
+      == if offset + at < bytes.size {
+        bytes[offset + at] % 16
+      } else {
+        bytes[offset + at - bytes.size] / 16
+      }
+  }
+
   (half, end) = (bytes.size, offset + buffer.size)
   early = bytes[min(offset, half)..min(end, half)]
   later = bytes[max(offset, half) - half..max(end, half) - half]
