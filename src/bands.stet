@@ -7,6 +7,9 @@ pub const most_band_pixels = 16_384
 // The answer is even, since a line in color shows two rows.
 pub fn rows_per_band(width: Size) -> Size {
   require width > 0
+  claim result >= 2
+  claim never panics
+  claim terminates
 
   var rows = 2
   while 2 * rows * width <= most_band_pixels { rows *= 2 }

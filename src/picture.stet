@@ -21,6 +21,24 @@ pub data Timing {
 // Every row has the same number of pixels.
 pub data Picture { timing: Timing, width: Size, height: Size, bands: Bands }
 
+// Its colors, with the rows end to end.
+pub spec fn Picture.pixels(self) -> [Pixel] {
+  opaque
+
+  require @width > 0
+  claim result.size == @height * @width
+  claim every at in 0..result.size { result[at] == @pixel(at) }
+
+  range_list(0, @height * @width).map(at => @pixel(at))
+}
+
+pub spec fn Picture.pixel(self, position: Int) -> Pixel {
+  require @width > 0
+
+  band_size = bands.rows_per_band(@width) * @width
+  @bands.pushed(position / band_size).get(position % band_size) else 0
+}
+
 type Setting = lead | pace | blank
 
 pub fn parse(text: Str) -> Picture { Parser.new().finish(text) }
