@@ -3,6 +3,7 @@
 import ./grid { Id }
 import ./machine { Machine, Slots }
 import ./picture { Timing }
+import ./pixel { Pixel, late }
 import ./processor { Processor }
 import ./rules { Processors, State, follows }
 
@@ -67,6 +68,26 @@ pub spec fn Run.waited(self, cycle: Int, id: Id) -> Int {
   @waited(cycle - 1, id) + Int(is_blocked)
 }
 
+// What the beam shows. It has four wires, so the color is the value's low four bits.
+pub spec fn Run.pixel(self, position: Int) -> Pixel {
+  opaque
+
+  state = @state(@due(position))
+  if state.instruction(grid.corner) == :put(:beam) {
+    state.processors[grid.corner].a % 16
+  } else {
+    late
+  }
+}
+
+// The first cycle after the pixel before this one.
+pub spec fn Run.start(self, position: Int) -> Int {
+  if position <= 0 { 0 } else { @due(position - 1) + 1 }
+}
+
+// How many cycles the beam is away for before this pixel.
+pub spec fn Run.gap(self, position: Int) -> Int { @due(position) - @start(position) }
+
 // The definitions above, for one cycle.
 pub proof fn next_cycle(run: Run, cycle: Int) {
   require cycle >= 0
@@ -117,5 +138,57 @@ pub proof fn waits_are_the_rest(run: Run, cycle: Int, id: Id) {
   if cycle > 0 {
     waits_are_the_rest(run, cycle - 1, id)
     next_cycle(run, cycle - 1)
+  }
+}
+
+pub proof fn time_goes_on(run: Run, from: Int, until: Int) {
+  require 0 <= from <= until
+  decreases until
+  claim every id in 0..grid.count {
+    0 <= run.since(from, id) <= from
+      and if run.worked(until, id) == run.worked(from, id) {
+        run.since(until, id) == run.since(from, id)
+      } else {
+        run.worked(until, id) > run.worked(from, id) and run.since(until, id) > from
+      }
+  }
+
+  if until > 0 {
+    time_goes_on(run, min(from, until - 1), until - 1)
+    next_cycle(run, until - 1)
+  }
+}
+
+pub proof fn gaps_are_the_pace_and_blank(run: Run, position: Int) {
+  require position > 0
+  claim run.gap(position)
+    == run.timing.pace - 1 + if position % run.width == 0 { run.timing.blank } else { 0 }
+}
+
+pub proof fn pixels_come_in_order(run: Run, earlier: Int, later: Int) {
+  require 0 <= earlier <= later
+  decreases later
+  claim earlier <= run.start(earlier) <= run.due(earlier)
+  claim run.start(earlier) <= run.start(later) and run.due(earlier) <= run.due(later)
+
+  if later > 0 {
+    pixels_come_in_order(run, min(earlier, later - 1), later - 1)
+    pixels_come_in_order(run, later - 1, later - 1)
+    gaps_are_the_pace_and_blank(run, later)
+  }
+}
+
+pub proof fn the_beam_comes_once(run: Run, position: Int) {
+  require position >= 0
+  claim 0 <= run.start(position) <= run.due(position) and run.has_beam(run.due(position))
+  claim run.is_beam_away(run.start(position), run.due(position))
+
+  pixels_come_in_order(run, position, position)
+  prove every other in 0..position { run.due(other) < run.start(position) } by {
+    pixels_come_in_order(run, other, position - 1)
+  }
+
+  prove every other in position..run.due(position) { run.due(other) >= run.due(position) } by {
+    pixels_come_in_order(run, position, other)
   }
 }

@@ -75,6 +75,11 @@ pub fn Machine.resume(
   activity: [Activity; grid.count],
   cycle: Int,
 ) {
+  claim @slots == old @slots
+    and @processors == processors
+    and @activity == activity
+    and @cycle == cycle
+
   @needing = masks_for(@slots, processors)
   (@processors, @activity, @cycle) = (processors, activity, cycle)
 }
