@@ -90,6 +90,15 @@ pub spec fn State.after(self, with_beam: Bool) -> Processors {
   next
 }
 
+pub proof fn a_sender_moves_with_its_receiver(state: State, with_beam: Bool, id: Id) {
+  require state.can_move(id, with_beam)
+  claim if state.instruction(id) is :calculate(_, :neighbor(side)) {
+    grid.neighbor(id, side) is some(sender)
+      and state.can_move(sender, with_beam)
+      and state.moved(sender).a == state.processors[sender].a
+  }
+}
+
 // A processor does the same whichever others have already had their turn in this cycle.
 pub proof fn order_makes_no_difference(start: State, now: State, with_beam: Bool, id: Id) {
   require now.slots == start.slots, now.processors[id] == start.processors[id]
