@@ -2,11 +2,11 @@
 //
 // Who moves on each cycle depends only on the addresses and on which way the jumps go. So a trace
 // has no waits, sends or addresses, but just the arithmetic and a test for each jump.
-import ./code { Condition, Operation }
+import ./code { Condition, Instruction, Operation }
 import ./grid { Id }
 import ./machine { Machine }
 import ./pixel { Pixel }
-import ./processor
+import ./processor { Processor }
 import ./snapshot { cell_count, register_cell }
 
 // A snapshot's cells, and then every number, so that all operands are read alike.
@@ -53,6 +53,24 @@ pub data Action {
   number: u16 = 0,  // how many more gets there are, or which trace a pixel ends
 }
 
+// Returns the test for the other way that a jump can go.
+pub table opposite(kind: Kind) -> Kind? {
+  :is_zero         => :is_not_zero
+  :is_not_zero     => :is_zero
+  :is_negative     => :is_not_negative
+  :is_not_negative => :is_negative
+  :counts_to_zero  => :counts_on
+  :counts_on       => :counts_to_zero
+  else             => none
+}
+
+pub spec fn Action.is_ending(self) -> Bool { @kind is :draw | :miss }
+
+// It's what one instruction does, before it has been joined or linked to others.
+pub spec fn Action.is_work(self) -> Bool {
+  not @is_ending() and @kind is not :unknown | :gets and @link == 0 and @number == 0
+}
+
 pub const most_actions = 65_535
 
 // Runs the machine through the pixel that's due on this cycle, or gives up if that's too long.
@@ -81,18 +99,25 @@ fn note_cycle(machine: Machine, with_beam: Bool, edit actions: List<Action>) -> 
   ready = machine.ready(with_beam)
   var remaining = ready
   while remaining != 0 {
-    if action_of(machine, grid.pop(edit remaining)) is some(action) { actions.push(action) }
+    id = grid.pop(edit remaining)
+    if action_of(machine.instruction(id), machine.processors[id], id) is some(action) {
+      actions.push(action)
+    }
   }
 
   ready != 0
 }
 
-fn action_of(machine: Machine, id: Id) -> Action? {
+// Returns none if the instruction changes no register and can only go one way, or can never finish.
+pub fn action_of(instruction: Instruction, now: Processor, id: Id) -> Action? {
+  claim never panics
+  claim if result is some(action) { action.is_work() }
+
   a = u8(register_cell(id, :a))
-  match machine.instruction(id) {
+  match instruction {
     :calculate(operation, source) => {
       operand = match source {
-        :neighbor(side) => register_cell(grid.neighbor(id, side) else panic("it's ready"), :a)
+        :neighbor(side) => register_cell(try grid.neighbor(id, side), :a)
         :register(register) => register_cell(id, register)
         :number(number) => cell_count + Int(number)
       }
@@ -100,13 +125,13 @@ fn action_of(machine: Machine, id: Id) -> Action? {
       Action { kind: kind_of(operation), cell: a, operand: u16(operand) }
     }
     :put(:register(to)) => Action { kind: :get, cell: u8(register_cell(id, to)), operand: a }
-    :jump(condition, _) => test_for(condition, id, machine.processors[id])
+    :jump(condition, _) => test_for(condition, id, now)
     :put(:neighbor(_) | :beam) | :halt => none
   }
 }
 
 // Returns a test that passes if the jump goes the way that it's about to.
-fn test_for(condition: Condition, id: Id, now: processor.Processor) -> Action? {
+fn test_for(condition: Condition, id: Id, now: Processor) -> Action? {
   (kind, register): (Kind, code.Register) = match condition {
     :always => return none
     :zero | :not_zero => (if now.a == 0 { :is_zero } else { :is_not_zero }, :a)
