@@ -1,5 +1,6 @@
 // The beam, which sweeps the screen on its own schedule and never waits.
 import ./grid
+import ./ideal { Run }
 import ./machine { Machine }
 import ./picture { Timing }
 import ./pixel { Pixel, late }
@@ -28,8 +29,10 @@ pub fn sweep(edit machine: Machine, timing: Timing, width: Size, height: Size) -
   var frame = Progress { state: Snapshot.of(machine), screen: Screen.new() }
   if height == 0 { return frame.screen }
 
+  run: ProofOnly<Run> = proof_only(Run { slots: machine.slots, timing, width })
+
   // The first pixel has a timing of its own, and so does each row's first if there's a blank.
-  tracer = Tracer.new(row_size: if timing.blank == 0 { width * height } else { width })
+  tracer = Tracer.new(row_size: if timing.blank == 0 { width * height } else { width }, run)
   var beam = Beam { machine, tracer, timing, width }, pixels = Replayer.new(step: 1)
   beam.draw(edit frame, 1)
   if timing.blank == 0 {

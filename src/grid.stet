@@ -75,6 +75,7 @@ pub inline fn without(mask: Mask, id: Id) -> Mask {
 pub inline fn pop(edit mask: Mask) -> Id {
   proved require 0 < mask <= everyone
   claim has(old mask, result) and mask < old mask by bits
+  claim every id in 0..count { id >= result or not has(old mask, id) } by bits
   claim every id in 0..count { has(mask, id) == (id != result and has(old mask, id)) } by bits
 
   lowest = mask.trailing_zeros()

@@ -1,6 +1,7 @@
 // Slow and obvious ways to read, sweep, judge and print a frame, a pixel at a time. The real ones
 // are compared with these.
 import random
+import ./ideal { Run }
 import ./machine { Machine }
 import ./picture { Timing }
 import ./pixel { Pixel }
@@ -54,6 +55,11 @@ fn parse_row(line: Int, symbols: Str) -> List<u8> {
   symbols.bytes.map(byte => {
     if byte == '.' { u8(0) } else { u8(byte.to_digit(16) else fail Mistake { line, message }) }
   })
+}
+
+// Only proofs look at a run, so any will do in a test.
+pub fn any_run() -> ProofOnly<Run> {
+  proof_only(Run { slots: Machine.new(List.filled(36, [])).slots, timing: Timing {}, width: 1 })
 }
 
 pub fn sweep(edit machine: Machine, timing: Timing, width: Size, height: Size) -> Rows {

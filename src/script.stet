@@ -237,7 +237,7 @@ pub proof fn it_does_what_the_machine_does(run: Run, position: Int, memory: Memo
 
 // They're the two ways that one jump can go.
 pub spec fn are_opposite(one: Action, other: Action) -> Bool {
-  opposite(one.kind) == other.kind and one.cell == other.cell
+  opposite(one.kind) is some(kind) and other == Action { ..one, kind }
 }
 
 pub spec fn share(one: [Action], other: [Action], count: Int) -> Bool {

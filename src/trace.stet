@@ -3,10 +3,13 @@
 // Who moves on each cycle depends only on the addresses and on which way the jumps go. So a trace
 // has no waits, sends or addresses, but just the arithmetic and a test for each jump.
 import ./code { Condition, Instruction, Operation }
+import ./forest as forests { Forest }
 import ./grid { Id }
+import ./ideal { Run }
 import ./machine { Machine }
 import ./pixel { Pixel }
 import ./processor { Processor }
+import ./script
 import ./snapshot { cell_count, register_cell }
 
 // A snapshot's cells, and then every number, so that all operands are read alike.
@@ -16,6 +19,8 @@ type Cell = u8 where it < cell_count
 type Operand = u16 where it < memory_size
 
 pub fn new_memory() -> Memory {
+  claim script.has_numbers(result)
+
   var memory: Memory = [0; memory_size]
   for number in 0..256 { memory[cell_count + number] = u8(number) }
   memory
@@ -74,37 +79,99 @@ pub spec fn Action.is_work(self) -> Bool {
 pub const most_actions = 65_535
 
 // Runs the machine through the pixel that's due on this cycle, or gives up if that's too long.
-pub fn record(edit machine: Machine, due: Int) -> List<Action>? {
+pub fn record(
+  edit machine: Machine,
+  due: Int,
+  run: ProofOnly<Run>,
+  position: ProofOnly<Int>,
+) -> List<Action>? {
+  spec first = run.start(position)
+  proved require position >= 0
+    and machine.is_in(run)
+    and machine.cycle == first
+    and due == run.due(position)
+  claim machine.is_in(run)
+  claim if result is some(recorded) {
+    machine.cycle == due + 1 and forests.spells(recorded, script.of(run, position))
+  }
+
+  proof ideal.the_beam_comes_once(run, position)
   var actions = List<Action>()
   while machine.cycle < due {
+    invariant machine.is_in(run) and first <= machine.cycle <= due
+    invariant actions == script.so_far(run, first, machine.cycle, 0)
+
     if actions.size + 2 * grid.count >= most_actions { return none }
-    is_busy = note_cycle(machine, with_beam: false, edit actions)
+    is_busy = note_cycle(machine, with_beam: false, edit actions, run, proof_only(first))
+    proof if not is_busy {
+      script.idle_cycles_add_nothing(run, first, machine.cycle, due)
+    }
+
     machine.run_until(if is_busy { machine.cycle + 1 } else { due })
   }
 
-  _ = note_cycle(machine, with_beam: true, edit actions)
+  _ = note_cycle(machine, with_beam: true, edit actions, run, proof_only(first))
   actions.push(Action { kind: if machine.meet_beam() is none { :miss } else { :draw } })
+  prove actions == script.of(run, position)
+  join_gets(edit actions)
+  actions
+}
+
+fn join_gets(edit actions: [Action]) {
+  proved require actions.size > 0 and every action in actions {
+    action.kind != :gets and action.link == 0 and action.number == 0
+  }
+
+  claim forests.spells(actions, old actions)
+
   for at in reverse 0..actions.size - 1 {
+    invariant every k in 0..at { actions[k] == (old actions)[k] }
+    invariant every k in at..actions.size {
+      forests.bare(actions[k]) == (old actions)[k]
+        and actions[k].link == 0
+        and forests.is_counted(actions, k)
+    }
+
     if actions[at].kind == :get and actions[at + 1].kind is :get | :gets {
       actions[at].kind = :gets
       actions[at].number = actions[at + 1].number + 1
     }
   }
-
-  actions
 }
 
 // Adds the actions of the next cycle, and returns whether anybody will move on it.
-fn note_cycle(machine: Machine, with_beam: Bool, edit actions: List<Action>) -> Bool {
+fn note_cycle(
+  machine: Machine,
+  with_beam: Bool,
+  edit actions: List<Action>,
+  run: ProofOnly<Run>,
+  first: ProofOnly<Int>,
+) -> Bool {
+  spec cycle = machine.cycle
+  proved require machine.is_in(run) and with_beam == run.has_beam(cycle)
+  proved require first <= cycle and actions == script.so_far(run, first, cycle, 0)
+  claim actions == script.so_far(run, first, cycle + 1, 0)
+  claim result == any id in 0..grid.count { run.moves(cycle, id) }
+
   ready = machine.ready(with_beam)
   var remaining = ready
+  spec var turn = 0
   while remaining != 0 {
+    invariant 0 <= turn <= grid.count and actions == script.so_far(run, first, cycle, turn)
+    invariant every id in 0..grid.count {
+      grid.has(remaining, id) == (id >= turn and run.moves(cycle, id))
+    }
+
     id = grid.pop(edit remaining)
+    proof script.idle_turns_add_nothing(run, first, cycle, turn, id)
     if action_of(machine.instruction(id), machine.processors[id], id) is some(action) {
       actions.push(action)
     }
+
+    spec turn = id + 1
   }
 
+  proof script.idle_turns_add_nothing(run, first, cycle, turn, grid.count)
   ready != 0
 }
 
@@ -165,11 +232,35 @@ pub fn play(
   edit memory: Memory,
   edit pixels: [Pixel],
   edit taken: [u16],
+  forest: ProofOnly<Forest>,
+  position: ProofOnly<Int>,
 ) -> Size {
+  spec run = forest.run
   require pixels.size > 0, taken.size == pixels.size
+  proved require forest.explains(actions) and forest.is_playing(position, memory, start, memory)
+  proved require every later in position + 1..position + pixels.size {
+    run.gap(later) == run.timing.pace - 1
+  }
+
+  claim result <= pixels.size and script.has_numbers(memory)
+  claim every k in 0..result {
+    pixels[k] == run.pixel(position + k) and forest.takes(position + k, taken[k])
+  }
+
+  claim if result == pixels.size {
+    script.is_loaded(memory, run.processors(run.start(position + result)))
+  }
 
   var at: Size = start, done: Size = 0
+  spec var first = memory
   loop {
+    invariant done < pixels.size and script.has_numbers(memory)
+    invariant forest.is_playing(position + done, first, at, memory)
+    invariant every k in 0..done {
+      pixels[k] == run.pixel(position + k) and forest.takes(position + k, taken[k])
+    }
+
+    proof forests.one_action_played(forest, actions, position + done, first, at, memory)
     action = actions[at]
     at += 1
     value = memory[action.operand]
@@ -178,7 +269,17 @@ pub fn play(
       :get => cell = value
       :gets => {
         cell = value
-        for more in actions[at..at + action.number] { memory[more.cell] = memory[more.operand] }
+        for k, more in actions[at..at + action.number] {
+          invariant script.has_numbers(memory)
+            and forest.is_playing(position + done, first, at + k, memory)
+          invariant k == action.number
+            or (actions[at + k].kind is :get | :gets
+              and actions[at + k].number == action.number - k - 1)
+
+          proof forests.one_action_played(forest, actions, position + done, first, at + k, memory)
+          memory[more.cell] = memory[more.operand]
+        }
+
         at += action.number
       }
       :add => cell = Operation.add.apply(cell, value)
@@ -210,6 +311,7 @@ pub fn play(
         done += 1
         if done == pixels.size { return done }
         at = action.link
+        spec first = memory
       }
       :unknown => return done
     }

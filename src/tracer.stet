@@ -2,10 +2,14 @@
 //
 // A pose is everybody's address between two pixels. The traces that begin at one pose form a tree,
 // which forks where a jump has gone both ways.
+import ./echo
+import ./forest as forests { Forest, Place }
 import ./grid
+import ./ideal { Run }
 import ./machine { Machine }
 import ./pixel { Pixel }
 import ./replay { Progress }
+import ./script
 import ./snapshot { Cells, Snapshot, Tally, address_cell, cell_count }
 import ./trace as traces { Action, Memory, most_actions }
 
@@ -44,9 +48,15 @@ pub type Tracer {
   pose: u16? = none,  // the one that the memory is in
   pixels: [Pixel; batch_size] = [0; batch_size],
   taken: [u16; batch_size] = [0; batch_size],  // each of those pixels' traces
+  forest: ProofOnly<Forest>,
 }
 
-pub fn Tracer.new(row_size: Size) -> Tracer { Tracer { row_size } }
+pub fn Tracer.new(row_size: Size, run: ProofOnly<Run>) -> Tracer {
+  Tracer {
+    row_size,
+    forest: proof_only(Forest { run, places: [Place { position: 0, depth: 0 }], samples: [] }),
+  }
+}
 
 // Takes the frame on to the pixel `end`, or to the first that has no trace.
 pub fn Tracer.follow(edit self, edit frame: Progress, end: Size) {
@@ -84,6 +94,8 @@ fn Tracer.play(edit self, cells: Cells, first_pose: u16, first_column: Size, cou
       edit @memory,
       edit @pixels[done..end],
       edit @taken[done..end],
+      @forest,
+      proof_only(done),
     )
     if done < end { return done }
     (pose, column) = (@traces[@taken[done - 1]].end, 0)
@@ -122,7 +134,8 @@ fn Tracer.add_up(edit self, count: Size, edit total: Tally) {
 // for it, it forgets them all, and returns how many pixels to draw without traces.
 pub fn Tracer.learn(edit self, edit machine: Machine, frame: Progress, due: Int) -> Size {
   frame.state.restore(edit machine)
-  actions = traces.record(edit machine, due) else return @forget()
+  actions = traces.record(edit machine, due, proof_only(@forest.run), proof_only(frame.screen.size))
+    else return @forget()
   if @actions.size + actions.size > most_actions
       or @poses.size + @traces.size > most_traces_and_poses {
     return @forget()
@@ -171,7 +184,7 @@ fn Tracer.graft(edit self, pose: u16, is_after_blank: Bool, actions: [Action]) {
 
 fn Tracer.forget(edit self) -> Size {
   rest = max(pixels_per_trace * (@traces.size + 1) - @played, 1)
-  self = Tracer.new(@row_size)
+  self = Tracer.new(@row_size, proof_only(@forest.run))
   rest
 }
 
