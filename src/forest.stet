@@ -210,3 +210,78 @@ pub proof fn one_action_played(
     prove script.outcome(actions[at], memory) == script.outcome(own, memory)
   }
 }
+
+pub spec fn Forest.is_ending(self, at: Int) -> Bool {
+  0 < at < @places.size and @places[at].depth == script.of(@run, @places[at].position).size - 1
+}
+
+// A test may link to its fork, and an ending to the tree for the next pixel in the row.
+pub spec fn Forest.may_link(self, from: Int, to: Int) -> Bool {
+  0 < from < @places.size
+    and 0 < to < @places.size
+    and if @is_ending(from) {
+      is_root(@run, @places[to], @run.start(@places[from].position + 1), @run.timing.pace - 1)
+    } else {
+      is_fork(@run, @places[from], @places[to])
+    }
+}
+
+pub proof fn a_link_is_added(
+  forest: Forest,
+  before: [Action],
+  after: [Action],
+  from: Int,
+  to: u16,
+) {
+  require forest.explains(before), forest.may_link(from, to)
+  require after == before.with_item_at(from, Action { ..before[from], link: to })
+  claim forest.explains(after)
+
+  prove every at in 1..after.size { forest.is_node(after, at) } by {
+    prove forest.is_node(before, at)
+  }
+}
+
+// With a pixel's script added, but for the first actions, which its tree already has.
+pub spec fn Forest.with_trace(self, position: Int, shared: Int) -> Forest {
+  opaque
+
+  require 0 <= shared <= script.of(@run, position).size
+  claim result.run == @run and result.samples == @samples + [position]
+  claim result.places.size == @places.size + script.of(@run, position).size - shared
+  claim every at in 0..result.places.size {
+    result.places[at]
+      == if at < @places.size {
+        @places[at]
+      } else {
+        Place { position, depth: at - @places.size + shared }
+      }
+  }
+
+  added = range_list(shared, script.of(@run, position).size).map(depth => Place { position, depth })
+  Forest { run: @run, places: @places + added, samples: @samples + [position] }
+}
+
+pub proof fn a_trace_is_added(
+  forest: Forest,
+  before: [Action],
+  after: [Action],
+  recorded: [Action],
+  position: Int,
+  shared: Int,
+) {
+  require forest.explains(before), position >= 0, spells(recorded, script.of(forest.run, position))
+  require 0 <= shared < recorded.size, recorded[recorded.size - 1].number == forest.samples.size
+  require after == before + recorded[shared..]
+  claim forest.with_trace(position, shared).explains(after)
+
+  grown = forest.with_trace(position, shared)
+  prove every at in 1..before.size { grown.is_node(after, at) } by {
+    prove forest.is_node(before, at)
+  }
+
+  prove every at in before.size..after.size { grown.is_node(after, at) } by {
+    prove after[at] == recorded[at - before.size + shared]
+    prove is_counted(recorded, at - before.size + shared)
+  }
+}

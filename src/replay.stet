@@ -5,12 +5,20 @@
 // added at one go.
 import masks
 import ./grid { Mask }
+import ./ideal { Run }
 import ./pixel { lanes }
 import ./screen { Screen }
 import ./snapshot { Cells, Snapshot, Tally, cell_count }
 
 // How far a frame has got.
 pub data Progress { state: Snapshot, screen: Screen }
+
+// Its pixels, its processors and its counts are all the ideal machine's.
+pub spec fn Progress.is_in(self, run: Run) -> Bool {
+  @state.is_in(run)
+    and @state.tally.cycles == run.start(@screen.size)
+    and every position in 0..@screen.size { @screen.pixels[position] == run.pixel(position) }
+}
 
 // Legs get longer as they pile up, so that programs which never repeat pay little for them.
 const shortest_leg = 64

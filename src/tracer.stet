@@ -2,7 +2,7 @@
 //
 // A pose is everybody's address between two pixels. The traces that begin at one pose form a tree,
 // which forks where a jump has gone both ways.
-import ./echo
+import ./batch { Trace }
 import ./forest as forests { Forest, Place }
 import ./grid
 import ./ideal { Run }
@@ -10,7 +10,7 @@ import ./machine { Machine }
 import ./pixel { Pixel }
 import ./replay { Progress }
 import ./script
-import ./snapshot { Cells, Snapshot, Tally, address_cell, cell_count }
+import ./snapshot { Cells, Snapshot, address_cell, cell_count }
 import ./trace as traces { Action, Memory, most_actions }
 
 const most_traces_and_poses = 4096
@@ -28,13 +28,6 @@ data Pose {
   addresses: Addresses,
   roots: [u16; 2] = [unknown; 2],  // its trees for a pixel within a row, and for one after a blank
   unlinked: List<u16> = [],        // the last actions of traces that lead here, until it has a tree
-}
-
-data Trace {
-  end: u16,        // the pose that it leads to
-  uses: Size = 0,  // in the batch that's being added up
-  last_start: Int = 0,
-  tally: Tally,
 }
 
 pub type Tracer {
@@ -75,7 +68,13 @@ pub fn Tracer.follow(edit self, edit frame: Progress, end: Size) {
 
     frame.state.cells.copy_from(@memory[..cell_count])
     frame.screen.extend(@pixels[..count])
-    @add_up(count, edit frame.state.tally)
+    batch.add_up(
+      edit frame.state.tally,
+      edit @traces,
+      edit @taken[..count],
+      proof_only(@forest.run),
+      proof_only(frame.screen.size - count),
+    )
     @played += count
     if count < wanted { return }
   }
@@ -104,30 +103,6 @@ fn Tracer.play(edit self, cells: Cells, first_pose: u16, first_column: Size, cou
   for id, address in @poses[pose].addresses { @memory[address_cell(id)] = address }
   @pose = pose
   count
-}
-
-// A trace's work is added once for the whole batch, however often it was taken.
-fn Tracer.add_up(edit self, count: Size, edit total: Tally) {
-  var distinct = 0, cycle = total.cycles
-  for index in 0..count {
-    number = @taken[index]
-    edit used = @traces[number]
-    if used.uses == 0 {
-      @taken[distinct] = number
-      distinct += 1
-    }
-
-    used.uses += 1
-    used.last_start = cycle
-    cycle += used.tally.cycles
-  }
-
-  total.cycles = cycle
-  for number in @taken[..distinct] {
-    edit used = @traces[number]
-    total.add_work(used.tally, used.uses, used.last_start)
-    used.uses = 0
-  }
 }
 
 // Learns the trace of the next pixel, which is due on this cycle, and returns 0. If there's no room
