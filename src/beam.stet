@@ -33,7 +33,7 @@ pub fn sweep(edit machine: Machine, timing: Timing, width: Size, height: Size) -
 
   // The first pixel has a timing of its own, and so does each row's first if there's a blank.
   tracer = Tracer.new(row_size: if timing.blank == 0 { width * height } else { width }, run)
-  var beam = Beam { machine, tracer, timing, width }, pixels = Replayer.new(step: 1)
+  var beam = Beam { machine, tracer, timing, width, run }, pixels = Replayer.new(step: 1)
   beam.draw(edit frame, 1)
   if timing.blank == 0 {
     pixels.cover(edit frame, width * height, (edit same, count) => beam.draw(edit same, count))
@@ -54,6 +54,7 @@ type Beam {
   tracer: Tracer,
   timing: Timing,
   width: Size,
+  run: ProofOnly<Run>,
   untraced: Size = 1,  // how many more pixels to draw a cycle at a time
 }
 
@@ -77,9 +78,9 @@ fn Beam.draw(edit self, edit frame: Progress, count: Size) {
     if slow > 0 { @draw_by_cycles(edit frame, slow) }
     @untraced -= slow
 
-    @tracer.follow(edit frame, end)
+    @tracer.follow(edit frame, end, @run)
     if frame.screen.size == end { return }
-    @untraced = @tracer.learn(edit @machine, frame, @due(frame.screen.size))
+    @untraced = @tracer.learn(edit @machine, frame, @due(frame.screen.size), @run)
   }
 }
 

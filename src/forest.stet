@@ -226,6 +226,12 @@ pub spec fn Forest.may_link(self, from: Int, to: Int) -> Bool {
     }
 }
 
+// The rest of a new trace, from this place, belongs after that test. Or the tree is empty.
+pub spec fn Forest.is_way_out(self, root: Int, test: Int, rest: Place) -> Bool {
+  if root == 0 { return test == 0 and rest.depth == 0 }
+  0 < test < @places.size and not @is_ending(test) and is_fork(@run, @places[test], rest)
+}
+
 pub proof fn a_link_is_added(
   forest: Forest,
   before: [Action],

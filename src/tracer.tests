@@ -7,9 +7,9 @@ fn Tracer.draw(edit self, programs: Str, end: Size) -> Size {
   var scratch = Machine.new(assembler.assemble(programs))
   var frame = Progress { state: Snapshot {}, screen: Screen.new() }
   loop {
-    @follow(edit frame, end)
+    @follow(edit frame, end, any_run())
     if frame.screen.size == end { return 0 }
-    rest = @learn(edit scratch, frame, due: 4 * frame.screen.size + 3)
+    rest = @learn(edit scratch, frame, due: 4 * frame.screen.size + 3, any_run())
     if rest > 0 { return rest }
   }
 }
