@@ -1,10 +1,12 @@
 // The beam, which sweeps the screen on its own schedule and never waits.
+import ./echo { is_regular }
 import ./grid
 import ./ideal { Run }
 import ./machine { Machine }
 import ./picture { Timing }
 import ./pixel { Pixel, late }
-import ./replay { Progress, Replayer }
+import ./remainders
+import ./replay { Painter, Progress, Replayer }
 import ./screen { Screen }
 import ./snapshot { Snapshot }
 import ./tracer { Tracer }
@@ -14,39 +16,118 @@ const wide_row = 256
 
 // Returns the cycle on which the beam needs a pixel.
 pub fn due_cycle(timing: Timing, width: Size, column: Size, row: Size) -> Int {
+  claim every run: Run {
+    if run.timing == timing and run.width == width and column < width {
+      result == run.due(row * width + column)
+    }
+  } by {
+    if column < width { remainders.splits(row, column, width) }
+  }
+
   timing.lead + row * (width * timing.pace + timing.blank) + column * timing.pace
 }
 
 // Runs a new machine for one frame, which ends with the last pixel's cycle.
 pub fn sweep(edit machine: Machine, timing: Timing, width: Size, height: Size) -> Screen {
+  spec ideal_run = Run { slots: old machine.slots, timing, width }
   require machine.cycle == 0, width > 0
-  tested claim result.size == height * width
-  tested claim if height > 0 {
+  proved require machine.is_in(ideal_run)
+  claim result.size == height * width
+  claim if height > 0 {
     machine.cycle
       == timing.lead + (height * width - 1) * timing.pace + (height - 1) * timing.blank + 1
   }
 
+  // However they were drawn, the pixels are those that the beam finds on their cycles, and the
+  // registers and counts are left as if every processor had been looked at on every cycle.
+  claim every position in 0..result.size { result.pixels[position] == ideal_run.pixel(position) }
+  claim machine.is_in(ideal_run) and machine.cycle == ideal_run.start(height * width)
+
+  run: ProofOnly<Run> = proof_only(ideal_run)
   var frame = Progress { state: Snapshot.of(machine), screen: Screen.new() }
   if height == 0 { return frame.screen }
 
-  run: ProofOnly<Run> = proof_only(Run { slots: machine.slots, timing, width })
-
   // The first pixel has a timing of its own, and so does each row's first if there's a blank.
   tracer = Tracer.new(row_size: if timing.blank == 0 { width * height } else { width }, run)
-  var beam = Beam { machine, tracer, timing, width, run }, pixels = Replayer.new(step: 1)
-  beam.draw(edit frame, 1)
+  var beam = Beam { machine, tracer, timing, width }, pixels = Replayer.new(step: 1)
+  beam.draw(edit frame, 1, run)
   if timing.blank == 0 {
-    pixels.cover(edit frame, width * height, (edit same, count) => beam.draw(edit same, count))
+    proof pixels_are_regular(run, 0, width * height)
+    pixels.cover(edit frame, width * height, edit beam, run)
   } else {
-    beam.finish_row(edit frame, edit pixels)
-    var rows = Replayer.new(step: width)
-    rows.cover(edit frame, width * height, (edit same, count) => {
-      beam.draw_rows(edit same, count, edit pixels)
-    })
+    var rows = Rows { beam, pixels }, replayer = Replayer.new(step: width)
+    rows.finish(edit frame, run)
+    proof remainders.splits(height, 0, width)
+    replayer.cover(edit frame, width * height, edit rows, run)
   }
 
   frame.state.restore(edit machine)
+  proof remainders.splits(height - 1, width - 1, width)
   frame.screen
+}
+
+// So are all but the first of a row, or of a frame that has no blanks.
+proof fn pixels_are_regular(run: Run, first: Int, end: Int) {
+  require 0 <= first < end,
+    run.timing.blank == 0 or (first % run.width == 0 and end <= first + run.width)
+  claim is_regular(run, 1, first + 1, end)
+
+  prove every position in first + 1..end { run.gap(position) == run.timing.pace - 1 } by {
+    ideal.gaps_are_the_pace_and_blank(run, position)
+    if run.timing.blank != 0 {
+      remainders.whole_rounds_change_nothing(first, position - first, run.width)
+      remainders.remainder_near_zero(position - first, run.width)
+    }
+  }
+}
+
+// Draws whole rows, and replays what repeats inside the wide ones.
+type Rows { beam: Beam, pixels: Replayer }
+
+spec fn Rows.is_for(self, run: Run) -> Bool {
+  @beam.is_for(run) and @pixels.is_for(run) and @pixels.step == 1
+}
+
+Rows is Painter {
+  spec fn can_paint(self, run: Run, step: Size) -> Bool { @is_for(run) and step == run.width }
+
+  fn paint(
+    edit self,
+    edit frame: Progress,
+    count: Size,
+    run: ProofOnly<Run>,
+    _step: ProofOnly<Size>,
+  ) {
+    if @beam.width < wide_row { return @beam.draw(edit frame, count, run) }
+
+    proof echo.regular_pixels_are_whole_steps(
+      run,
+      run.width,
+      frame.screen.size,
+      frame.screen.size + count,
+    )
+    for row in 0..count / @beam.width {
+      invariant @is_for(run) and frame.is_in(run) and frame.screen.size % run.width == 0
+      invariant frame.screen.size == old frame.screen.size + row * run.width
+
+      proof remainders.whole_rounds_change_nothing(frame.screen.size, run.width, run.width)
+      @beam.draw(edit frame, 1, run)
+      @finish(edit frame, run)
+    }
+  }
+}
+
+// Draws the rest of a row that has its first pixel.
+fn Rows.finish(edit self, edit frame: Progress, run: ProofOnly<Run>) {
+  proved require @is_for(run) and frame.is_in(run)
+  proved require frame.screen.size > 0 and (frame.screen.size - 1) % run.width == 0
+  claim @is_for(run)
+    and frame.is_in(run)
+    and frame.screen.size == old frame.screen.size + run.width - 1
+
+  end = frame.screen.size + @beam.width - 1
+  proof pixels_are_regular(run, frame.screen.size - 1, end)
+  @pixels.cover(edit frame, end, edit @beam, run)
 }
 
 type Beam {
@@ -54,52 +135,74 @@ type Beam {
   tracer: Tracer,
   timing: Timing,
   width: Size,
-  run: ProofOnly<Run>,
   untraced: Size = 1,  // how many more pixels to draw a cycle at a time
 }
 
-fn Beam.draw_rows(edit self, edit frame: Progress, count: Size, edit pixels: Replayer) {
-  if @width < wide_row { return @draw(edit frame, count) }
-  for _ in 0..count / @width {
-    @draw(edit frame, 1)
-    @finish_row(edit frame, edit pixels)
+spec fn Beam.is_for(self, run: Run) -> Bool {
+  @machine.slots == run.slots
+    and @timing == run.timing
+    and @width == run.width
+    and @tracer.is_for(run)
+}
+
+Beam is Painter {
+  spec fn can_paint(self, run: Run, _step: Size) -> Bool { @is_for(run) }
+
+  fn paint(
+    edit self,
+    edit frame: Progress,
+    count: Size,
+    run: ProofOnly<Run>,
+    _step: ProofOnly<Size>,
+  ) {
+    @draw(edit frame, count, run)
   }
 }
 
-fn Beam.finish_row(edit self, edit frame: Progress, edit pixels: Replayer) {
-  end = frame.screen.size + @width - 1
-  pixels.cover(edit frame, end, (edit same, count) => @draw(edit same, count))
-}
+fn Beam.draw(edit self, edit frame: Progress, count: Size, run: ProofOnly<Run>) {
+  proved require @is_for(run) and frame.is_in(run)
 
-fn Beam.draw(edit self, edit frame: Progress, count: Size) {
+  // No trace has the first pixel's timing.
+  proved require frame.screen.size > 0 or (@untraced > 0 and count > 0)
+  claim @is_for(run) and frame.is_in(run) and frame.screen.size == old frame.screen.size + count
+
   end = frame.screen.size + count
   loop {
+    invariant @is_for(run) and frame.is_in(run) and frame.screen.size <= end
+    invariant frame.screen.size > 0 or (@untraced > 0 and end > 0)
+
     slow = min(@untraced, end - frame.screen.size)
-    if slow > 0 { @draw_by_cycles(edit frame, slow) }
+    if slow > 0 { @draw_by_cycles(edit frame, slow, run) }
     @untraced -= slow
 
-    @tracer.follow(edit frame, end, @run)
+    @tracer.follow(edit frame, end, run)
     if frame.screen.size == end { return }
-    @untraced = @tracer.learn(edit @machine, frame, @due(frame.screen.size), @run)
+    @untraced = @tracer.learn(edit @machine, frame, @due(frame.screen.size), run)
   }
 }
 
 fn Beam.due(self, position: Size) -> Int {
+  claim every run: Run {
+    if run.timing == @timing and run.width == @width { result == run.due(position) }
+  }
+
   due_cycle(@timing, @width, position % @width, position / @width)
 }
 
-fn Beam.draw_by_cycles(edit self, edit frame: Progress, count: Size) {
+fn Beam.draw_by_cycles(edit self, edit frame: Progress, count: Size, run: ProofOnly<Run>) {
   require count > 0
-  claim frame.screen.size == old frame.screen.size + count
-  claim frame.state.tally.cycles == @due(frame.screen.size - 1) + 1
+  proved require @is_for(run) and frame.is_in(run)
+  claim @is_for(run) and frame.is_in(run) and frame.screen.size == old frame.screen.size + count
 
   frame.state.restore(edit @machine)
   for position in frame.screen.size..frame.screen.size + count {
-    @machine.run_until(@due(position))
+    invariant @machine.is_in(run)
+      and @machine.cycle == run.start(position)
+      and frame.screen.size == position
+    invariant every at in 0..position { frame.screen.pixels[at] == run.pixel(at) }
 
-    // The beam is on time for every pixel, whatever the programs have done.
-    prove @machine.cycle
-      == @timing.lead + position * @timing.pace + position / @width * @timing.blank
+    proof ideal.the_beam_comes_once(run, position)
+    @machine.run_until(@due(position))
     frame.screen.extend([take_pixel(edit @machine)])
   }
 
@@ -109,6 +212,10 @@ fn Beam.draw_by_cycles(edit self, edit frame: Progress, count: Size) {
 // The beam has four wires, so the color is the value's low four bits.
 fn take_pixel(edit machine: Machine) -> Pixel {
   claim machine.cycle == old machine.cycle + 1
+  claim every run: Run {
+    if (old machine).is_in(run) and run.has_beam(old machine.cycle) { machine.is_in(run) }
+  }
+
   claim (result == late) == ((old machine).instruction(grid.corner) != :put(:beam))
   claim if result != late { result == (old machine).processors[grid.corner].a % 16 }
 

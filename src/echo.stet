@@ -289,3 +289,9 @@ pub proof fn laps_echo(
     }
   }
 }
+
+pub proof fn regular_pixels_are_whole_steps(run: Run, step: Int, from: Int, until: Int) {
+  require is_regular(run, step, from, until)
+  claim step > 0 and 0 < from <= until and (until - from) % step == 0
+  claim from == until or from + step <= until
+}

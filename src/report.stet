@@ -21,6 +21,8 @@ pub type Report {
 }
 
 pub fn run(programs: Programs, take target: Picture) -> Report {
+  require target.width > 0
+
   var machine = Machine.new(programs)
   screen = beam.sweep(edit machine, target.timing, target.width, target.height)
   score = judge.score(screen, target)
