@@ -1,8 +1,10 @@
 // The ideal machine, which looks at every processor on every cycle, and takes no shortcuts. It's
 // never run: the claims about a frame say that the real one gives its answers.
+import ./assembler { Programs }
+import ./code
 import ./grid { Id }
 import ./machine { Machine, Slots }
-import ./picture { Timing }
+import ./picture { Picture, Timing }
 import ./pixel { Pixel, late }
 import ./processor { Processor }
 import ./rules { Processors, State, follows }
@@ -11,6 +13,13 @@ pub type Width = Size where it > 0
 
 // Some programs, started at cycle 0 under a beam. A position counts pixels from the top left.
 pub spec data Run { slots: Slots, timing: Timing, width: Width }
+
+// It runs these programs, under this picture's beam.
+pub spec fn Run.is_of(self, programs: Programs, target: Picture) -> Bool {
+  @timing == target.timing and @width == target.width and every id in 0..grid.count {
+    every address in 0..code.capacity { @slots[id][address].is_at(programs[id], address) }
+  }
+}
 
 // The cycle on which the beam comes to a pixel. The programs have no say in it.
 pub spec fn Run.due(self, position: Int) -> Int {
@@ -78,6 +87,10 @@ pub spec fn Run.pixel(self, position: Int) -> Pixel {
   } else {
     late
   }
+}
+
+pub spec fn Run.picture(self, size: Int) -> [Pixel] {
+  range_list(0, size).map(position => @pixel(position))
 }
 
 // The first cycle after the pixel before this one.

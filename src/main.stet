@@ -66,6 +66,13 @@ fn run(options: Options) -> report.Report {
 }
 
 fn main() -> u8 {
+  // The picture alone decides between 0 and 1. The only other way to exit with 0 is by --help.
+  claim every report.run(_, _) returned outcome {
+    result == 3 or result == if outcome.is_match { 0 } else { 1 }
+  }
+
+  claim cli.read failed _ or result == 2 or report.run returned _
+
   options = cli.read<Options>("brigade") catch e { return cli.report(e) }
   outcome = run(options) catch e {
     return io.report(2, "brigade: {system.unquoted_line(e.message)}")

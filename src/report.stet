@@ -4,9 +4,11 @@ import ./beam
 import ./deadlock
 import ./display { Style }
 import ./grid { Id }
+import ./ideal { Run }
 import ./judge { Miss, Score }
 import ./machine { Machine }
 import ./picture { Picture }
+import ./pixel { late }
 import ./screen { Screen }
 import ./window { Window }
 
@@ -18,22 +20,58 @@ pub type Report {
   screen: Screen,
   target: Picture,
   findings: Text,  // all that goes below the pictures
+  pub readonly model: ProofOnly<Run>,
 }
 
 pub fn run(programs: Programs, take target: Picture) -> Report {
+  spec size = (old target).height * (old target).width
   require target.width > 0
+  claim result.model.is_of(programs, target) and result.screen.size == size
+  claim every position in 0..size {
+    result.screen.pixels[position] == result.model.pixel(position)
+  }
+
+  claim result.target.width == target.width and result.target.pixels() == target.pixels()
+
+  // Programs pass just if the ideal machine has every pixel on time, and in the target's color.
+  claim result.is_match == every position in 0..size {
+    result.model.pixel(position) != late and result.model.pixel(position) == target.pixel(position)
+  }
 
   var machine = Machine.new(programs)
+  model: ProofOnly<Run> =
+    proof_only(Run { slots: machine.slots, timing: target.timing, width: target.width })
   screen = beam.sweep(edit machine, target.timing, target.width, target.height)
   score = judge.score(screen, target)
+  prove every position in 0..size {
+    screen.pixels[position] == model.pixel(position)
+      and target.pixels()[position] == target.pixel(position)
+  }
+
+  prove screen.pixels == model.picture(size)
+  findings = word_findings(programs, target, score, machine, model)
+  Report { is_match: score.is_match(), screen, target, findings, model }
+}
+
+// The wording is only tested, but what it's given is the ideal machine's score and last state.
+fn word_findings(
+  programs: Programs,
+  target: Picture,
+  score: Score,
+  machine: Machine,
+  model: ProofOnly<Run>,
+) -> Text {
+  spec size = target.height * target.width
+  proved require model.is_of(programs, target) and score.is_of(model.picture(size), target)
+  proved require machine.is_in(model) and machine.cycle == model.start(size)
+
   sections = [
     summary(score, target),
     waiting_table(machine, programs),
     deadlocks(machine),
     stranded(machine, programs),
   ]
-  findings = sections.filter(section => not section.is_empty()).join("\n")
-  Report { is_match: score.is_match(), screen, target, findings }
+  sections.filter(section => not section.is_empty()).join("\n")
 }
 
 // A target that differs goes beside the result, unless that would wrap on an ordinary terminal.
