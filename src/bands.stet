@@ -85,7 +85,6 @@ simd fn pack(pixels: [Pixel]) -> Band {
   half = pixels.size / 2
   var bytes = List.filled(half, u8(0)), all_bits: u8 = 0
   for at in 0..half {
-    invariant bytes.size == half
     invariant if all_bits < late {
       every k in 0..at {
         bytes[k] % 16 == pixels[k] and bytes[k] / 16 == pixels[half + k]

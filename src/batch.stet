@@ -39,22 +39,17 @@ pub fn add_up(
   claim total.is_total(run) and total.cycles == run.start(position + taken.size)
   claim are_the_same(traces, old traces) and every trace in traces { trace.uses == 0 }
 
-  prove every id in 0..grid.count { is_accounted(total, traces, run, total.cycles, id) } by {
-    nothing_is_owed(traces, id)
-    ideal.time_goes_on(run, total.cycles, total.cycles)
-  }
-
   var distinct = 0, cycle = total.cycles
   for index in 0..taken.size {
     invariant 0 <= distinct <= index and every k in index..taken.size { taken[k] == (old taken)[k] }
-    invariant are_the_same(traces, old traces) and lists_the_used(taken, 0, distinct, traces)
     invariant cycle == run.start(position + index)
+
+    // The front of `taken`, which has been read, is reused to list the traces that came up.
+    invariant are_the_same(traces, old traces) and lists_the_used(taken, 0, distinct, traces)
     invariant every id in 0..grid.count { is_accounted(total, traces, run, cycle, id) }
 
     spec before = traces
-    spec listed = taken
     number = taken[index]
-    prove traces[number].is_work_of(run, position + index)
     edit used = traces[number]
     if used.uses == 0 {
       taken[distinct] = number
@@ -85,12 +80,10 @@ pub fn add_up(
     }
   }
 
-  prove every trace in traces { trace.uses == 0 }
   prove every id in 0..grid.count {
     total.worked[id] == run.worked(cycle, id) and total.since[id] == run.since(cycle, id)
   } by {
     nothing_is_owed(traces, id)
-    prove is_accounted(total, traces, run, cycle, id)
   }
 
   total.cycles = cycle
@@ -153,8 +146,6 @@ proof fn a_use_is_noted(
   claim is_accounted(total, after, run, cycle + before[number].tally.cycles, id)
 
   ideal.time_goes_on(run, cycle, cycle + before[number].tally.cycles)
-  prove owed(after, id) == owed(before, id) - before[number].owed(id) + after[number].owed(id)
-  prove after[number].owed(id) == before[number].owed(id) + before[number].tally.worked[id]
 }
 
 proof fn its_uses_are_added(
@@ -180,6 +171,4 @@ proof fn its_uses_are_added(
     grid.has(before[number].tally.movers, id),
   )
   claim is_accounted(total, after, run, cycle, id)
-
-  prove owed(after, id) == owed(before, id) - before[number].owed(id)
 }

@@ -20,8 +20,6 @@ pub fn due_cycle(timing: Timing, width: Size, column: Size, row: Size) -> Int {
     if run.timing == timing and run.width == width and column < width {
       result == run.due(row * width + column)
     }
-  } by {
-    if column < width { remainders.splits(row, column, width) }
   }
 
   timing.lead + row * (width * timing.pace + timing.blank) + column * timing.pace
@@ -71,14 +69,6 @@ proof fn pixels_are_regular(run: Run, first: Int, end: Int) {
   require 0 <= first < end,
     run.timing.blank == 0 or (first % run.width == 0 and end <= first + run.width)
   claim is_regular(run, 1, first + 1, end)
-
-  prove every position in first + 1..end { run.gap(position) == run.timing.pace - 1 } by {
-    ideal.gaps_are_the_pace_and_blank(run, position)
-    if run.timing.blank != 0 {
-      remainders.whole_rounds_change_nothing(first, position - first, run.width)
-      remainders.remainder_near_zero(position - first, run.width)
-    }
-  }
 }
 
 // Draws whole rows, and replays what repeats inside the wide ones.
@@ -107,10 +97,8 @@ Rows is Painter {
       frame.screen.size + count,
     )
     for row in 0..count / @beam.width {
-      invariant @is_for(run) and frame.is_in(run) and frame.screen.size % run.width == 0
       invariant frame.screen.size == old frame.screen.size + row * run.width
 
-      proof remainders.whole_rounds_change_nothing(frame.screen.size, run.width, run.width)
       @beam.draw(edit frame, 1, run)
       @finish(edit frame, run)
     }
@@ -126,7 +114,6 @@ fn Rows.finish(edit self, edit frame: Progress, run: ProofOnly<Run>) {
     and frame.screen.size == old frame.screen.size + run.width - 1
 
   end = frame.screen.size + @beam.width - 1
-  proof pixels_are_regular(run, frame.screen.size - 1, end)
   @pixels.cover(edit frame, end, edit @beam, run)
 }
 
@@ -168,9 +155,6 @@ fn Beam.draw(edit self, edit frame: Progress, count: Size, run: ProofOnly<Run>) 
 
   end = frame.screen.size + count
   loop {
-    invariant @is_for(run) and frame.is_in(run) and frame.screen.size <= end
-    invariant frame.screen.size > 0 or (@untraced > 0 and end > 0)
-
     slow = min(@untraced, end - frame.screen.size)
     if slow > 0 { @draw_by_cycles(edit frame, slow, run) }
     @untraced -= slow

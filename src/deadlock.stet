@@ -24,7 +24,6 @@ pub fn find_all(machine: Machine) -> List<Chain> {
 
   var chains = List<Chain>()
   for start in 0..grid.count {
-    invariant every chain in chains { is_closed(machine.state(), chain) }
     invariant every ring: Chain {
       if is_closed(machine.state(), ring) and (any id in ring { id < start }) {
         any chain in chains {
@@ -116,7 +115,6 @@ proof fn a_chain_has_no_way_out(state: State, inner: [Id], outer: [Id]) {
   if inner.find_where(id => outer.has(id)) is some(first) {
     prove every i in first..inner.size { outer.has(inner[i]) }
     prove outer.has(inner[0])
-    prove every i in 0..inner.size { outer.has(inner[i]) }
   }
 }
 

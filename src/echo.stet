@@ -14,10 +14,6 @@ pub spec fn same_addresses(run: Run, one: Int, other: Int) -> Bool {
 pub proof fn addresses_decide_who_moves(run: Run, one: Int, other: Int) {
   require same_addresses(run, one, other), run.has_beam(one) == run.has_beam(other)
   claim every id in 0..grid.count { run.moves(one, id) == run.moves(other, id) }
-
-  prove every id in 0..grid.count {
-    run.state(one).instruction(id) == run.state(other).instruction(id)
-  }
 }
 
 // Two stretches of this many cycles go through the same addresses, and meet the beam alike.
@@ -44,8 +40,6 @@ proof fn the_same_work_is_done(run: Run, one: Int, other: Int, cycles: Int) {
   if cycles > 0 {
     the_same_work_is_done(run, one, other, cycles - 1)
     addresses_decide_who_moves(run, one + cycles - 1, other + cycles - 1)
-    ideal.next_cycle(run, one + cycles - 1)
-    ideal.next_cycle(run, other + cycles - 1)
   }
 }
 
@@ -117,7 +111,6 @@ proof fn a_cycle_echoes(run: Run, one: Int, other: Int, cycles: Int, movers: Mas
 
   ideal.next_cycle(run, here)
   ideal.next_cycle(run, there)
-  prove are_alike(run, here + 1, there + 1, movers)
 }
 
 // The first `cycles` of a stretch that's `length` long.
@@ -129,9 +122,6 @@ proof fn cycles_echo(run: Run, one: Int, other: Int, cycles: Int, length: Int, m
 
   if cycles > 0 {
     cycles_echo(run, one, other, cycles - 1, length, movers)
-    ideal.time_goes_on(run, one, one + cycles - 1)
-    ideal.next_cycle(run, one + cycles - 1)
-    ideal.time_goes_on(run, one + cycles, one + length)
     a_cycle_echoes(run, one, other, cycles - 1, movers)
   }
 }
@@ -149,9 +139,6 @@ proof fn the_beam_echoes(run: Run, one: Int, other: Int, size: Int) {
     the_beam_echoes(run, one, other, size - 1)
     ideal.the_beam_comes_once(run, one + size - 1)
     ideal.the_beam_comes_once(run, other + size - 1)
-    prove every done in run.start(one + size - 1) - run.start(one)..cycles + 1 {
-      same_beam(run, run.start(one), run.start(other), done)
-    }
   }
 }
 
@@ -169,8 +156,6 @@ proof fn pixels_echo(run: Run, one: Int, other: Int, done: Int, size: Int, mover
     due = run.due(one + done - 1)
     from = run.start(one)
     ideal.the_beam_comes_once(run, one + done - 1)
-    ideal.pixels_come_in_order(run, one, one + done - 1)
-    ideal.pixels_come_in_order(run, other, other)
     ideal.pixels_come_in_order(run, one + done, one + size)
     cycles_echo(run, from, run.start(other), due - from, run.start(one + size) - from, movers)
 
@@ -196,9 +181,7 @@ pub proof fn a_leg_echoes(run: Run, one: Int, other: Int, size: Int, tally: Tall
   claim has_echoed(run, run.start(one), run.start(other), tally.cycles, movers)
   claim every at in 0..size { run.pixel(other + at) == run.pixel(one + at) }
 
-  ideal.pixels_come_in_order(run, other, other)
   the_beam_echoes(run, one, other, size)
-  prove only_these_move(run, run.start(one), run.start(one + size), movers)
   cycles_echo(run, run.start(one), run.start(other), tally.cycles, tally.cycles, movers)
   the_tally_is_the_same(run, run.start(one), run.start(other), tally)
   pixels_echo(run, one, other, size, size, movers)
@@ -234,7 +217,6 @@ pub proof fn regular_gaps_are_the_same(
   if size > 0 {
     regular_gaps_are_the_same(run, step, one, one_end, other, other_end, size - 1)
     ideal.gaps_are_the_pace_and_blank(run, one + size - 1)
-    ideal.gaps_are_the_pace_and_blank(run, other + size - 1)
     remainders.whole_rounds_change_nothing(one, size - 1, step)
     remainders.whole_rounds_change_nothing(other, size - 1, step)
   }
@@ -245,8 +227,6 @@ pub proof fn regular_pixels_split(run: Run, step: Int, from: Int, size: Int, unt
     0 <= size <= until - from,
     step > 0 and size % step == 0
   claim is_regular(run, step, from, from + size) and is_regular(run, step, from + size, until)
-
-  remainders.whole_rounds_change_nothing(from, size, step)
 }
 
 // Once the whole grid has come round to where it was, it goes round again and again.
@@ -277,16 +257,7 @@ pub proof fn laps_echo(
   if laps > 0 {
     laps_echo(run, step, first, size, laps - 1, end, tally)
     regular_gaps_are_the_same(run, step, first, end, last - size, end, size)
-    prove every id in 0..grid.count { grid.has(grid.everyone, id) }
     a_leg_echoes(run, first, last - size, size, tally, grid.everyone)
-    remainders.whole_rounds_change_nothing(first, size, step)
-    regular_pixels_split(run, step, last - size, size, end)
-    prove every at in last - size..last {
-      run.pixel(at) == run.pixel(first + (at - second) % size)
-    } by {
-      remainders.splits(laps - 1, at - (last - size), size)
-      prove run.pixel(last - size + (at - (last - size))) == run.pixel(first + (at - (last - size)))
-    }
   }
 }
 

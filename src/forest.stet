@@ -150,10 +150,8 @@ pub proof fn one_step(forest: Forest, actions: [Action], position: Int, at: Int)
   script.they_only_part_at_a_jump(forest.run, forest.places[at].position, position, depth)
   link = actions[at].link
   if not actions[at].is_ending() and link != 0 and bare(actions[at]) != own[depth] {
-    prove forest.is_node(actions, link)
     prove is_fork(forest.run, forest.places[at], forest.places[link])
     prove script.of(forest.run, forest.places[link].position)[depth] == own[depth]
-    prove is_reached(forest.run, forest.places[link], position)
   }
 }
 
@@ -205,8 +203,6 @@ pub proof fn one_action_played(
     one_step(forest, actions, position, at)
     script.it_does_what_the_machine_does(run, position, first)
     own = script.of(run, position)[forest.depth(at)]
-    prove script.passes(own, memory)
-    prove script.passes(actions[at], memory) == (bare(actions[at]) == own)
     prove script.outcome(actions[at], memory) == script.outcome(own, memory)
   }
 }
@@ -242,10 +238,6 @@ pub proof fn a_link_is_added(
   require forest.explains(before), forest.may_link(from, to)
   require after == before.with_item_at(from, Action { ..before[from], link: to })
   claim forest.explains(after)
-
-  prove every at in 1..after.size { forest.is_node(after, at) } by {
-    prove forest.is_node(before, at)
-  }
 }
 
 // With a pixel's script added, but for the first actions, which its tree already has.
@@ -280,14 +272,4 @@ pub proof fn a_trace_is_added(
   require 0 <= shared < recorded.size, recorded[recorded.size - 1].number == forest.samples.size
   require after == before + recorded[shared..]
   claim forest.with_trace(position, shared).explains(after)
-
-  grown = forest.with_trace(position, shared)
-  prove every at in 1..before.size { grown.is_node(after, at) } by {
-    prove forest.is_node(before, at)
-  }
-
-  prove every at in before.size..after.size { grown.is_node(after, at) } by {
-    prove after[at] == recorded[at - before.size + shared]
-    prove is_counted(recorded, at - before.size + shared)
-  }
 }

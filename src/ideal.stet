@@ -123,8 +123,6 @@ pub proof fn goes_by_the_rules(run: Run, before: Machine, after: Machine) {
   require before.is_in(run)
   claim follows(before, after, run.has_beam(before.cycle))
     == (after.is_in(run) and after.cycle == before.cycle + 1)
-
-  next_cycle(run, before.cycle)
 }
 
 // On every cycle of a frame, a send finishes just when the receive that faces it does, and the
@@ -155,8 +153,6 @@ pub proof fn no_value_is_lost_or_doubled(run: Run, cycle: Int, id: Id, side: Sid
       and after[id].a
         == manual.calculated(operation, state.processors[id].a, state.processors[sender].a)
   }
-
-  next_cycle(run, cycle)
 }
 
 // The corner only gives up a value on a pixel's cycle, and that pixel shows it. Any other is late.
@@ -173,8 +169,6 @@ pub proof fn each_color_was_put_once(run: Run, position: Int) {
 
   claim (run.pixel(position) != late)
     == (run.state(due).instruction(grid.corner) == :put(:beam) and run.moves(due, grid.corner))
-
-  the_beam_comes_once(run, position)
 }
 
 pub proof fn stays_still(run: Run, from: Int, until: Int) {
@@ -186,10 +180,7 @@ pub proof fn stays_still(run: Run, from: Int, until: Int) {
     run.worked(until, id) == run.worked(from, id) and run.since(until, id) == run.since(from, id)
   }
 
-  if from < until {
-    stays_still(run, from, until - 1)
-    next_cycle(run, until - 1)
-  }
+  if from < until { stays_still(run, from, until - 1) }
 }
 
 // A processor works or waits on every cycle until it halts, so its waits needn't be counted.
@@ -199,10 +190,7 @@ pub proof fn waits_are_the_rest(run: Run, cycle: Int, id: Id) {
   claim run.worked(cycle, id) + run.waited(cycle, id)
     == if run.state(cycle).instruction(id) == :halt { run.since(cycle, id) } else { cycle }
 
-  if cycle > 0 {
-    waits_are_the_rest(run, cycle - 1, id)
-    next_cycle(run, cycle - 1)
-  }
+  if cycle > 0 { waits_are_the_rest(run, cycle - 1, id) }
 }
 
 pub proof fn time_goes_on(run: Run, from: Int, until: Int) {
@@ -217,10 +205,7 @@ pub proof fn time_goes_on(run: Run, from: Int, until: Int) {
       }
   }
 
-  if until > 0 {
-    time_goes_on(run, min(from, until - 1), until - 1)
-    next_cycle(run, until - 1)
-  }
+  if until > 0 { time_goes_on(run, min(from, until - 1), until - 1) }
 }
 
 pub proof fn gaps_are_the_pace_and_blank(run: Run, position: Int) {
@@ -238,7 +223,6 @@ pub proof fn pixels_come_in_order(run: Run, earlier: Int, later: Int) {
   if later > 0 {
     pixels_come_in_order(run, min(earlier, later - 1), later - 1)
     pixels_come_in_order(run, later - 1, later - 1)
-    gaps_are_the_pace_and_blank(run, later)
   }
 }
 
@@ -247,12 +231,5 @@ pub proof fn the_beam_comes_once(run: Run, position: Int) {
   claim 0 <= run.start(position) <= run.due(position) and run.has_beam(run.due(position))
   claim run.is_beam_away(run.start(position), run.due(position))
 
-  pixels_come_in_order(run, position, position)
-  prove every other in 0..position { run.due(other) < run.start(position) } by {
-    pixels_come_in_order(run, other, position - 1)
-  }
-
-  prove every other in position..run.due(position) { run.due(other) >= run.due(position) } by {
-    pixels_come_in_order(run, position, other)
-  }
+  prove every other in 0..position { run.due(other) < run.start(position) }
 }

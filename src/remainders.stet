@@ -1,10 +1,5 @@
 // Facts about counting round and round, for the proofs about rows and repeats.
 
-pub proof fn remainder_near_zero(count: Int, period: Int) {
-  require 0 <= count < 2 * period
-  claim count % period == if count < period { count } else { count - period }
-}
-
 pub proof fn whole_rounds_change_nothing(rounds: Int, count: Int, period: Int) {
   require period > 0, rounds >= 0, count >= 0, rounds % period == 0
   claim (rounds + count) % period == count % period

@@ -110,7 +110,7 @@ pub fn Replayer.cover<P: Painter>(
 
   var landmark = Landmark { state: frame.state, position: frame.screen.size }, replays = 0
   while frame.screen.size < end {
-    invariant @is_for(run) and painter.can_paint(run, @step) and @step == old @step
+    // The frame and the landmark are both moments of the ideal run, a whole number of steps apart.
     invariant frame.is_in(run) and is_regular(run, @step, frame.screen.size, end)
     invariant landmark.is_in(run) and is_regular(run, @step, landmark.position, end)
     invariant landmark.position <= frame.screen.size
@@ -170,7 +170,6 @@ fn Progress.add_laps(
   lap = @state.tally.after(since.state.tally)
   proof {
     ideal.pixels_come_in_order(run, since.position, @screen.size)
-    prove run.processors(run.start(@screen.size)) == run.processors(run.start(since.position))
     echo.laps_echo(run, step, since.position, size, laps, end, lap)
   }
 
@@ -194,8 +193,6 @@ simd fn Leg.replay(
   claim is_regular(run, step, frame.screen.size, end)
 
   proof {
-    echo.regular_pixels_are_whole_steps(run, step, @first_pixel, @first_pixel + @size)
-    echo.regular_pixels_split(run, step, position, @size, end)
     echo.regular_gaps_are_the_same(
       run,
       step,
@@ -205,18 +202,12 @@ simd fn Leg.replay(
       end,
       @size,
     )
-    prove echo.are_alike(run, run.start(@first_pixel), run.start(position), @tally.movers)
     echo.a_leg_echoes(run, @first_pixel, position, @size, @tally, @tally.movers)
   }
 
   copy_picked(edit frame.state.cells, @end, @inputs)
-  prove holds(frame.state.cells, run.processors(run.start(position + @size)))
   frame.state.tally.add(@tally, 1)
   frame.screen.repeat(@first_pixel, @size, 1)
-  prove every at in position..position + @size { frame.screen.pixels[at] == run.pixel(at) } by {
-    remainders.remainder_near_zero(at - position, @size)
-    prove run.pixel(position + (at - position)) == run.pixel(@first_pixel + (at - position))
-  }
 }
 
 inline fn copy_picked(edit cells: Cells, from: Cells, picked: Cells) {
@@ -262,19 +253,16 @@ fn Replayer.record<P: Painter>(
   while size < shortest_leg << (@legs.size / legs_per_doubling) {
     invariant size > 0 and size % @step == 0
 
-    proof remainders.whole_rounds_change_nothing(size, size, @step)
     size *= 2
   }
 
   (start, first_pixel) = (frame.state, frame.screen.size)
   leg_end = min(first_pixel + size, end)
-  proof echo.regular_pixels_split(run, @step, first_pixel, leg_end - first_pixel, end)
 
   // Now and then it stops after each step, to see whether it has come to the start of an old leg.
   @misses += 1
   is_searching = @misses.is_power_of_two() or @misses % 64 == 0
   loop {
-    invariant painter.can_paint(run, @step) and frame.is_in(run)
     invariant first_pixel <= frame.screen.size < leg_end
       and is_regular(run, @step, frame.screen.size, leg_end)
 
@@ -346,8 +334,6 @@ fn cells_of(processors: Mask) -> Cells {
 
   var picked: Cells = [0; cell_count]
   for id in 0..grid.count {
-    invariant every other in 0..id { picks_for(picked, other, grid.has(processors, other)) }
-
     picked.chunk(id, 4).fill(if grid.has(processors, id) { 0xff } else { 0 })
     picked[snapshot.address_cell(id)] = 0xff
   }
@@ -370,10 +356,6 @@ simd fn agree(one: Cells, other: Cells, picked: Cells) -> Bool {
 
     at = block * lanes
     for k in 0..lanes {
-      invariant every cell in 0..at + k {
-        differences[cell % lanes] != 0 or picked[cell] != 0xff or one[cell] == other[cell]
-      }
-
       differences[k] |= (one[at + k] ^ other[at + k]) & picked[at + k]
     }
   }

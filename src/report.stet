@@ -43,10 +43,6 @@ pub fn run(programs: Programs, take target: Picture) -> Report {
     proof_only(Run { slots: machine.slots, timing: target.timing, width: target.width })
   screen = beam.sweep(edit machine, target.timing, target.width, target.height)
   score = judge.score(screen, target)
-  prove every position in 0..size {
-    screen.pixels[position] == model.pixel(position)
-      and target.pixels()[position] == target.pixel(position)
-  }
 
   prove screen.pixels == model.picture(size)
   findings = word_findings(programs, target, score, machine, model)

@@ -104,7 +104,6 @@ pub fn Screen.read(self, position: Size, edit buffer: [Pixel]) {
   var index = @piece_at(position), done: Size = 0
   while done < buffer.size {
     invariant every at in 0..done { buffer[at] == @pixels[position + at] }
-    invariant done <= buffer.size
     invariant if done < buffer.size {
       0 <= index < @pieces.size
         and @pieces[index].start <= position + done < end_in(@pieces, index, @size)
@@ -135,24 +134,14 @@ fn Screen.read_round(self, source: Size, period: Size, phase: Size, edit buffer:
   var done = min(period, buffer.size)
   @read(source + phase, edit buffer[..turn])
   if turn < done { @read(source, edit buffer[turn..done]) }
-  prove every at in 0..done { buffer[at] == @pixels[source + (phase + at) % period] } by {
-    remainders.remainder_near_zero(phase + at, period)
-  }
+  prove every at in 0..done { buffer[at] == @pixels[source + (phase + at) % period] }
 
   while done < buffer.size {
     invariant done == buffer.size or (done < buffer.size and done % period == 0)
-    invariant every at in 0..done { buffer[at] == @pixels[source + (phase + at) % period] }
 
     more = min(done, buffer.size - done)
     buffer.copy_items(0, done, more)
-    prove every at in done..done + more {
-      buffer[at] == @pixels[source + (phase + at) % period]
-    } by {
-      remainders.whole_rounds_change_nothing(done, phase + at - done, period)
-      prove buffer[at] == buffer[at - done]
-    }
 
-    proof remainders.whole_rounds_change_nothing(done, done, period)
     done += more
   }
 }
@@ -214,8 +203,6 @@ fn Tape.extend(edit self, pixels: [Pixel]) {
   @pixels = proof_only(@pixels + pixels)
   @tail.extend(pixels)
   while @tail.size >= most_band_pixels {
-    invariant are_kept(@pixels, @full, @tail)
-
     @full.push(@tail[..most_band_pixels])
     @tail.remove_range(0, most_band_pixels)
   }
@@ -227,8 +214,6 @@ fn Tape.read(self, position: Size, edit buffer: [Pixel]) {
 
   var done: Size = 0
   while done < buffer.size {
-    invariant done <= buffer.size and every at in 0..done { buffer[at] == @pixels[position + at] }
-
     (band, offset) = ((position + done) / most_band_pixels, (position + done) % most_band_pixels)
     size = min(buffer.size - done, most_band_pixels - offset)
     if @full.ids.get(band) is some(id) {

@@ -123,14 +123,6 @@ pub spec fn all_pass(actions: [Action], memory: Memory) -> Bool {
   every at in 0..actions.size { passes(actions[at], played(actions, at, memory)) }
 }
 
-proof fn later_actions_come_later(actions: [Action], last: Action, count: Int, memory: Memory) {
-  require 0 <= count <= actions.size
-  decreases count
-  claim played(actions + [last], count, memory) == played(actions, count, memory)
-
-  if count > 0 { later_actions_come_later(actions, last, count - 1, memory) }
-}
-
 proof fn one_more_action(actions: [Action], last: Action, memory: Memory) {
   spec before = played(actions, actions.size, memory)
 
@@ -139,12 +131,6 @@ proof fn one_more_action(actions: [Action], last: Action, memory: Memory) {
   claim all_pass(actions + [last], memory)
   claim played(actions + [last], actions.size, memory) == before
   claim played(actions + [last], actions.size + 1, memory) == applied(last, before)
-
-  prove every at in 0..actions.size + 1 {
-    played(actions + [last], at, memory) == played(actions, at, memory)
-  } by {
-    later_actions_come_later(actions, last, at, memory)
-  }
 }
 
 pub spec fn has_numbers(memory: Memory) -> Bool {
@@ -192,10 +178,7 @@ proof fn a_turn_is_played(run: Run, cycle: Int, id: Id, memory: Memory) {
   }
 
   ideal.next_cycle(run, cycle)
-  if run.moves(cycle, id) {
-    rules.a_sender_moves_with_its_receiver(run.state(cycle), run.has_beam(cycle), id)
-    an_action_does_its_instruction(run.state(cycle), id, memory)
-  }
+  if run.moves(cycle, id) { an_action_does_its_instruction(run.state(cycle), id, memory) }
 }
 
 proof fn turns_are_played(run: Run, first: Int, cycle: Int, turn: Int, memory: Memory) {
@@ -228,11 +211,9 @@ pub proof fn it_does_what_the_machine_does(run: Run, position: Int, memory: Memo
   claim run.pixel(position)
     == if actions[actions.size - 1].kind == :draw { after[0] % 16 } else { 16 }
 
-  ideal.the_beam_comes_once(run, position)
   turns_are_played(run, run.start(position), run.due(position) + 1, 0, memory)
   one_more_action(work_for(run, position), ending_for(run, position), memory)
   ideal.next_cycle(run, run.due(position))
-  prove has_registers(after, grid.corner, run.processors(run.due(position) + 1)[grid.corner])
 }
 
 // They're the two ways that one jump can go.
@@ -255,12 +236,6 @@ spec fn forks(one: [Action], other: [Action]) -> Bool {
 proof fn a_fork_stays(one: [Action], other: [Action], longer: [Action], other_longer: [Action]) {
   require forks(one, other), one.is_prefix_of(longer), other.is_prefix_of(other_longer)
   claim forks(longer, other_longer)
-
-  prove every at in 0..min(one.size, other.size) {
-    if share(one, other, at) and are_opposite(one[at], other[at]) {
-      share(longer, other_longer, at) and are_opposite(longer[at], other_longer[at])
-    }
-  }
 }
 
 proof fn only_a_jump_goes_two_ways(run: Run, one: Int, other: Int, id: Id) {
@@ -316,8 +291,6 @@ proof fn turns_agree_or_fork(run: Run, one: Int, other: Int, cycles: Int, turn: 
       a_fork_stays(own_before, theirs_before, own, theirs)
     } else {
       only_a_jump_goes_two_ways(run, here, there, turn - 1)
-      prove share(own, theirs, own_before.size)
-      prove own == theirs or are_opposite(own[own_before.size], theirs[own_before.size])
     }
   } else {
     if cycles > 0 { turns_agree_or_fork(run, one, other, cycles - 1, grid.count) }
@@ -341,14 +314,7 @@ pub proof fn they_only_part_at_a_jump(run: Run, one: Int, other: Int, depth: Int
 
   ideal.the_beam_comes_once(run, one)
   turns_agree_or_fork(run, one, other, run.gap(one) + 1, 0)
-  if forks(work_for(run, one), work_for(run, other)) {
-    a_fork_stays(work_for(run, one), work_for(run, other), own, theirs)
-    prove any at in depth..min(own.size, theirs.size) {
-      share(own, theirs, at) and are_opposite(own[at], theirs[at])
-    }
-  } else {
-    prove in_step(run, run.start(one), run.start(other), run.gap(one))
-    prove ending_for(run, one) == ending_for(run, other)
-    prove own == theirs
-  }
+
+  // If no jump parts them, they meet the beam at the same address, and so end alike too.
+  prove forks(work_for(run, one), work_for(run, other)) or own == theirs
 }

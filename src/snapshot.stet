@@ -69,7 +69,6 @@ pub fn Tally.after(self, earlier: Tally) -> Tally {
 
   var stretch = Tally { cycles: @cycles - earlier.cycles }
   for id in 0..grid.count {
-    invariant stretch.cycles == @cycles - earlier.cycles
     invariant every other in 0..grid.count {
       stretch.worked[other] == (if other < id { @worked[other] - earlier.worked[other] } else { 0 })
         and grid.has(stretch.movers, other) == (stretch.worked[other] != 0)
@@ -134,7 +133,6 @@ pub fn Tally.add_work(edit self, stretch: Tally, times: Size, last_start: Int) {
 
   @movers |= stretch.movers
   var movers = stretch.movers & grid.everyone
-  prove every id in 0..grid.count { grid.has(movers, id) == grid.has(stretch.movers, id) } by bits
   while movers != 0 {
     invariant every id in 0..grid.count {
       if grid.has(movers, id) { grid.has(stretch.movers, id) }
@@ -183,14 +181,6 @@ pub fn Snapshot.of(machine: Machine) -> Snapshot {
   var snapshot = Snapshot { tally: Tally { cycles: machine.cycle } }
   edit tally = snapshot.tally
   for id, each in machine.processors {
-    invariant tally.cycles == machine.cycle
-    invariant every other in 0..id {
-      has_registers(snapshot.cells, other, machine.processors[other])
-        and snapshot.cells[4 * other + 3] == machine.processors[other].address
-        and tally.worked[other] == machine.activity[other].worked
-        and tally.since[other] == machine.activity[other].since
-    }
-
     snapshot.cells.chunk(id, 4).copy_from([each.a, each.x, each.y, u8(each.address)])
     (tally.worked[id], tally.since[id]) = (machine.activity[id].worked, machine.activity[id].since)
     if tally.worked[id] > 0 { tally.movers = grid.adding(tally.movers, id) }
@@ -207,12 +197,6 @@ pub fn Snapshot.restore(self, edit machine: Machine) {
 
   var processors = [Processor {}; grid.count], activity = [Activity {}; grid.count]
   for id in 0..grid.count {
-    invariant every other in 0..id {
-      has_registers(@cells, other, processors[other])
-        and processors[other].address == @cells[4 * other + 3]
-        and activity[other] == Activity { worked: @tally.worked[other], since: @tally.since[other] }
-    }
-
     own = @cells.chunk(id, 4)
     processors[id] = Processor { a: own[0], x: own[1], y: own[2], address: own[3] }
     activity[id] = Activity { worked: @tally.worked[id], since: @tally.since[id] }

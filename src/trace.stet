@@ -112,7 +112,6 @@ pub fn record(
 
   _ = note_cycle(machine, with_beam: true, edit actions, run, proof_only(first))
   actions.push(Action { kind: if machine.meet_beam() is none { :miss } else { :draw } })
-  prove actions == script.of(run, position)
   join_gets(edit actions)
   actions
 }
@@ -126,11 +125,6 @@ fn join_gets(edit actions: [Action]) {
 
   for at in reverse 0..actions.size - 1 {
     invariant every k in 0..at { actions[k] == (old actions)[k] }
-    invariant every k in at..actions.size {
-      forests.bare(actions[k]) == (old actions)[k]
-        and actions[k].link == 0
-        and forests.is_counted(actions, k)
-    }
 
     if actions[at].kind == :get and actions[at + 1].kind is :get | :gets {
       actions[at].kind = :gets
@@ -254,8 +248,9 @@ pub fn play(
   var at: Size = start, done: Size = 0
   spec var first = memory
   loop {
-    invariant done < pixels.size and script.has_numbers(memory)
+    // It has followed the script of the pixel that's being drawn, unless it has met the unknown.
     invariant forest.is_playing(position + done, first, at, memory)
+    invariant done < pixels.size and script.has_numbers(memory)
     invariant every k in 0..done {
       pixels[k] == run.pixel(position + k) and forest.takes(position + k, taken[k])
     }

@@ -79,8 +79,6 @@ pub fn Tracer.follow(edit self, edit frame: Progress, end: Size, run: ProofOnly<
     // A trace that's left halfway can't be undone, so the ones before it are played again.
     var count = wanted
     loop {
-      invariant @is_for(run) and count <= wanted and is_posed(run, @poses, pose, position)
-
       done = @play(frame.state.cells, pose, position, count)
       if done == count { break }
       count = done
@@ -122,7 +120,6 @@ fn Tracer.play(edit self, cells: Cells, first_pose: u16, position: Size, count: 
   @pose = none
   var pose = first_pose, column = position % @row_size, done: Size = 0
   while done < count {
-    invariant done <= count and @has_played(position, done)
     invariant is_posed(run, @poses, pose, position + done)
     invariant script.is_loaded(@memory, run.processors(run.start(position + done)))
     invariant done == count or column == (position + done) % @row_size
@@ -131,7 +128,6 @@ fn Tracer.play(edit self, cells: Cells, first_pose: u16, position: Size, count: 
     end = min(done + @row_size - column, count)
     proof a_row_keeps_its_pace(run, @row_size, position + done, end - done)
     prove @forest.is_playing(position + done, @memory, root, @memory)
-    spec first = done
     done += traces.play(
       @actions,
       root,
@@ -142,9 +138,6 @@ fn Tracer.play(edit self, cells: Cells, first_pose: u16, position: Size, count: 
       proof_only(position + done),
     )
     if done < end { return done }
-    prove every k in first..done {
-      @pixels[k] == run.pixel(position + k) and @forest.takes(position + k, @taken[k])
-    }
 
     proof a_trace_is_reused(@forest, @traces, @poses, position + done - 1, @taken[done - 1])
     (pose, column) = (@traces[@taken[done - 1]].end, 0)
@@ -204,10 +197,7 @@ fn Tracer.link_to(edit self, pose: u16) {
   root = @poses[pose].roots[0]
   if root == unknown { return }
   endings = @poses[pose].unlinked.take()
-  prove every last in endings { @forest.may_link(last, root) }
   for last in endings {
-    invariant @forest.explains(@actions)
-
     spec before = @actions
     @actions[last].link = root
     proof forests.a_link_is_added(@forest, before, @actions, last, root)
@@ -263,7 +253,6 @@ fn find_fork(
 
   var at = root, fork = unknown, shared: Size = 0
   while at != unknown {
-    invariant forest.leads(position, at) and shared < actions.size
     invariant if at == unknown {
       forest.is_way_out(root, fork, Place { position, depth: shared })
     } else {
@@ -271,8 +260,6 @@ fn find_fork(
     }
 
     proof forests.one_step(forest, tree, position, at)
-    prove forest.is_node(tree, at)
-      and forests.bare(actions[shared]) == script.of(run, position)[shared]
     if tree[at].kind is :draw | :miss { panic("a pixel that has a trace isn't learned again") }
     fork = at
     at = if traces.opposite(tree[at].kind) == actions[shared].kind { tree[at].link } else { at + 1 }

@@ -98,7 +98,6 @@ proof fn a_trace_is_reused(
   claim 0 <= number < learned.size and learned[number].is_work_of(run, position)
   claim is_posed(run, poses, learned[number].end, position + 1)
 
-  ideal.the_beam_comes_once(run, position)
   echo.the_tally_is_the_same(
     run,
     run.start(forest.samples[number]),
@@ -113,12 +112,4 @@ proof fn a_row_keeps_its_pace(run: Run, row_size: Size, position: Int, count: In
     == run.timing.pace - 1 + if position % row_size == 0 { run.timing.blank } else { 0 }
   claim every later in position + 1..position + count { run.gap(later) == run.timing.pace - 1 }
   claim if count == row_size - position % row_size { (position + count) % row_size == 0 }
-
-  ideal.gaps_are_the_pace_and_blank(run, position)
-  remainders.remainder_moves_on(position, count, row_size)
-  prove every later in position + 1..position + count { run.gap(later) == run.timing.pace - 1 } by {
-    ideal.gaps_are_the_pace_and_blank(run, later)
-    remainders.remainder_moves_on(position, later - position, row_size)
-    remainders.remainder_near_zero(position % row_size + later - position, row_size)
-  }
 }

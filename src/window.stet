@@ -97,13 +97,6 @@ pub fn Window.move_to(edit self, band: Size) -> Bool {
     every at in 0..rows * @width {
       target.pixel(@first_row * @width + at) == (target.bands.pixels_of(origin).get(at) else 0)
     }
-  } by {
-    prove every at in 0..rows * @width {
-      (@first_row * @width + at) / (most_rows * @width) == band
-        and (@first_row * @width + at) % (most_rows * @width) == at
-    } by {
-      remainders.splits(band, at, most_rows * @width)
-    }
   }
 
   if origin == @origin and rows == @rows { return false }
