@@ -61,15 +61,28 @@ These frames have 12 to 17 million pixels. The times vary by about a third from 
 Programs whose jumps never fall into a pattern get neither shortcut, and run at 100 to 300 million instructions a second. A picture that comes through a pipe is read whole. `python3 bench/load.py BUILD...` times all of these but the pipe.
 
 ## What's proved, and what's tested
-Proved of the machine that runs a cycle at a time, for any programs:
+The proofs are about an ideal machine, which looks at every processor on every cycle and takes no shortcuts. It's defined in src/manual.stet (the instructions), src/rules.stet (one cycle) and src/ideal.stet (a frame), apart from the code that runs. Those definitions are taken on trust, and are only tested against a second slow machine.
+
+Proved of the ideal machine, for any programs and timing:
 - A send finishes only together with the receive that faces it, and the other way round. The receiver gets the sender's value, and two that are both ready always pass.
 - What a cycle does to each processor depends only on the grid as that cycle began, so the order of simulation can't matter.
-- The ready masks pick exactly the processors that can move, and the others stay as they are.
-- The beam comes to each pixel that's drawn this way on its cycle, and that pixel is late exactly when A1 isn't offering a value then.
-- Each deadlock that's found in the frame's last state is a closed chain of waiting processors. In such a chain nobody moves on the next cycle, and it stays closed.
+- The beam comes to each pixel on its cycle, and that pixel is late exactly when A1 isn't offering a value then. A1's `put beam` finishes on no other cycle.
+- Nobody in a closed chain of waiting processors ever moves again.
 
-It's also proved that the error color and `!` are chosen only for a late pixel, and that a single byte counts as a color only if it's a hex digit or a period, and then as the right one.
+Proved of the real one, for a whole frame, with its ready masks, its jumps over idle cycles, its traces and its replays:
+- The screen has every pixel, and each is the one that the ideal machine draws there.
+- The frame ends with the last pixel's cycle, and with the ideal machine's registers and counts of waiting cycles.
+- Each deadlock that's found is a closed chain of waiting processors, and nobody who is in one when the frame ends is missed.
+- A pixel that's stored, of the result or the target, reads back as it went in.
+- The counts of late and wrong pixels are right, and so is the place of the first of each.
+- Once the input is accepted, and unless the output is lost, the exit code is 0 if every pixel is on time and in the target's color, and 1 if not.
 
-That traces and replays give the same pixels, counts and last state as that machine is only tested, on generated programs. They draw nearly every pixel, so the rules above reach a whole frame only through those tests. That includes its having every pixel, and ending on the right cycle.
+It's also proved that an instruction's bytes read back as that instruction, that the error color and `!` are chosen only for a late pixel, and that a single byte counts as a color only if it's a hex digit or a period, and then as the right one.
 
-Only tested, against a slow machine that looks at every processor on every cycle: loading the bytes, what each instruction computes, the counts of waiting cycles, jumping over cycles on which nobody can move, and that no deadlock is missed. Reading, storing, comparing and printing the pictures are tested against plain versions that go a pixel at a time. Reading the programs and the rest of the report are tested by examples.
+The proofs begin with the programs' bytes and the stored target, and end with the pixels, counts and chains that are handed over for printing. They cover the runs that finish. These are only tested:
+- That a run finishes, without a panic, and quickly. Whole frames of generated programs are compared with running them a cycle at a time, and full-size ones with checksums.
+- Reading the picture's file, and printing the pictures and the summary, against plain versions that go a pixel at a time.
+- That each deadlock is listed just once, on generated programs.
+- By examples: reading the programs and the options, which input is refused, the cycle on which a deadlock closed, waits for a processor that has stopped, and the wording of the rest of the report.
+
+Indexes and sums that aren't proved to be in range are checked as it runs, and so is the rule that a pixel which has a trace isn't learned again.

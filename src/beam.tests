@@ -125,9 +125,10 @@ test "a frame is the same if a processor sleeps through hundreds of pixels, and 
   seed: u64,
 ) {
   var rng = random.new(seed)
+  ending = ["spin: jmp spin", "halt", "put down"][rng.below(3)]
   programs = assembler.assemble("""
     [A1] get {1 + rng.below(6)}, put y, top: put beam, loopx top, loopy top, put right
-    [B1] {"get left, ".repeat(1 + rng.below(2))} {["spin: jmp spin", "halt", "put down"][rng.below(3)]}
+    [B1] {"get left, ".repeat(1 + rng.below(2))} {ending}
     [B2] add up
     """)
   width = 1 + rng.below(300)

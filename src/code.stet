@@ -103,6 +103,7 @@ pub fn decode(bytes: [u8]) -> Instruction {
 
 pub proof fn instructions_read_back(instruction: Instruction) {
   claim decode(instruction.encode()) == instruction
+  claim instruction.encode().size == instruction.size()
 }
 
 // Values are bytes, so arithmetic wraps around, and bits that are shifted out are gone.
