@@ -61,7 +61,7 @@ These frames have 12 to 17 million pixels. The times vary by about a third from 
 Programs whose jumps never fall into a pattern get neither shortcut, and run at 100 to 300 million instructions a second. A picture that comes through a pipe is read whole. `python3 bench/load.py BUILD...` times all of these but the pipe.
 
 ## What's proved, and what's tested
-The proofs are about an ideal machine, which looks at every processor on every cycle and takes no shortcuts. It's defined in src/manual.stet (the instructions), src/rules.stet (one cycle) and src/ideal.stet (a frame), apart from the code that runs. Those definitions are taken on trust, and are only tested against a second slow machine.
+The proofs are about an ideal machine, which looks at every processor on every cycle and takes no shortcuts. It's defined in src/manual.stet (the instructions), src/rules.stet (one cycle) and src/ideal.stet (a frame), apart from the code that runs, but for decoding a byte and finding a neighbor, which have claims of their own. Those definitions are taken on trust, and are only tested against a second slow machine.
 
 Proved of the ideal machine, for any programs and timing:
 - A send finishes only together with the receive that faces it, and the other way round. The receiver gets the sender's value, and two that are both ready always pass.
