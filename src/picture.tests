@@ -96,3 +96,11 @@ test "so does every character, at each edge of a vector" {
     }
   }
 }
+
+// If each of these cost as much as a row, this would be far over a test's limit on steps.
+test "lines with no pixels are quick to read, however wide the rows around them are" {
+  filler = each("", " ", "#", "# 12 é") + each("\n", "\r\n")
+  row = "1".repeat(1 << 20)
+  picture = parse("{row}\n{filler.repeat(1 << 16)}{row}")
+  expect picture.width == row.size and picture.height == 2
+}
