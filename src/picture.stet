@@ -192,13 +192,12 @@ simd fn read_bare_rows(text: [u8], width: Size, edit colors: [Pixel]) -> (Size, 
   last_block = (width - 1) / lanes * lanes
   last_lanes = u32.max_value() >> (last_block + lanes - width)
   while at + width + lanes <= text.size and to + width + lanes <= colors.size {
-    var strays: u32 = 0
+    // It stops at the first stray, so that a short comment doesn't cost as much as a row.
     for column in 0..last_block by lanes {
-      strays |= read_block(text, at + column, edit colors, to + column)
+      if read_block(text, at + column, edit colors, to + column) != 0 { return (rows, at) }
     }
 
-    strays |= read_block(text, at + last_block, edit colors, to + last_block) & last_lanes
-    if strays != 0 { break }
+    if read_block(text, at + last_block, edit colors, to + last_block) & last_lanes != 0 { break }
     if text[at + width] != '\n' {
       if text[at + width] != '\r' or text[at + width + 1] != '\n' { break }
       at += 1
