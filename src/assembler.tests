@@ -48,6 +48,11 @@ test "nobody may reach over the edge, and only the corner reaches the beam" {
   expect mistake_in("[A1 B1] put beam") == "1: only A1 reaches the beam, and this is B1"
 }
 
+test "a heading that doesn't begin its line is refused, and isn't taken for a label" {
+  expect mistake_in(each("[A1] add 1, put beam, [B1]top: add 1", "[B1][C1]top: put left"))
+    == "1: a heading must begin its line"
+}
+
 test "damaged text is assembled or refused, without a panic" (position: u8, byte: u8?) {
   var text = copy "[A1] top: get 0x1f, put beam # hi\n[B2 C2]\nsub up, loopy end, halt, end:".bytes
   at = Int(position) % text.size
