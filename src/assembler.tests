@@ -53,6 +53,13 @@ test "a heading that doesn't begin its line is refused, and isn't taken for a la
     == "1: a heading must begin its line"
 }
 
+test "wherever a heading is put, it's refused or its processor gets what follows" {
+  text = each("[A1] top: add 1, put beam\nend : halt", "[A1]top:add 1,put beam\nend:halt")
+  at = each(0..text.size)
+  programs = assemble("{text[..at]}[B1]{text[at..]}") catch _ { return }
+  expect programs[1].ends_with(Instruction.halt.encode())
+}
+
 test "damaged text is assembled or refused, without a panic" (position: u8, byte: u8?) {
   var text = copy "[A1] top: get 0x1f, put beam # hi\n[B2 C2]\nsub up, loopy end, halt, end:".bytes
   at = Int(position) % text.size
