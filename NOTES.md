@@ -22,4 +22,5 @@ SPEC.md is a brief, so the grid's size, the instructions and the file formats ar
 - The target is shown only if the result differs: beside it if both fit in 80 columns, and otherwise below it.
 - A program is refused if it uses a side with no neighbor, or the beam from anywhere but A1.
 - Processors' names and hex digits may be in either case. Instructions are in lower case, and a label belongs to its heading.
+- A heading must begin its line, and `[` is refused anywhere else but in a comment. A label is any other single word.
 - Shifting by 8 or more gives 0, and a loop whose register starts at 0 runs 256 times.

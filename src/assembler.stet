@@ -50,6 +50,10 @@ fn read_sections(text: Str) -> List<Section> {
       rest = after
     }
 
+    if rest.has('[') {
+      fail Mistake { line, message: "a heading must begin its line" }
+    }
+
     edit section = sections.last()
       else fail Mistake { line, message: "expected a heading such as [A1] before any instruction" }
     for piece in rest.split(',') { section.add(line, piece) }
