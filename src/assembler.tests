@@ -15,6 +15,32 @@ test "a heading can name several processors, and labels belong to their section"
   expect programs[6] == [0x78, 0x81]
 }
 
+test "each instruction's name means what README.md says" {
+  (text, meaning) = each<(Str, Instruction)>(
+    ("get up", :calculate(:get, :neighbor(:up))),
+    ("add down", :calculate(:add, :neighbor(:down))),
+    ("sub left", :calculate(:subtract, :neighbor(:left))),
+    ("mul right", :calculate(:multiply, :neighbor(:right))),
+    ("and a", :calculate(:bit_and, :register(:a))),
+    ("or x", :calculate(:bit_or, :register(:x))),
+    ("xor y", :calculate(:bit_xor, :register(:y))),
+    ("shl 0", :calculate(:shift_left, :number(0))),
+    ("shr 010", :calculate(:shift_right, :number(10))),
+    ("min 255", :calculate(:minimum, :number(255))),
+    ("max 0xAb", :calculate(:maximum, :number(171))),
+    ("put y", :put(:register(:y))),
+    ("jmp top", :jump(:always, 0)),
+    ("jz top", :jump(:zero, 0)),
+    ("jnz top", :jump(:not_zero, 0)),
+    ("jneg top", :jump(:negative, 0)),
+    ("jpos top", :jump(:not_negative, 0)),
+    ("loopx top", :jump(:count_x, 0)),
+    ("loopy top", :jump(:count_y, 0)),
+    ("halt", :halt),
+  )
+  expect assemble("[B2] top: {text}")[7] == meaning.encode()
+}
+
 test "a label at the end means the start, even in a full processor" {
   expect assemble("[A1] jz end, {"put a,".repeat(15)} end:")[0][0] == 0x90
 }
