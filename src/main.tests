@@ -68,6 +68,13 @@ test "in color, late pixels are magenta" with scenarios {
   })
 }
 
+test "a terminal gets color, unless text is asked for" with scenarios {
+  with_tool(() => {
+    expect run_command("relay ramp", has_terminal: true).stdout.contains("▀")
+    expect run_command("relay ramp --style text", has_terminal: true).stdout.contains("456")
+  })
+}
+
 test "one wrong pixel fails the run" with scenarios {
   with_tool(() => {
     outcome = run_command("relay smudged")
@@ -122,6 +129,15 @@ test "a row may be longer than a read" with scenarios {
   with_tool(() => {
     write_file("wide", "{"1".repeat(read_size + 5)}\n".repeat(2))
     expect run_command("stuck wide").stdout.contains("Right pixels: 1 of {2 * read_size + 10}\n")
+  })
+}
+
+test "a picture is the same wherever a read ends in it" with scenarios {
+  text = "\nlead 2\r\npace 2\n123\r\n456"
+  comment = "#".repeat(read_size - each(0..=text.size))
+  with_tool(() => {
+    write_file("padded", comment + text)
+    expect run_command("relay padded") == run_command("relay ramp")
   })
 }
 

@@ -41,6 +41,29 @@ test "the gridlock example stops after 151 pixels, in a chain of four" {
   expect report.text().contains("Right pixels: 151 of 396\nLate pixels:  245,")
 }
 
+test "every deadlock and every hopeless wait is listed, from A1 to F6" {
+  programs = assembler.assemble("""
+    [A1 C3] get right
+    [D3] add 1, get left
+    [A5] put down
+    [A6 F6] put up
+    [F5] halt
+    """)
+  expected = """
+    Deadlock since cycle 1:
+      C3 waits to receive from D3
+      D3 waits to receive from C3
+    Deadlock since cycle 0:
+      A5 waits to send to A6
+      A6 waits to send to A5
+
+    A1 waits to receive from B1, which has no program.
+    F6 waits to send to F5, which has halted.
+
+    """
+  expect run(programs, picture.parse("1")).text().ends_with("7 processors\n\n{expected}")
+}
+
 test "a wide target goes below the result" {
   nobody = assembler.assemble("")
   expect run(nobody, picture.parse("1".repeat(38))).text().lines()[1].size == 79
