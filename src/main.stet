@@ -71,7 +71,7 @@ fn main() -> u8 {
     result == 3 or result == if outcome.is_match { 0 } else { 1 }
   }
 
-  claim result != 3 or io.with_stdout failed _
+  claim (result == 3) == (io.with_stdout failed _)
   claim cli.read failed _ or result == 2 or report.run returned _
 
   options = cli.read<Options>("brigade") catch e { return cli.report(e) }

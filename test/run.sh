@@ -29,5 +29,8 @@ expect_text out '1!2      123'
 expect_exit 2 "$PROGRAM" programs missing
 expect_text err 'no such file or folder'
 
+expect_exit 3 sh -c '"$PROGRAM" programs picture >&-'
+expect_text err 'the output is incomplete'
+
 expect_exit 0 "$PROGRAM" --help
 expect_text out usage
