@@ -5,6 +5,8 @@ SPEC.md is a brief, so the grid's size, the instructions and the file formats ar
 - **What becomes of a value that reaches the corner too late?** It goes to the next pixel that the beam comes to, so the rest of the picture slips. Dropping it would keep the picture in place, but then a value would never be received.
 - **What if a value is early?** The corner waits for the beam, as it would for a neighbor. "Exactly when it is needed" doesn't punish being early.
 - **Does a deadlock fail a run whose picture is right?** No. It's reported, and the picture alone decides the exit code.
+- **Should a comment that looks like pixels be refused?** It isn't. `#` always begins a comment, so the row `.##.` is one black pixel and `#..#` is no row at all, and the smaller picture can match. Asking for a space after `#` would catch most such drawings, but would refuse `#note`.
+- **Should a CR alone end a line?** Only LF and CR LF do. In a file with just CRs, a comment on the first line hides all the rest, with no warning. A lone CR could be refused, or could end a line.
 
 ## Rules that must always hold
 1. Each value that's passed is received exactly once: none is lost, doubled or changed on the way.
@@ -18,6 +20,7 @@ SPEC.md is a brief, so the grid's size, the instructions and the file formats ar
 - Cycles, rows and columns are counted from 0. A run is one frame, and ends with the last pixel's cycle.
 - A processor is waiting on each cycle that it spends blocked on a neighbor or on the beam. One that has halted or has no program isn't waiting, and `halt` takes no cycle.
 - Waiting for a processor that has halted or has no program is reported, but not as a deadlock. One that only waits on a closed chain isn't listed in it.
+- A chain that the frame's last cycle closes is still reported, as a deadlock since the cycle after it.
 - A late pixel isn't also counted as wrong. The picture marks every late pixel, and the summary names the first.
 - The target is shown only if the result differs: beside it if both fit in 80 columns, and otherwise below it.
 - A program is refused if it uses a side with no neighbor, or the beam from anywhere but A1.

@@ -6,7 +6,7 @@ A toy console with no picture memory. It has 36 processors with 16 bytes of prog
     tmp/brigade examples/sunset.asm examples/sunset.pic --pace 4    # the beam is too fast for them
     tmp/brigade examples/gridlock.asm examples/stripes.pic          # a deadlock
 
-On a terminal it draws in color, and a late pixel is magenta. Elsewhere it prints hex digits, and a late pixel is `!`. `--style color` or `--style text` chooses. It exits with 0 if the picture matches, 1 if it doesn't, 2 for bad input and 3 if the output couldn't be written.
+On a terminal it draws in color, and a late pixel is magenta. Elsewhere it prints hex digits, and a late pixel is `!`. `--style color` or `--style text` chooses. It exits with 0 if the picture matches, 1 if it doesn't, 2 for bad input and 3 if the output couldn't be written. A closed pipe, as after `| head`, ends it with 141.
 
 To learn the machine, read `stripes.asm` and then `carpet.asm` in examples/. Then try this puzzle: draw the carpet at `--pace 3`.
 
@@ -38,7 +38,7 @@ An instruction takes one byte, or two if it has a number, and one cycle. One tha
     1234
     5678
 
-Those timings are the defaults, and each can be up to 65535. A row has a hex digit for each pixel, and `.` also means 0. The colors are black (0), purple to yellow (1 to 6), greens (7 to 9), blues (a to d), gray (e) and white (f).
+Those timings are the defaults, and each can be up to 65535. A row has a hex digit for each pixel, and `.` also means 0. In both files, `#` begins a comment. The colors are black (0), purple to yellow (1 to 6), greens (7 to 9), blues (a to d), gray (e) and white (f).
 
 `put beam` waits for the beam, which takes the value's low four bits. If A1 isn't at a `put beam` on a pixel's cycle, that pixel is late, and the value goes to a later one.
 
@@ -58,7 +58,7 @@ These frames have 12 to 17 million pixels. The times vary by about a third from 
 | A deadlock halfway down | 15 to 150 ms | 2 to 4 MB |
 | A brigade of all 36 that's never in the same state twice | 0.5 s | 4 MB |
 
-Programs whose jumps never fall into a pattern get neither shortcut, and run at 100 to 300 million instructions a second. A picture that comes through a pipe is read whole. `python3 bench/load.py BUILD...` times all of these but the pipe.
+Traces don't help if the jumps never fall into a pattern, or if some 65,000 instructions run between two pixels, as when a processor never waits under a very slow beam. Unless the grid repeats, such programs run at 60 to 300 million instructions a second, so 10,000 pixels at `--pace 65535` take 10 s or more. A picture that comes through a pipe is read whole. `python3 bench/load.py BUILD...` times all of these but the pipe.
 
 ## What's proved, and what's tested
 The proofs are about an ideal machine, which looks at every processor on every cycle and takes no shortcuts. It's defined in src/manual.stet (the instructions), src/rules.stet (one cycle) and src/ideal.stet (a frame), apart from the code that runs, but for decoding a byte and finding a neighbor, which have claims of their own. Those definitions are taken on trust, and are only tested against a second slow machine.
@@ -75,7 +75,7 @@ Proved of the real one, for a whole frame, with its ready masks, its jumps over 
 - Each deadlock that's found is a closed chain of waiting processors, and nobody who is in one when the frame ends is missed.
 - A pixel that's stored, of the result or the target, reads back as it went in.
 - The counts of late and wrong pixels are right, and so is the place of the first of each.
-- Once the input is accepted, and unless the output is lost, the exit code is 0 if every pixel is on time and in the target's color, and 1 if not.
+- Once the input is accepted, and unless the output is lost, the exit code is 0 if every pixel is on time and in the target's color, and 1 if not. It's 3 exactly when writing the output fails.
 
 It's also proved that an instruction's bytes read back as that instruction, that the error color and `!` are chosen only for a late pixel, and that a single byte counts as a color only if it's a hex digit or a period, and then as the right one.
 
