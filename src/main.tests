@@ -149,3 +149,55 @@ test "a picture that isn't UTF-8 is refused as that, whatever else is wrong" wit
       == CommandResult { exit_code: 2, stderr: run_command("bad ramp").stderr }
   })
 }
+
+fn run_on(programs: Str, target: Str) -> CommandResult {
+  write_file("p.asm", programs)
+  write_file("t.pic", target)
+  run_command("p.asm t.pic")
+}
+
+fn refused(place: Str, message: Str) -> CommandResult {
+  CommandResult { exit_code: 2, stderr: "brigade: {place}: {message}\n" }
+}
+
+test "a picture that's drawn with # is refused" with scenarios {
+  (target, line) = each(
+    (".##.\n#..#\n#..#\n.##.\n", 1),
+    ("....\n####\n....\n", 2),
+    ("pace 4\n....\n####\n....\n", 3),
+    ("# a post\n....\n  ...# edge\n", 3),
+  )
+  with_tool(() => {
+    expect run_on("[A1] put beam\n", target)
+      == refused("t.pic:{line}", "# isn't a color: for a comment, put spaces around it")
+  })
+}
+
+test "any other # begins a comment" with scenarios {
+  expected = """
+    Result
+    123
+    456
+
+    The picture matches.
+    Right pixels: 6 of 6
+    Late pixels:  0
+    Wrong pixels: 0
+
+    Waiting cycles, out of 27
+        A   B   C   D   E   F
+    1  15   -   -   -   -   -
+    2   -   -   -   -   -   -
+    3   -   -   -   -   -   -
+    4   -   -   -   -   -   -
+    5   -   -   -   -   -   -
+    6   -   -   -   -   -   -
+    3 bytes in 1 processor
+
+    """
+  programs = "####\n#add 1\n[A1] add 1, put beam#1\n"
+  with_tool(() => {
+    expect run_on(programs, "#note\n#\n# .##.\npace 2#4\n123#top\n456 ##\n")
+      == CommandResult { stdout: expected }
+  })
+}
