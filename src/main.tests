@@ -134,7 +134,7 @@ test "a row may be longer than a read" with scenarios {
 
 test "a picture is the same wherever a read ends in it" with scenarios {
   text = "\nlead 2\r\npace 2\n123\r\n456"
-  comment = "#".repeat(read_size - each(0..=text.size))
+  comment = "# ".pad_end(read_size - each(0..=text.size), '#')
   with_tool(() => {
     write_file("padded", comment + text)
     expect run_command("relay padded") == run_command("relay ramp")

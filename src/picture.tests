@@ -97,6 +97,48 @@ test "so does every character, at each edge of a vector" {
   }
 }
 
+test "so does every short line, wherever it is" {
+  symbols = ["", "1", ".", "#", "g", " "]
+  start = each(symbols) + each(symbols)
+  for third in symbols {
+    for fourth in symbols {
+      line = start + third + fourth
+      for text in [line, "\u{feff}{line}\n12", "12\n{line}\r\n{"12\n".repeat(20)}", "12\n{line}"] {
+        expect_plain_answer(text, 1000)
+      }
+    }
+  }
+}
+
+test "so does every character, beside a #" {
+  odd = Char(u8(each(0..256)))
+  for line in ["#{odd}", "{odd}#", "{odd}##", "1{odd}#", "##{odd}x"] {
+    expect_plain_answer("1\n{line}\n", 1000)
+  }
+}
+
+// One that's a single pixel wide can't be told from comments.
+test "a drawing is read whole, or refused at the first row that has a #" (seed: u64) {
+  var rng = random.new(seed)
+  (width, height) = (2 + rng.below([3, 100][rng.below(2)]), 1 + rng.below(40))
+  var rows = List.filled_by(height, _ => List.filled_by(width, _ => ".09afAF"[rng.below(7)]))
+  for _ in 0..rng.below(4) {
+    edit row = rows[rng.below(height)]
+    for _ in 0..=rng.below(2 * width) { row[rng.below(width)] = '#' }
+  }
+
+  margin = ["", "", " \t"][rng.below(3)]
+  ending = ["\n", "\r\n", " # note\n"][rng.below(3)]
+  text = rows.map(row => margin + row.utf8_lossy()).join(ending)
+  first_with_hash = rows.find_where(row => row.has('#'))
+  picture = parse_in_pieces(text, 1 + rng.below(2000)) catch e {
+    expect e.line - 1 == first_with_hash
+    return
+  }
+
+  expect picture.width == width and picture.height == height and first_with_hash is none
+}
+
 // If each of these cost as much as a row, this would be far over a test's limit on steps.
 test "lines with no pixels are quick to read, however wide the rows around them are" {
   filler = each("", " ", "#", "# 12 é") + each("\n", "\r\n")

@@ -18,6 +18,13 @@ pub fn parse(text: Str) -> Target {
   var target = Target { timing: Timing {}, rows: [] }, given = List<Text>()
   for index, whole in text.lines() {
     (line, content) = (index + 1, whole.cut('#').0.trim())
+    if whole.words().first() is some(word)
+        and word.size >= 2
+        and word.has('#')
+        and word.bytes.all(byte => "0123456789abcdefABCDEF.#".bytes.has(byte)) {
+      fail Mistake { line, message: "# isn't a color: for a comment, put spaces around it" }
+    }
+
     words = content.words().list()
     if words.is_empty() { continue }
     name = words[0]
@@ -181,7 +188,8 @@ pub fn random_picture(edit rng: random.Rng, width: Size, height: Size) -> Text {
   var all = List.filled_by(height, row => rows[row % rows.size])
   for _ in 0..rng.below(2) * rng.below(6) {
     at = rng.below(all.size)
-    all[at] = [" {all[at]}\t", "{all[at]}# é", "\n{all[at]}", "{all[at]}\n# 12"][rng.below(4)]
+    row = all[at]
+    all[at] = [" {row}\t", "{row} # é", "{row}#é", "\n{row}", "{row}\n# 12"][rng.below(5)]
   }
 
   for setting in ["lead {rng.below(9)}", "pace {1 + rng.below(8)}", "blank {rng.below(3)}"] {
