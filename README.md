@@ -38,7 +38,9 @@ An instruction takes one byte, or two if it has a number, and one cycle. One tha
     1234
     5678
 
-Those timings are the defaults, and each can be up to 65535. A row has a hex digit for each pixel, and `.` also means 0. In both files, `#` begins a comment. The colors are black (0), purple to yellow (1 to 6), greens (7 to 9), blues (a to d), gray (e) and white (f).
+Those timings are the defaults, and each can be up to 65535. A row has a hex digit for each pixel, and `.` also means 0. The colors are black (0), purple to yellow (1 to 6), greens (7 to 9), blues (a to d), gray (e) and white (f).
+
+In both files, `#` begins a comment. But a picture's line is refused if its first word looks like a row drawn with `#`: two or more characters, with at least one `#`, and nothing else but hex digits and periods. So `####`, `#1234` and `...# edge` are refused, while `#note`, `# .##.`, `123#top` and `456 ##` have comments. A `#` with spaces around it is always safe. The rule can't catch every drawing: in one that's a single pixel wide, a `#` is a comment, and that row is lost.
 
 `put beam` waits for the beam, which takes the value's low four bits. If A1 isn't at a `put beam` on a pixel's cycle, that pixel is late, and the value goes to a later one.
 

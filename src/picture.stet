@@ -91,8 +91,14 @@ pub fn Parser.finish(take self, rest: [u8]) -> Picture {
 fn Parser.add_line(edit self, bytes: [u8]) {
   @line += 1
   line = @line
-  text = bytes.utf8() else fail Mistake { line, message: "this line isn't UTF-8" }
-  content = source.content(if line == 1 { text.trim_prefix("\u{feff}") } else { text })
+  decoded = bytes.utf8() else fail Mistake { line, message: "this line isn't UTF-8" }
+  text = if line == 1 { decoded.trim_prefix("\u{feff}") } else { decoded }
+  (before, comment) = text.cut('#')
+  if comment is some(after) and is_drawn_with_hash(before.trim_start(), after) {
+    fail Mistake { line, message: "# isn't a color: for a comment, put spaces around it" }
+  }
+
+  content = before.trim()
   name = content.words().first() else return
   setting = Setting.from_name(name) else return @add_row(content)
   if @given.has(setting) {
@@ -102,6 +108,17 @@ fn Parser.add_line(edit self, bytes: [u8]) {
   @given.push(setting)
   words = content.words().list()
   @picture.timing.set(line, setting, if words.size == 2 { words[1] } else { "" })
+}
+
+const drawing_symbols = ascii_set("0123456789abcdefABCDEF.#")
+
+// Whether a line's first word looks like a row, given what's on each side of its first #.
+fn is_drawn_with_hash(before: [u8], after: [u8]) -> Bool {
+  // Most comments have a space before them, so their rows needn't be read twice.
+  if before.last() is some(byte) and is_stray(byte) { return false }
+  rest = after.skip(0, drawing_symbols)
+  ends_word = rest == after.size or after[rest].is_space()
+  ends_word and before.size + rest > 0 and are_colors(before)
 }
 
 fn Timing.set(edit self, line: Int, setting: Setting, digits: Str) {

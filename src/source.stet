@@ -3,7 +3,7 @@
 pub data Mistake { line: Int, message: Text }
 
 // Returns a line without its comment, or the spaces around it.
-pub fn content(line: Str) -> Str { line.cut('#').0.trim() }
+fn content(line: Str) -> Str { line.cut('#').0.trim() }
 
 // Calls visit with each line that has more than a comment, and its number.
 pub fn each_line<E>(text: Str, visit: fn(Int, Str) fails E) {
