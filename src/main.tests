@@ -201,3 +201,42 @@ test "any other # begins a comment" with scenarios {
       == CommandResult { stdout: expected }
   })
 }
+
+const lone_cr = "a line must end with LF or CR LF, and not with CR alone"
+
+test "a CR alone is refused in either file" with scenarios {
+  counter = "[A1] add 1, put beam\n"
+  with_tool(() => {
+    expect run_on(counter, "123 # a\r999\r") == refused("t.pic:1", lone_cr)
+    expect run_on("# count\r[A1] add 1, put beam\r", "123\n456\n") == refused("p.asm:1", lone_cr)
+    expect run_on(counter, "123\r\n4#6\r") == refused("t.pic:2", lone_cr)
+  })
+}
+
+test "lines may end with CR LF, and the last needs no ending" with scenarios {
+  expected = """
+    Result   Target
+    123      123
+    456      457
+
+    The picture doesn't match.
+    Right pixels: 5 of 6
+    Late pixels:  0
+    Wrong pixels: 1, first at row 1, column 2 (cycle 36): color 6 should be 7
+
+    Waiting cycles, out of 37
+        A   B   C   D   E   F
+    1  25   -   -   -   -   -
+    2   -   -   -   -   -   -
+    3   -   -   -   -   -   -
+    4   -   -   -   -   -   -
+    5   -   -   -   -   -   -
+    6   -   -   -   -   -   -
+    3 bytes in 1 processor
+
+    """
+  with_tool(() => {
+    expect run_on("# count\r\n[A1] add 1\r\nput beam\r\n", "# two rows\r\n123 # a\r\n\r\n457")
+      == CommandResult { exit_code: 1, stdout: expected }
+  })
+}
