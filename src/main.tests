@@ -150,6 +150,9 @@ test "a picture that isn't UTF-8 is refused as that, whatever else is wrong" wit
   })
 }
 
+const drawn_with_hash = "# isn't a color: for a comment, put spaces around it"
+const lone_cr = "a line must end with LF or CR LF, and not with CR alone"
+
 fn run_on(programs: Str, target: Str) -> CommandResult {
   write_file("p.asm", programs)
   write_file("t.pic", target)
@@ -168,8 +171,7 @@ test "a picture that's drawn with # is refused" with scenarios {
     ("# a post\n....\n  ...# edge\n", 3),
   )
   with_tool(() => {
-    expect run_on("[A1] put beam\n", target)
-      == refused("t.pic:{line}", "# isn't a color: for a comment, put spaces around it")
+    expect run_on("[A1] put beam\n", target) == refused("t.pic:{line}", drawn_with_hash)
   })
 }
 
@@ -202,14 +204,43 @@ test "any other # begins a comment" with scenarios {
   })
 }
 
-const lone_cr = "a line must end with LF or CR LF, and not with CR alone"
-
 test "a CR alone is refused in either file" with scenarios {
   counter = "[A1] add 1, put beam\n"
   with_tool(() => {
     expect run_on(counter, "123 # a\r999\r") == refused("t.pic:1", lone_cr)
     expect run_on("# count\r[A1] add 1, put beam\r", "123\n456\n") == refused("p.asm:1", lone_cr)
     expect run_on(counter, "123\r\n4#6\r") == refused("t.pic:2", lone_cr)
+  })
+}
+
+// Puts a CR at each place in a good file, and expects it to be refused unless it makes a CR LF.
+fn expect_only_cr_lf(name: Str, text: Str, run_with: fn(Str) -> CommandResult) {
+  usual = run_with(text)
+  expect usual.exit_code == 0
+  for at in 0..=text.size {
+    (before, after) = (text[..at], text[at..])
+    refusal = refused("{name}:{1 + before.count("\n")}", lone_cr)
+    is_paired = after.starts_with("\n") and not before.ends_with("\r")
+    expect run_with("{before}\r{after}") == if is_paired { usual } else { refusal }
+  }
+}
+
+test "wherever a CR is put, it's refused with its line or changes nothing" with scenarios {
+  ending = each("", "\n", "\r\n")
+  programs = "# count\n\n[A1] top: add 1 # a\r\n  put beam, jmp top{ending}"
+  target = "# rows\n\npace 4\r\n123 # a\n456\n789\r\n# {"-".repeat(32)}\nabc{ending}"
+  with_tool(() => {
+    expect_only_cr_lf("p.asm", programs, text => run_on(text, target))
+    expect_only_cr_lf("t.pic", target, text => run_on(programs, text))
+  })
+}
+
+test "a bad line is refused wherever a read ends in it" with scenarios {
+  (rest, message) =
+    each(("\n1\r\n1\r", lone_cr), ("\n1\r\n#\r1\n", lone_cr), ("\n1\r\n#1\r\n", drawn_with_hash))
+  comment = "# ".pad_end(read_size - each(0..=rest.size))
+  with_tool(() => {
+    expect run_on("", comment + rest) == refused("t.pic:3", message)
   })
 }
 

@@ -98,7 +98,7 @@ test "so does every character, at each edge of a vector" {
 }
 
 test "so does every short line, wherever it is" {
-  symbols = ["", "1", ".", "#", "g", " "]
+  symbols = ["", "1", ".", "#", "g", " ", "\r"]
   start = each(symbols) + each(symbols)
   for third in symbols {
     for fourth in symbols {

@@ -18,6 +18,10 @@ pub fn parse(text: Str) -> Target {
   var target = Target { timing: Timing {}, rows: [] }, given = List<Text>()
   for index, whole in text.lines() {
     (line, content) = (index + 1, whole.cut('#').0.trim())
+    if whole.has('\r') {
+      fail Mistake { line, message: "a line must end with LF or CR LF, and not with CR alone" }
+    }
+
     if whole.words().first() is some(word)
         and word.size >= 2
         and word.has('#')

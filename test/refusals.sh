@@ -31,3 +31,15 @@ expect_bad_picture 2049 "$hash"
 expect_bad_picture 4097 "$hash"
 { cat half half | tr -d '\n'; echo '#.'; } > picture
 expect_bad_picture 1 "$hash"
+
+cr='a line must end with LF or CR LF, and not with CR alone'
+{ cat half; printf '%s # a\r' "$row"; cat half; } > picture
+expect_bad_picture 2049 "$cr"
+{ cat half half; printf '%s\r' "$row"; } > picture
+expect_bad_picture 4097 "$cr"
+{ echo '# rows'; cat half half; } | tr '\n' '\r' > picture
+expect_bad_picture 1 "$cr"
+
+{ sed 's/^/#/' half; printf '# count\r[A1] put beam\n'; } > hidden
+expect_refusal "hidden:2049: $cr" hidden half
+cat hidden | expect_refusal "/dev/stdin:2049: $cr" /dev/stdin half
