@@ -5,7 +5,6 @@ SPEC.md is a brief, so the grid's size, the instructions and the file formats ar
 - **What becomes of a value that reaches the corner too late?** It goes to the next pixel that the beam comes to, so the rest of the picture slips. Dropping it would keep the picture in place, but then a value would never be received.
 - **What if a value is early?** The corner waits for the beam, as it would for a neighbor. "Exactly when it is needed" doesn't punish being early.
 - **Does a deadlock fail a run whose picture is right?** No. It's reported, and the picture alone decides the exit code.
-- **Should a CR alone end a line?** Only LF and CR LF do. In a file with just CRs, a comment on the first line hides all the rest, with no warning. A lone CR could be refused, or could end a line.
 
 ## Rules that must always hold
 1. Each value that's passed is received exactly once: none is lost, doubled or changed on the way.
@@ -15,6 +14,7 @@ SPEC.md is a brief, so the grid's size, the instructions and the file formats ar
 5. A deadlock is reported only with a real closed chain of waiting processors, none of which can ever move again.
 6. Skipping blocked processors, playing traces and replaying what repeats change nothing: the picture, the waiting cycles and the deadlocks are those of a machine that looks at every processor on every cycle.
 7. A picture's line whose first word looks like a row drawn with `#` is refused with its line's number, wherever it is in a file of any size, and also through a pipe.
+8. So is a line of either file that has a CR which isn't directly followed by LF, even in a comment or as the last byte.
 
 ## Other rules
 - Cycles, rows and columns are counted from 0. A run is one frame, and ends with the last pixel's cycle.
@@ -27,4 +27,5 @@ SPEC.md is a brief, so the grid's size, the instructions and the file formats ar
 - Processors' names and hex digits may be in either case. Instructions are in lower case, and a label belongs to its heading.
 - A heading must begin its line, and `[` is refused anywhere else but in a comment. A label is any other single word.
 - A word ends at a space, a tab, a form feed or the line's end. A no-break space or a vertical tab is part of the word.
+- Only one mistake is reported, and lines are read from the top. On one line, a CR alone comes first, then a row drawn with `#`, and then any other complaint. A file that isn't UTF-8 is refused as that, with no line, whatever else is wrong in it.
 - Shifting by 8 or more gives 0, and a loop whose register starts at 0 runs 256 times.

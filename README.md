@@ -42,6 +42,8 @@ Those timings are the defaults, and each can be up to 65535. A row has a hex dig
 
 In both files, `#` begins a comment. But a picture's line is refused if its first word looks like a row drawn with `#`: two or more characters, with at least one `#`, and nothing else but hex digits and periods. So `####`, `#1234` and `...# edge` are refused, while `#note`, `# .##.`, `123#top` and `456 ##` have comments. A `#` with spaces around it is always safe. The rule can't catch every drawing: in one that's a single pixel wide, a `#` is a comment, and that row is lost.
 
+In both files, a line ends with LF or CR LF, and the last needs no ending. A CR alone is refused, even in a comment. Lines are counted by their LFs.
+
 `put beam` waits for the beam, which takes the value's low four bits. If A1 isn't at a `put beam` on a pixel's cycle, that pixel is late, and the value goes to a later one.
 
 ## Speed

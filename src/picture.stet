@@ -70,7 +70,8 @@ pub fn Parser.add_lines(edit self, text: [u8]) -> Size {
     }
 
     size = text[at..].find('\n') else return at
-    @add_line(text[at..at + size])
+    line = text[at..at + size]
+    @add_line(line.strip_suffix("\r") else line)
     at += size + 1
   }
 }
@@ -88,9 +89,11 @@ pub fn Parser.finish(take self, rest: [u8]) -> Picture {
   take @picture
 }
 
+// Takes a line without its LF or CR LF.
 fn Parser.add_line(edit self, bytes: [u8]) {
   @line += 1
   line = @line
+  source.refuse_lone_cr(line, bytes)
   decoded = bytes.utf8() else fail Mistake { line, message: "this line isn't UTF-8" }
   text = if line == 1 { decoded.trim_prefix("\u{feff}") } else { decoded }
   (before, comment) = text.cut('#')
