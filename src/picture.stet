@@ -61,7 +61,7 @@ pub fn Parser.new() -> Parser {
 pub fn Parser.add_lines(edit self, text: [u8]) -> Size {
   var at: Size = 0
   loop {
-    if @picture.height > 0 {
+    if @picture.height > 0 and at < text.size and not is_stray(text[at]) {
       (rows, size) = read_bare_rows(text[at..], @picture.width, edit @band[@filled..])
       at += size
       @line += rows
