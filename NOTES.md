@@ -1,10 +1,7 @@
 # Notes
 
 ## Open questions
-SPEC.md is a brief, so the grid's size, the instructions and the file formats are our own. These choices are the ones that the owner is likeliest to want otherwise.
-- **What becomes of a value that reaches the corner too late?** It goes to the next pixel that the beam comes to, so the rest of the picture slips. Dropping it would keep the picture in place, but then a value would never be received.
-- **What if a value is early?** The corner waits for the beam, as it would for a neighbor. "Exactly when it is needed" doesn't punish being early.
-- **Does a deadlock fail a run whose picture is right?** No. It's reported, and the picture alone decides the exit code.
+None.
 
 ## Rules that must always hold
 1. Each value that's passed is received exactly once: none is lost, doubled or changed on the way.
@@ -17,6 +14,9 @@ SPEC.md is a brief, so the grid's size, the instructions and the file formats ar
 8. So is a line of either file that has a CR which isn't directly followed by LF, even in a comment or as the last byte.
 
 ## Other rules
+- A value that reaches the corner too late goes to the next pixel that the beam comes to, so the rest of the picture slips.
+- A value that's early waits for the beam, as it would for a neighbor.
+- The picture alone decides between exit codes 0 and 1. A deadlock is reported, but doesn't fail a run whose picture is right.
 - Cycles, rows and columns are counted from 0. A run is one frame, and ends with the last pixel's cycle.
 - A processor is waiting on each cycle that it spends blocked on a neighbor or on the beam. One that has halted or has no program isn't waiting, and `halt` takes no cycle.
 - Waiting for a processor that has halted or has no program is reported, but not as a deadlock. One that only waits on a closed chain isn't listed in it.

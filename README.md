@@ -86,7 +86,8 @@ It's also proved that an instruction's bytes read back as that instruction, that
 The proofs begin with the programs' bytes and the stored target, and end with the pixels, counts and chains that are handed over for printing. They cover the runs that finish. These are only tested:
 - That a run finishes, without a panic, and quickly. Whole frames of generated programs are compared with running them a cycle at a time, and full-size ones with checksums.
 - Reading the picture's file, and printing the pictures and the summary, against plain versions that go a pixel at a time.
+- That a row drawn with `#` or a CR alone is refused with its line, on generated drawings, on short lines against the plain version, with a CR at each place in a file, and on large files and pipes.
 - That each deadlock is listed just once, on generated programs.
-- By examples: reading the programs and the options, which input is refused, the cycle on which a deadlock closed, waits for a processor that has stopped, and the wording of the rest of the report.
+- By examples: reading the programs and the options, which other input is refused, the cycle on which a deadlock closed, waits for a processor that has stopped, and the wording of the rest of the report.
 
 Indexes and sums that aren't proved to be in range are checked as it runs, and so is the rule that a pixel which has a trace isn't learned again.
