@@ -12,6 +12,10 @@ None.
 6. Skipping blocked processors, playing traces and replaying what repeats change nothing: the picture, the waiting cycles and the deadlocks are those of a machine that looks at every processor on every cycle.
 7. A picture's line whose first word looks like a row drawn with `#` is refused with its line's number, wherever it is in a file of any size, and also through a pipe.
 8. So is a line of either file that has a CR which isn't directly followed by LF, even in a comment or as the last byte.
+9. The log is true to the run: its pixels are the result's, and over a whole frame its waits add up to the table's.
+10. `--why` charges each cycle of its span exactly once, to an instruction that really finished on that cycle.
+11. `--log`, `--only` and `--why` change neither the report nor its verdict, and a run without them is no slower for their being there.
+12. The memory of `--log` and `--why` doesn't grow with the cycles that they cover.
 
 ## Other rules
 - A value that reaches the corner too late goes to the next pixel that the beam comes to, so the rest of the picture slips.
@@ -29,3 +33,9 @@ None.
 - A word ends at a space, a tab, a form feed or the line's end. A no-break space or a vertical tab is part of the word.
 - Only one mistake is reported, and lines are read from the top. On one line, a CR alone comes first, then a row drawn with `#`, and then any other complaint. A file that isn't UTF-8 is refused as that, with no line, whatever else is wrong in it.
 - Shifting by 8 or more gives 0, and a loop whose register starts at 0 runs 256 times.
+- An instruction is shown without its labels. A label alone, or nothing between two commas, takes no place in its line.
+- The log shows the whole value that's sent to the beam, and the heading shows the color, which is its low four bits. Both are in decimal.
+- `--only` takes names and commas, and nothing else, so a space or an empty name is refused. A cycle may have leading zeros, which count among its 18 digits.
+- If `--log` or `--only` is given twice, the last one counts, as with the other options.
+- A bad option is reported before a bad file, but for a log that begins after the frame, which is only known once both files are read.
+- A span of one cycle is still worded `from cycle 4 to 4`.
