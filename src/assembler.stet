@@ -1,17 +1,20 @@
-// Turns the text of a programs file into each processor's bytes.
+// Turns the text of a programs file into each processor's bytes, and a listing of them.
 //
 //   [A1]     top: get right, put beam, jmp top
 //   [B1 C1]  get right, put left
 import ./code { Address, Condition, Destination, Instruction, Operation, Program, Register, Source }
 import ./grid { Id, Side }
+import ./listing { Entry, Listing }
 import ./source { Mistake }
 
 // One program for each processor. It's empty if the processor isn't used.
 pub type Programs = List<Program> where it.size == grid.count
 
+pub data Assembly { programs: Programs, listing: Listing }
+
 // A jump names its label until the whole section has been read.
 type Draft = finished(Instruction) | jump(Condition, Text)
-type Statement { line: Int, draft: Draft }
+type Statement { line: Int, address: Address, caption: Frozen<Text>, draft: Draft }
 
 // A heading, and the program below it.
 type Section {
@@ -22,8 +25,9 @@ type Section {
   size: Int = 0,
 }
 
-pub fn assemble(text: Str) -> Programs {
+pub fn assemble(text: Str) -> Assembly {
   var programs = List.filled_by<Program>(grid.count, _ => []), named = Set<Id>()
+  var entries = List<Entry>()
   for section in read_sections(text) {
     program = section.link()
     for id in section.ids {
@@ -32,12 +36,16 @@ pub fn assemble(text: Str) -> Programs {
       }
 
       named.add(id)
-      for statement in section.statements { statement.check_wiring(id) }
+      for statement in section.statements {
+        statement.check_wiring(id)
+        entries.push(Entry { id, address: statement.address, caption: statement.caption })
+      }
+
       programs[id] = program
     }
   }
 
-  programs
+  Assembly { programs, listing: Listing.new(entries) }
 }
 
 fn read_sections(text: Str) -> List<Section> {
@@ -92,12 +100,16 @@ fn Section.add(edit self, line: Int, piece: Str) {
   }
 
   if rest.is_blank() { return }
-  draft = read_instruction(line, rest.words().list())
-  @statements.push(Statement { line, draft })
+  words = rest.words().list()
+  (address, draft) = (@size, read_instruction(line, words))
   @size += if draft is :finished(instruction) { instruction.size() } else { 1 }
   if @size > code.capacity {
     fail Mistake { line, message: "this doesn't fit in a processor's {code.capacity} bytes" }
   }
+
+  place = 1 + @statements.count(earlier => earlier.line == line)
+  caption = Frozen.of("{line}.{place} {words.join(" ")}")
+  @statements.push(Statement { line, address, caption, draft })
 }
 
 fn read_instruction(line: Int, words: [Str]) -> Draft {

@@ -4,13 +4,15 @@ fn mistake_in(text: Str) -> Text {
 }
 
 test "a program becomes bytes, with its labels resolved" {
-  programs = assemble("# stripes\n[A1]\n  get 0x1f\ntop: put beam  # draw\n  loopx top, halt\n")
+  programs =
+    assemble("# stripes\n[A1]\n  get 0x1f\ntop: put beam  # draw\n  loopx top, halt\n").programs
   expect programs[0] == [0x07, 0x1f, 0x7f, 0xd2, 0xff]
   expect programs[1..].all(program => program.is_empty())
 }
 
 test "a heading can name several processors, and labels belong to their section" {
-  programs = assemble("[B1 c1] again: get right, jmp again\r\n[A2] put up, again: jmp again")
+  programs =
+    assemble("[B1 c1] again: get right, jmp again\r\n[A2] put up, again: jmp again").programs
   expect programs[1] == [0x03, 0x80] and programs[2] == programs[1]
   expect programs[6] == [0x78, 0x81]
 }
@@ -38,15 +40,26 @@ test "each instruction's name means what README.md says" {
     ("loopy top", :jump(:count_y, 0)),
     ("halt", :halt),
   )
-  expect assemble("[B2] top: {text}")[7] == meaning.encode()
+  expect assemble("[B2] top: {text}").programs[7] == meaning.encode()
+}
+
+test "an instruction is listed by its line, its place and its words, in grid order" {
+  text = "# two\n[A2 B1] top:, add \t 0x1B ,, a: b: jmp  top # go\n\n, get 007\r\n[A1]halt\n[C1]"
+  listed = assemble(text).listing
+  expect listed.entries.map(entry => "{grid.name(entry.id)} {entry.address} {entry.caption.value}")
+    == [
+      "A1 0 5.1 halt", "B1 0 2.1 add 0x1B", "B1 2 2.2 jmp top", "B1 3 4.1 get 007",
+      "A2 0 2.1 add 0x1B", "A2 2 2.2 jmp top", "A2 3 4.1 get 007",
+    ]
+  expect listed.entries.all(entry => listed.caption(entry.id, entry.address) == entry.caption.value)
 }
 
 test "a label at the end means the start, even in a full processor" {
-  expect assemble("[A1] jz end, {"put a,".repeat(15)} end:")[0][0] == 0x90
+  expect assemble("[A1] jz end, {"put a,".repeat(15)} end:").programs[0][0] == 0x90
 }
 
 test "sixteen bytes fit, and seventeen don't" {
-  expect assemble("[A1] {"add 1,".repeat(8)}")[0].size == 16
+  expect assemble("[A1] {"add 1,".repeat(8)}").programs[0].size == 16
   expect mistake_in("[A1] put x\n{"add 1\n".repeat(8)}")
     == "9: this doesn't fit in a processor's 16 bytes"
 }
@@ -82,7 +95,7 @@ test "a heading that doesn't begin its line is refused, and isn't taken for a la
 test "wherever a heading is put, it's refused or its processor gets what follows" {
   text = each("[A1] top: add 1, put beam\nend : halt", "[A1]top:add 1,put beam\nend:halt")
   at = each(0..text.size)
-  programs = assemble("{text[..at]}[B1]{text[at..]}") catch _ { return }
+  programs = assemble("{text[..at]}[B1]{text[at..]}").programs catch _ { return }
   expect programs[1].ends_with(Instruction.halt.encode())
 }
 

@@ -5,7 +5,7 @@ import ./plain { Plain }
 import ./plain_frame
 
 fn swept(programs: Str, timing: Timing, width: Size, height: Size) -> Text {
-  var machine = Machine.new(assembler.assemble(programs))
+  var machine = Machine.new(assembler.assemble(programs).programs)
   rows = plain_frame.rows_of(sweep(edit machine, timing, width, height), width)
   plain_frame.lines(rows, is_colored: false).join("/")
 }
@@ -88,7 +88,7 @@ fn random_odometer(edit rng: random.Rng) -> Programs {
     [B1] get {rng.below(256)}, put x, get right, again: put left, loopx again
     [C1] get {1 + rng.below(6)}, put x, get right, again: put left, loopx again
     [D1] top: get y, add {1 + rng.below(64)}, put y, and {mask}, put left, get y, jpos top, {ending}
-    """)
+    """).programs
 }
 
 test "so does one with processors that seldom move" (seed: u64) {
@@ -98,15 +98,16 @@ test "so does one with processors that seldom move" (seed: u64) {
 }
 
 test "a frame that repeats takes no time, however long it is" {
-  var machine = Machine.new(assembler.assemble("[A1] put beam, add 1"))
+  var machine = Machine.new(assembler.assemble("[A1] put beam, add 1").programs)
   timing = Timing { lead: 0, pace: 3, blank: each(0, 2) }
   expect sweep(edit machine, timing, 1000, 1 << 40).size == 1000 << 40
   expect machine.activity[0].worked == (2000 << 40) - 1
 }
 
 test "a frame is the same if its traces don't fit, and are forgotten" {
-  programs =
-    assembler.assemble("[A1] add 1, put beam\n[B1 C1] top: mul 5, add 3, jneg top, loopx top")
+  programs = assembler.assemble(
+    "[A1] add 1, put beam\n[B1 C1] top: mul 5, add 3, jneg top, loopx top"
+  ).programs
   expect_plain_sweep(programs, Timing { pace: 4001, blank: 1 }, 5, 4)
   expect_plain_sweep(programs, Timing { pace: 40_000 }, 3, 1)
 }
@@ -115,7 +116,7 @@ test "a leg isn't replayed once a processor that stayed blocked in it has moved 
   programs = assembler.assemble("""
     [A1] top: put beam, loopx top, loopy top, put right
     [B1] get left, spin: jmp spin
-    """)
+    """).programs
   var machine = Machine.new(programs)
   _ = sweep(edit machine, Timing { pace: 8 }, 256, 1024)
   expect machine.waiting_cycles(1) == 524_299
@@ -130,7 +131,7 @@ test "a frame is the same if a processor sleeps through hundreds of pixels, and 
     [A1] get {1 + rng.below(6)}, put y, top: put beam, loopx top, loopy top, put right
     [B1] {"get left, ".repeat(1 + rng.below(2))} {ending}
     [B2] add up
-    """)
+    """).programs
   width = 1 + rng.below(300)
   expect_plain_sweep(programs, random_timing(edit rng), width, 6000 / width)
 }
@@ -140,6 +141,6 @@ test "the blanks stay in their places after the traces are forgotten" {
     [A1] add 1, put beam
     [B1] top: mul 5, add 1, jneg top, loopx top, xor 1
     [C1] top: mul 5, add 3, jneg top, loopx top, xor 2
-    """)
+    """).programs
   expect_plain_sweep(programs, Timing { pace: 40, blank: 3 }, 10, 50_000)
 }

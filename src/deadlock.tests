@@ -5,7 +5,7 @@ import ./plain { Plain }
 
 // Returns each chain's names, and the cycle on which it closed.
 fn chains_in(text: Str, cycles: Int = 50) -> List<Text> {
-  var machine = Machine.new(assembler.assemble(text))
+  var machine = Machine.new(assembler.assemble(text).programs)
   machine.run_until(cycles)
   find_all(machine).map(chain => "{chain.map(grid.name).join(" ")} {closing_cycle(machine, chain)}")
 }

@@ -2,7 +2,7 @@ import random
 import ./plain { Plain }
 
 fn running(text: Str, cycles: Int) -> Machine {
-  var machine = Machine.new(assembler.assemble(text))
+  var machine = Machine.new(assembler.assemble(text).programs)
   machine.run_until(cycles)
   machine
 }

@@ -59,10 +59,10 @@ fn stream_picture(path: Path) -> picture.Picture? {
 }
 
 fn run(options: Options) -> report.Report {
-  programs = load(options.programs, assembler.assemble)
+  assembly = load(options.programs, assembler.assemble)
   var target = load_picture(options.picture)
   if options.pace is some(pace) { target.timing.pace = pace }
-  report.run(programs, target)
+  report.run(assembly.programs, target)
 }
 
 fn main() -> u8 {

@@ -18,7 +18,7 @@ fn Report.text(self, style: Style = :text) -> Text {
 }
 
 fn run_example(programs: Str, target: Str) -> Report {
-  run(assembler.assemble(example(programs)), picture.parse(example(target)))
+  run(assembler.assemble(example(programs)).programs, picture.parse(example(target)))
 }
 
 test "each example draws its picture, with nobody stuck" {
@@ -48,7 +48,7 @@ test "every deadlock and every hopeless wait is listed, from A1 to F6" {
     [A5] put down
     [A6 F6] put up
     [F5] halt
-    """)
+    """).programs
   expected = """
     Deadlock since cycle 1:
       C3 waits to receive from D3
@@ -65,7 +65,7 @@ test "every deadlock and every hopeless wait is listed, from A1 to F6" {
 }
 
 test "a wide target goes below the result" {
-  nobody = assembler.assemble("")
+  nobody = assembler.assemble("").programs
   expect run(nobody, picture.parse("1".repeat(38))).text().lines()[1].size == 79
   expect run(nobody, picture.parse("1".repeat(39)))
     .text()
@@ -92,16 +92,16 @@ test "the pictures and the summary are the plain ones" (seed: u64, style: Style)
 
 test "so are those with runs of one color, of every length" {
   text = List.filled_by(70, size => ["c", "d"][size % 2].repeat(size)).join("")
-  expect_plain_report(assembler.assemble(""), "{text}\n".repeat(3), :color)
+  expect_plain_report(assembler.assemble("").programs, "{text}\n".repeat(3), :color)
 }
 
 test "so are those of several bands, whether or not they repeat" {
-  programs = assembler.assemble(example(each("stripes.asm", "gridlock.asm")))
+  programs = assembler.assemble(example(each("stripes.asm", "gridlock.asm"))).programs
   rows = "0123456789abcdef0123456789abcdef\n".repeat(1100)
   expect_plain_report(programs, "{rows}{"1".repeat(32)}\n{rows}", each(Style.all))
 }
 
 test "so are those whose bands are too long for one write" {
   rows = "{"cd".repeat(12_000)}\n".repeat(4)
-  expect_plain_report(assembler.assemble(""), rows, :color)
+  expect_plain_report(assembler.assemble("").programs, rows, :color)
 }

@@ -37,7 +37,7 @@ test "a trace changes the registers as the machine does" (seed: u64) {
 
 test "a trace is left just when a jump would go the other way" {
   condition = each(Condition.all)
-  programs = assembler.assemble("[A1] top: {condition.mnemonic} top, halt")
+  programs = assembler.assemble("[A1] top: {condition.mnemonic} top, halt").programs
   (recorded, replayed) = (each(u8(0), 1, 2, 127, 128), each(u8(0), 1, 2, 127, 128))
   var first = started_with(programs, recorded), second = started_with(programs, replayed)
   var memory = memory_of(second)
@@ -55,6 +55,6 @@ fn started_with(programs: assembler.Programs, value: u8) -> Machine {
 }
 
 test "a pixel that takes too many actions has no trace" {
-  var running = Machine.new(assembler.assemble("[A1 B1] add 1"))
+  var running = Machine.new(assembler.assemble("[A1 B1] add 1").programs)
   expect trace_until(edit running, 40_000) is none
 }

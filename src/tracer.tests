@@ -4,7 +4,7 @@ import ./screen { Screen }
 
 // Draws up to `end` at a pace of 4, or until the tracer asks for a rest, and returns its length.
 fn Tracer.draw(edit self, programs: Str, end: Size) -> Size {
-  var scratch = Machine.new(assembler.assemble(programs))
+  var scratch = Machine.new(assembler.assemble(programs).programs)
   var frame = Progress { state: Snapshot {}, screen: Screen.new() }
   loop {
     @follow(edit frame, end, any_run())
