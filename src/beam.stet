@@ -25,42 +25,47 @@ pub fn due_cycle(timing: Timing, width: Size, column: Size, row: Size) -> Int {
   timing.lead + row * (width * timing.pace + timing.blank) + column * timing.pace
 }
 
-// Runs a new machine for one frame, which ends with the last pixel's cycle.
-pub fn sweep(edit machine: Machine, timing: Timing, width: Size, height: Size) -> Screen {
+// Runs a new machine for a frame's first `size` pixels, and ends with the last one's cycle.
+pub fn sweep(edit machine: Machine, timing: Timing, width: Size, size: Size) -> Screen {
   spec ideal_run = Run { slots: old machine.slots, timing, width }
   require machine.cycle == 0, width > 0
   proved require machine.is_in(ideal_run)
-  claim result.size == height * width
-  claim if height > 0 {
-    machine.cycle
-      == timing.lead + (height * width - 1) * timing.pace + (height - 1) * timing.blank + 1
+  claim result.size == size
+  claim if size > 0 {
+    machine.cycle == timing.lead + (size - 1) * timing.pace + (size - 1) / width * timing.blank + 1
   }
 
   // However they were drawn, the pixels are those that the beam finds on their cycles, and the
   // registers and counts are left as if every processor had been looked at on every cycle.
   claim every position in 0..result.size { result.pixels[position] == ideal_run.pixel(position) }
-  claim machine.is_in(ideal_run) and machine.cycle == ideal_run.start(height * width)
+  claim machine.is_in(ideal_run) and machine.cycle == ideal_run.start(size)
 
   run: ProofOnly<Run> = proof_only(ideal_run)
   var frame = Progress { state: Snapshot.of(machine), screen: Screen.new() }
-  if height == 0 { return frame.screen }
+  if size == 0 { return frame.screen }
 
   // The first pixel has a timing of its own, and so does each row's first if there's a blank.
-  tracer = Tracer.new(row_size: if timing.blank == 0 { width * height } else { width }, run)
+  tracer = Tracer.new(row_size: if timing.blank == 0 { size } else { width }, run)
   var beam = Beam { machine, tracer, timing, width }, pixels = Replayer.new(step: 1)
   beam.draw(edit frame, 1, run)
   if timing.blank == 0 {
-    proof pixels_are_regular(run, 0, width * height)
-    pixels.cover(edit frame, width * height, edit beam, run)
+    proof pixels_are_regular(run, 0, size)
+    pixels.cover(edit frame, size, edit beam, run)
   } else {
     var rows = Rows { beam, pixels }, replayer = Replayer.new(step: width)
-    rows.finish(edit frame, run)
-    proof remainders.splits(height, 0, width)
-    replayer.cover(edit frame, width * height, edit rows, run)
+    rows.finish(edit frame, min(size, width), run)
+    proof remainders.splits(size / width, 0, width)
+    if size >= width {
+      replayer.cover(edit frame, size / width * width, edit rows, run)
+    }
+
+    if frame.screen.size < size {
+      rows.beam.draw(edit frame, 1, run)
+      rows.finish(edit frame, size, run)
+    }
   }
 
   frame.state.restore(edit machine)
-  proof remainders.splits(height - 1, width - 1, width)
   frame.screen
 }
 
@@ -100,20 +105,18 @@ Rows is Painter {
       invariant frame.screen.size == old frame.screen.size + row * run.width
 
       @beam.draw(edit frame, 1, run)
-      @finish(edit frame, run)
+      @finish(edit frame, frame.screen.size + @beam.width - 1, run)
     }
   }
 }
 
-// Draws the rest of a row that has its first pixel.
-fn Rows.finish(edit self, edit frame: Progress, run: ProofOnly<Run>) {
+// Takes a row that has its first pixel on to the pixel `end`.
+fn Rows.finish(edit self, edit frame: Progress, end: Size, run: ProofOnly<Run>) {
   proved require @is_for(run) and frame.is_in(run)
   proved require frame.screen.size > 0 and (frame.screen.size - 1) % run.width == 0
-  claim @is_for(run)
-    and frame.is_in(run)
-    and frame.screen.size == old frame.screen.size + run.width - 1
+  proved require frame.screen.size <= end < frame.screen.size + run.width
+  claim @is_for(run) and frame.is_in(run) and frame.screen.size == end
 
-  end = frame.screen.size + @beam.width - 1
   @pixels.cover(edit frame, end, edit @beam, run)
 }
 

@@ -6,7 +6,7 @@ import ./plain_frame
 
 fn swept(programs: Str, timing: Timing, width: Size, height: Size) -> Text {
   var machine = Machine.new(assembler.assemble(programs).programs)
-  rows = plain_frame.rows_of(sweep(edit machine, timing, width, height), width)
+  rows = plain_frame.rows_of(sweep(edit machine, timing, width, height * width), width)
   plain_frame.lines(rows, is_colored: false).join("/")
 }
 
@@ -40,7 +40,7 @@ test "the screen is the one that the plain machine draws" (
   programs = plain.random_programs(seed)
   var machine = Machine.new(programs.map<code.Program>(bytes => bytes))
   timing = Timing { lead: lead - 1, pace, blank: blank - 1 }
-  screen = plain_frame.rows_of(sweep(edit machine, timing, width, height), width)
+  screen = plain_frame.rows_of(sweep(edit machine, timing, width, height * width), width)
 
   var model = Plain.new(programs), idle = lead - 1, cycles = 0
   expect screen.size == height and screen.all(row => row.size == width)
@@ -62,7 +62,7 @@ test "the screen is the one that the plain machine draws" (
 
 fn expect_plain_sweep(programs: Programs, timing: Timing, width: Size, height: Size) {
   var machine = Machine.new(programs), model = Machine.new(programs)
-  screen = sweep(edit machine, timing, width, height)
+  screen = sweep(edit machine, timing, width, height * width)
   expect plain_frame.rows_of(screen, width) == plain_frame.sweep(edit model, timing, width, height)
   expect machine == model
 }
@@ -76,6 +76,22 @@ test "a long frame ends as it does if every cycle is run" (seed: u64) {
   width = 1 + rng.below([8, 70, 600][rng.below(3)])
   programs: Programs = plain.random_programs(seed).map<code.Program>(bytes => bytes)
   expect_plain_sweep(programs, random_timing(edit rng), width, 1 + rng.below(3000) / width)
+}
+
+test "so does one that's cut short, even within a row" (seed: u64) {
+  var rng = random.new(seed)
+  (timing, width) = (random_timing(edit rng), 1 + rng.below([8, 600][rng.below(2)]))
+  size = rng.below([2 * width, 3000][rng.below(2)])
+  var machine = Machine.new(plain.random_programs(seed).map<code.Program>(bytes => bytes))
+  var model = copy machine
+  pixels = plain_frame.rows_of(sweep(edit machine, timing, width, size), 1)
+  expect pixels.size == size
+  for position, drawn in pixels {
+    model.run_until(timing.lead + position * timing.pace + position / width * timing.blank)
+    expect drawn == [if model.meet_beam() is some(value) { value % 16 } else { late }]
+  }
+
+  expect machine == model
 }
 
 // Like an odometer's wheels, each of these moves far less often than the one before, and what it
@@ -100,7 +116,7 @@ test "so does one with processors that seldom move" (seed: u64) {
 test "a frame that repeats takes no time, however long it is" {
   var machine = Machine.new(assembler.assemble("[A1] put beam, add 1").programs)
   timing = Timing { lead: 0, pace: 3, blank: each(0, 2) }
-  expect sweep(edit machine, timing, 1000, 1 << 40).size == 1000 << 40
+  expect sweep(edit machine, timing, 1000, 1000 << 40).size == 1000 << 40
   expect machine.activity[0].worked == (2000 << 40) - 1
 }
 
@@ -118,7 +134,7 @@ test "a leg isn't replayed once a processor that stayed blocked in it has moved 
     [B1] get left, spin: jmp spin
     """).programs
   var machine = Machine.new(programs)
-  _ = sweep(edit machine, Timing { pace: 8 }, 256, 1024)
+  _ = sweep(edit machine, Timing { pace: 8 }, 256, 1024 * 256)
   expect machine.waiting_cycles(1) == 524_299
 }
 

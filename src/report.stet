@@ -41,7 +41,7 @@ pub fn run(programs: Programs, take target: Picture) -> Report {
   var machine = Machine.new(programs)
   model: ProofOnly<Run> =
     proof_only(Run { slots: machine.slots, timing: target.timing, width: target.width })
-  screen = beam.sweep(edit machine, target.timing, target.width, target.height)
+  screen = beam.sweep(edit machine, target.timing, target.width, target.height * target.width)
   score = judge.score(screen, target)
 
   prove screen.pixels == model.picture(size)
