@@ -25,6 +25,16 @@ pub fn due_cycle(timing: Timing, width: Size, column: Size, row: Size) -> Int {
   timing.lead + row * (width * timing.pace + timing.blank) + column * timing.pace
 }
 
+// Returns how many pixels are due before this cycle.
+pub fn pixels_before(timing: Timing, width: Size, cycle: Int) -> Size {
+  require width > 0
+
+  if cycle <= timing.lead { return 0 }
+  (elapsed, row_cycles) = (cycle - timing.lead, width * timing.pace + timing.blank)
+  (rows, columns) = (elapsed / row_cycles, min((elapsed % row_cycles).ceil_div(timing.pace), width))
+  rows * width + columns
+}
+
 // Runs a new machine for a frame's first `size` pixels, and ends with the last one's cycle.
 pub fn sweep(edit machine: Machine, timing: Timing, width: Size, size: Size) -> Screen {
   spec ideal_run = Run { slots: old machine.slots, timing, width }
@@ -197,7 +207,7 @@ fn Beam.draw_by_cycles(edit self, edit frame: Progress, count: Size, run: ProofO
 }
 
 // The beam has four wires, so the color is the value's low four bits.
-fn take_pixel(edit machine: Machine) -> Pixel {
+pub fn take_pixel(edit machine: Machine) -> Pixel {
   claim machine.cycle == old machine.cycle + 1
   claim every run: Run {
     if (old machine).is_in(run) and run.has_beam(old machine.cycle) { machine.is_in(run) }
