@@ -3,7 +3,7 @@ import ./echo { is_regular }
 import ./grid
 import ./ideal { Run }
 import ./machine { Machine }
-import ./picture { Timing }
+import ./picture { Picture, Timing }
 import ./pixel { Pixel, late }
 import ./remainders
 import ./replay { Painter, Progress, Replayer }
@@ -23,6 +23,10 @@ pub fn due_cycle(timing: Timing, width: Size, column: Size, row: Size) -> Int {
   }
 
   timing.lead + row * (width * timing.pace + timing.blank) + column * timing.pace
+}
+
+pub fn last_cycle(target: Picture) -> Int {
+  due_cycle(target.timing, target.width, target.width - 1, target.height - 1)
 }
 
 // Returns how many pixels are due before this cycle.

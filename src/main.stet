@@ -5,7 +5,8 @@
 import cli
 import io
 import system
-import ./assembler
+import ./assembler { Assembly }
+import ./cycle_log { CycleLog }
 import ./display
 import ./picture
 import ./report
@@ -19,10 +20,11 @@ data Options {
   picture: cli.File,
   pace: picture.Pace?,    // give the beam N cycles a pixel, whatever the picture says
   style: display.Style?,  // how to draw; the default is color on a terminal, and text elsewhere
+  log: cycle_log.Span?,   // show what each processor does on these cycles, or on just one
 }
 
 Options is cli.Cli {
-  programs as "PROGRAMS", picture as "PICTURE", style as "--style"
+  programs as "PROGRAMS", picture as "PICTURE", style as "--style", log as "--log FROM-TO"
 }
 
 type BadInput { message: Text }
@@ -58,11 +60,27 @@ fn stream_picture(path: Path) -> picture.Picture? {
   })
 }
 
-fn run(options: Options) -> report.Report {
+type Output { assembly: Assembly, report: report.Report, log: CycleLog? }
+
+fn run(options: Options) -> Output {
   assembly = load(options.programs, assembler.assemble)
   var target = load_picture(options.picture)
   if options.pace is some(pace) { target.timing.pace = pace }
-  report.run(assembly.programs, target)
+
+  // The log finds its start first, so that its memory for that is free again for the frame.
+  log = options.log.map(span => CycleLog.new(assembly.programs, target, span)) catch e {
+    fail BadInput { message: "--log begins after the frame's last cycle, which is {e.last_cycle}" }
+  }
+
+  Output { report: report.run(assembly.programs, target), assembly, log }
+}
+
+fn Output.print<E>(self, style: display.Style, write: fn([u8]) fails E) {
+  @report.print(style, write)
+  if @log is some(log) {
+    write("\n")
+    log.print(@assembly.listing, @report.target, write)
+  }
 }
 
 fn main() -> u8 {
@@ -75,14 +93,14 @@ fn main() -> u8 {
   claim cli.read failed _ or result == 2 or report.run returned _
 
   options = cli.read<Options>("brigade") catch e { return cli.report(e) }
-  outcome = run(options) catch e {
+  output = run(options) catch e {
     return io.report(2, "brigade: {system.unquoted_line(e.message)}")
   }
 
   usual_style: display.Style = if Terminal.is_terminal(:output) { :color } else { :text }
-  io.with_stdout(write => outcome.print(options.style else usual_style, write)) catch e {
+  io.with_stdout(write => output.print(options.style else usual_style, write)) catch e {
     return io.report(3, "brigade: the output is incomplete: {e}")
   }
 
-  if outcome.is_match { 0 } else { 1 }
+  if output.report.is_match { 0 } else { 1 }
 }

@@ -153,10 +153,10 @@ test "a picture that isn't UTF-8 is refused as that, whatever else is wrong" wit
 const drawn_with_hash = "# isn't a color: for a comment, put spaces around it"
 const lone_cr = "a line must end with LF or CR LF, and not with CR alone"
 
-fn run_on(programs: Str, target: Str) -> CommandResult {
+fn run_on(programs: Str, target: Str, options: Str = "") -> CommandResult {
   write_file("p.asm", programs)
   write_file("t.pic", target)
-  run_command("p.asm t.pic")
+  run_command("p.asm t.pic {options}".trim())
 }
 
 fn refused(place: Str, message: Str) -> CommandResult {
@@ -270,4 +270,120 @@ test "lines may end with CR LF, and the last needs no ending" with scenarios {
     expect run_on("# count\r\n[A1] add 1\r\nput beam\r\n", "# two rows\r\n123 # a\r\n\r\n457")
       == CommandResult { exit_code: 1, stdout: expected }
   })
+}
+
+// Expects the options to add just this after a blank line, in both styles, and to change no more.
+fn expect_added(programs: Str, target: Str, options: Str, added: Str, pace: Str = "") {
+  with_tool(() => {
+    for style in display.Style.all {
+      usual = run_on(programs, target, "--style {style.name} {pace}")
+      expect run_on(programs, target, "{options} --style {style.name} {pace}")
+        == CommandResult { exit_code: usual.exit_code, stdout: "{usual.stdout}\n{added}" }
+    }
+  })
+}
+
+test "the log shows every pass and wait, and stops at the frame's last cycle" with scenarios {
+  programs = """
+    # B1 and C1 share their program
+    [A1] get right,  put   beam
+    [B1 C1] top: get right, put left
+    [D1] add 0x1B
+    , put left # on its way
+    [A2] get 200, put y, halt
+
+    """
+  added = """
+    Cycle 0
+      A1 a=0   x=0   y=0   2.1 get right (waits for B1)
+      B1 a=0   x=0   y=0   3.1 get right (waits for C1)
+      C1 a=0   x=0   y=0   3.1 get right (waits for D1)
+      D1 a=0   x=0   y=0   4.1 add 0x1B
+      A2 a=0   x=0   y=0   6.1 get 200
+    Cycle 1
+      A1 a=0   x=0   y=0   2.1 get right (waits for B1)
+      B1 a=0   x=0   y=0   3.1 get right (waits for C1)
+      C1 a=0   x=0   y=0   3.1 get right (receives 27 from D1)
+      D1 a=27  x=0   y=0   5.1 put left (sends 27 to C1)
+      A2 a=200 x=0   y=0   6.2 put y
+    Cycle 2
+      A1 a=0   x=0   y=0   2.1 get right (waits for B1)
+      B1 a=0   x=0   y=0   3.1 get right (receives 27 from C1)
+      C1 a=27  x=0   y=0   3.2 put left (sends 27 to B1)
+      D1 a=27  x=0   y=0   4.1 add 0x1B
+      A2 a=200 x=0   y=200 6.3 halt
+    Cycle 3
+      A1 a=0   x=0   y=0   2.1 get right (receives 27 from B1)
+      B1 a=27  x=0   y=0   3.2 put left (sends 27 to A1)
+      C1 a=27  x=0   y=0   3.1 get right (receives 54 from D1)
+      D1 a=54  x=0   y=0   5.1 put left (sends 54 to C1)
+      A2 a=200 x=0   y=200 6.3 halt
+    Cycle 4
+      A1 a=27  x=0   y=0   2.2 put beam (waits for the beam)
+      B1 a=27  x=0   y=0   3.1 get right (receives 54 from C1)
+      C1 a=54  x=0   y=0   3.2 put left (sends 54 to B1)
+      D1 a=54  x=0   y=0   4.1 add 0x1B
+      A2 a=200 x=0   y=200 6.3 halt
+    Cycle 5: row 0, column 0 is 11
+      A1 a=27  x=0   y=0   2.2 put beam (sends 27 to the beam)
+      B1 a=54  x=0   y=0   3.2 put left (waits for A1)
+      C1 a=54  x=0   y=0   3.1 get right (receives 81 from D1)
+      D1 a=81  x=0   y=0   5.1 put left (sends 81 to C1)
+      A2 a=200 x=0   y=200 6.3 halt
+    Cycle 6
+      A1 a=27  x=0   y=0   2.1 get right (receives 54 from B1)
+      B1 a=54  x=0   y=0   3.2 put left (sends 54 to A1)
+      C1 a=81  x=0   y=0   3.2 put left (waits for B1)
+      D1 a=81  x=0   y=0   4.1 add 0x1B
+      A2 a=200 x=0   y=200 6.3 halt
+    Cycle 7: row 0, column 1 is 6, but should be 7
+      A1 a=54  x=0   y=0   2.2 put beam (sends 54 to the beam)
+      B1 a=54  x=0   y=0   3.1 get right (receives 81 from C1)
+      C1 a=81  x=0   y=0   3.2 put left (sends 81 to B1)
+      D1 a=108 x=0   y=0   5.1 put left (waits for C1)
+      A2 a=200 x=0   y=200 6.3 halt
+
+    """
+  expect_added(programs, "lead 5\npace 2\nb7\n", "--log 0-99", added)
+}
+
+test "a log of one cycle obeys --pace, and leaves a match a match" with scenarios {
+  added = """
+    Cycle 20: row 0, column 2 is 3
+      A1 a=3   x=0   y=0   1.2 put beam (sends 3 to the beam)
+
+    """
+  span = each("20", "20-20", "{"0".repeat(16)}20-{"9".repeat(18)}")
+  expect_added("[A1] add 1, put beam", "123", "--log {span}", added, "--pace 2")
+}
+
+fn expect_refused(options: Str, named: Str) {
+  with_tool(() => {
+    outcome = run_on("[A1] add 1, put beam\n", "123\n", options)
+    expect outcome.exit_code == 2 and outcome.stdout == "" and outcome.stderr.contains(named)
+  })
+}
+
+test "a log's cycles are 1 to 18 digits each, and in order" with scenarios {
+  long = "0".repeat(19)
+  span = each<Text>(
+    "",
+    "-",
+    "-1",
+    "1-",
+    "+1",
+    "0x1",
+    "1_0",
+    "1.0",
+    "1-2-3",
+    "٣",
+    "2-1",
+    long,
+    "0-{long}",
+  )
+  expect_refused("--log={span}", "--log")
+}
+
+test "a log can't begin after the frame" with scenarios {
+  expect_refused(each<Text>("--pace 2 --log 21-24", "--log 25", "--log {"9".repeat(18)}"), "--log")
 }

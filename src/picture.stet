@@ -39,6 +39,16 @@ pub spec fn Picture.pixel(self, position: Int) -> Pixel {
   @bands.pushed(position / band_size).get(position % band_size) else 0
 }
 
+pub fn Picture.color_at(self, position: Size) -> Pixel {
+  require @width > 0
+  claim result == @pixel(position)
+
+  band_size = bands.rows_per_band(@width) * @width
+  var color: [Pixel; 1] = [0]
+  @bands.read(@bands.ids[position / band_size], position % band_size, edit color)
+  color[0]
+}
+
 type Setting = lead | pace | blank
 
 pub fn parse(text: Str) -> Picture { Parser.new().finish(text) }

@@ -18,7 +18,7 @@ const terminal_columns = 80
 pub type Report {
   pub readonly is_match: Bool,
   screen: Screen,
-  target: Picture,
+  pub readonly target: Picture,
   findings: Text,  // all that goes below the pictures
   pub readonly model: ProofOnly<Run>,
 }
