@@ -31,18 +31,34 @@ fn read_cycle(digits: Str) -> Int? {
   if digits.size <= most_digits { digits.parse_digits(10) } else { none }
 }
 
+pub data Selection { ids: List<Id> }
+
+pub Selection is Shown {
+  fn text(self) -> Text { @ids.map(grid.name).join(",") }
+}
+
+pub Selection is FromText {
+  misfit = "must be names from A1 to F6, with commas between them"
+
+  fn read(text: Str) -> Selection? {
+    var ids = List<Id>()
+    for name in text.split(',') { ids.push(try grid.from_name(name)) }
+    Selection { ids }
+  }
+}
+
 pub data AfterTheFrame { last_cycle: Int }
 
 // A log can be of any length, so its cycles are only run as it's printed.
 pub type CycleLog { start: Stepper, last_cycle: Int, shown: List<Id> }
 
-pub fn CycleLog.new(programs: Programs, target: Picture, span: Span) -> CycleLog {
+pub fn CycleLog.new(programs: Programs, target: Picture, span: Span, only: Selection?) -> CycleLog {
   last_cycle = beam.last_cycle(target)
   if span.first > last_cycle { fail AfterTheFrame { last_cycle } }
 
   var shown = List<Id>()
   for id, program in programs {
-    if not program.is_empty() { shown.push(id) }
+    if not program.is_empty() and (only?.ids.has(id) else true) { shown.push(id) }
   }
 
   start = Stepper.at(programs, target, span.first)

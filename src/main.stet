@@ -18,13 +18,18 @@ const read_size = 64 * 1024
 data Options {
   programs: cli.File,
   picture: cli.File,
-  pace: picture.Pace?,    // give the beam N cycles a pixel, whatever the picture says
+  pace: picture.Pace?,  // give the beam N cycles a pixel, whatever the picture says
   style: display.Style?,  // how to draw; the default is color on a terminal, and text elsewhere
-  log: cycle_log.Span?,   // show what each processor does on these cycles, or on just one
-}
+  log: cycle_log.Span?,  // show what each processor does on these cycles, or on just one
+  only: cycle_log.Selection?,  // keep just these processors in the log, as in A1,B2
+} where only is none or log is not none, "--only needs --log"
 
 Options is cli.Cli {
-  programs as "PROGRAMS", picture as "PICTURE", style as "--style", log as "--log FROM-TO"
+  programs as "PROGRAMS",
+  picture as "PICTURE",
+  style as "--style",
+  log as "--log FROM-TO",
+  only as "--only NAMES"
 }
 
 type BadInput { message: Text }
@@ -68,7 +73,9 @@ fn run(options: Options) -> Output {
   if options.pace is some(pace) { target.timing.pace = pace }
 
   // The log finds its start first, so that its memory for that is free again for the frame.
-  log = options.log.map(span => CycleLog.new(assembly.programs, target, span)) catch e {
+  log = options.log.map(
+    span => CycleLog.new(assembly.programs, target, span, options.only)
+  ) catch e {
     fail BadInput { message: "--log begins after the frame's last cycle, which is {e.last_cycle}" }
   }
 

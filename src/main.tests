@@ -387,3 +387,28 @@ test "a log's cycles are 1 to 18 digits each, and in order" with scenarios {
 test "a log can't begin after the frame" with scenarios {
   expect_refused(each<Text>("--pace 2 --log 21-24", "--log 25", "--log {"9".repeat(18)}"), "--log")
 }
+
+test "--only keeps those processors' lines, once each and in grid order" with scenarios {
+  programs = "[A1] get right, put beam\n[B1] add 1, put left\n[A2] halt"
+  added = """
+    Cycle 1
+      B1 a=1   x=0   y=0   2.2 put left (sends 1 to A1)
+      A2 a=0   x=0   y=0   3.1 halt
+
+    """
+  expect_added(programs, "12", "--log 1 --only a2,F6,b1,A2", added)
+  expect_added(
+    programs,
+    "12",
+    "--only D4 --log 19-20",
+    "Cycle 19\nCycle 20: row 0, column 1 is 2\n",
+  )
+}
+
+test "--only takes names from A1 to F6, and needs --log" with scenarios {
+  expect_refused(
+    "--log 0 --only={each("", "G1", "A0", "A7", "A11", "A1,", ",A1", "A1,,B1")}",
+    "--only",
+  )
+  expect_refused("--only A1", "--only")
+}
