@@ -84,6 +84,17 @@ fn chain_from(machine: Machine, start: Id) -> Chain? {
   }
 }
 
+// Follows the waits to a processor that isn't waiting for a neighbor. It's none if they go round.
+pub fn follow_waits(machine: Machine, start: Id) -> Id? {
+  var path: List<Id> = [start]
+  loop {
+    last = path[path.size - 1]
+    next = machine.waits_for(last) else return last
+    if path.has(next) { return none }
+    path.push(next)
+  }
+}
+
 // Returns the first cycle on which the whole chain was waiting.
 pub fn closing_cycle(machine: Machine, chain: Chain) -> Int {
   chain.map(id => machine.activity[id].since).max() else panic("a chain is never empty")

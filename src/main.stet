@@ -11,6 +11,7 @@ import ./display
 import ./picture
 import ./report
 import ./source
+import ./why
 
 const read_size = 64 * 1024
 
@@ -20,6 +21,7 @@ data Options {
   picture: cli.File,
   pace: picture.Pace?,  // give the beam N cycles a pixel, whatever the picture says
   style: display.Style?,  // how to draw; the default is color on a terminal, and text elsewhere
+  why: Bool,  // say which instructions held up the first late pixel
   log: cycle_log.Span?,  // show what each processor does on these cycles, or on just one
   only: cycle_log.Selection?,  // keep just these processors in the log, as in A1,B2
 } where only is none or log is not none, "--only needs --log"
@@ -65,7 +67,7 @@ fn stream_picture(path: Path) -> picture.Picture? {
   })
 }
 
-type Output { assembly: Assembly, report: report.Report, log: CycleLog? }
+type Output { assembly: Assembly, report: report.Report, explains: Bool, log: CycleLog? }
 
 fn run(options: Options) -> Output {
   assembly = load(options.programs, assembler.assemble)
@@ -79,11 +81,12 @@ fn run(options: Options) -> Output {
     fail BadInput { message: "--log begins after the frame's last cycle, which is {e.last_cycle}" }
   }
 
-  Output { report: report.run(assembly.programs, target), assembly, log }
+  Output { report: report.run(assembly.programs, target), assembly, explains: options.why, log }
 }
 
 fn Output.print<E>(self, style: display.Style, write: fn([u8]) fails E) {
   @report.print(style, write)
+  if @explains { write("\n{why.explain(@assembly, @report)}") }
   if @log is some(log) {
     write("\n")
     log.print(@assembly.listing, @report.target, write)

@@ -17,6 +17,7 @@ const terminal_columns = 80
 // A finished frame. Its text can be hundreds of megabytes, so it's only made as it's printed.
 pub type Report {
   pub readonly is_match: Bool,
+  pub readonly first_late: Miss?,
   screen: Screen,
   pub readonly target: Picture,
   findings: Text,  // all that goes below the pictures
@@ -46,7 +47,14 @@ pub fn run(programs: Programs, take target: Picture) -> Report {
 
   prove screen.pixels == model.picture(size)
   findings = word_findings(programs, target, score, machine, model)
-  Report { is_match: score.is_match(), screen, target, findings, model }
+  Report {
+    is_match: score.is_match(),
+    first_late: score.late.first,
+    screen,
+    target,
+    findings,
+    model,
+  }
 }
 
 // The wording is only tested, but what it's given is the ideal machine's score and last state.
@@ -143,12 +151,15 @@ fn stranded(machine: Machine, programs: Programs) -> Text {
   var text = ""
   for id in 0..grid.count {
     if machine.waits_for(id) is some(other) and machine.instruction(other) == :halt {
-      reason = if programs[other].is_empty() { "has no program" } else { "has halted" }
-      text.add("{wait(machine, id, other)}, which {reason}.\n")
+      text.add("{wait(machine, id, other)}, which {why_stopped(programs, other)}.\n")
     }
   }
 
   text
+}
+
+pub fn why_stopped(programs: Programs, id: Id) -> Text {
+  if programs[id].is_empty() { "has no program" } else { "has halted" }
 }
 
 fn wait(machine: Machine, id: Id, other: Id) -> Text {

@@ -1,6 +1,7 @@
 // Goes through a frame a cycle at a time, from any cycle on, for those who want to watch it.
 import ./assembler { Programs }
 import ./beam
+import ./grid { Mask }
 import ./machine { Machine }
 import ./picture { Picture, Timing }
 import ./pixel { Pixel }
@@ -27,6 +28,14 @@ pub fn Stepper.at(programs: Programs, target: Picture, cycle: Int) -> Stepper {
 }
 
 pub fn Stepper.has_beam(self) -> Bool { @machine.cycle == @due }
+
+// If nobody can move, goes on to the beam's next cycle. Returns those who can move then.
+pub fn Stepper.skip_idle_cycles(edit self) -> Mask {
+  movers = @machine.ready(@has_beam())
+  if movers != 0 { return movers }
+  @machine.run_until(@due)
+  @machine.ready(with_beam: true)
+}
 
 // Runs one cycle, and returns its pixel, if it has one.
 pub fn Stepper.step(edit self) -> Pixel? {
