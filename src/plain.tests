@@ -25,9 +25,9 @@ pub fn beside(id: Int, side: Int) -> Int? {
 
 pub fn back(side: Int) -> Int { [1, 0, 3, 2][side] }
 
-type Wish = work | send(Int) | receive(Int) | draw | stop
+pub type Wish = work | send(Int) | receive(Int) | draw | stop
 
-fn Cell.wish(self) -> Wish {
+pub fn Cell.wish(self) -> Wish {
   byte = Int(@bytes.get(@at) else return :stop)
   if byte >= 240 or 88 <= byte < 120 { return :stop }
   if byte >= 128 { return :work }

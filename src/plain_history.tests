@@ -1,5 +1,5 @@
-// A slow and obvious log, which keeps the plain machine as it was on every cycle, and files to
-// compare it with the real one on.
+// A slow and obvious log and explanation, which keep the plain machine as it was on every cycle,
+// and files to compare them with the real ones on.
 import random
 import ./assembler
 import ./code { Instruction }
@@ -135,4 +135,56 @@ fn History.note(self, cycle: Int, id: Int) -> Text {
   } else {
     ""
   }
+}
+
+pub fn History.why(self) -> Text {
+  end = @cycles()
+  due = @visits.filter_map((cycle, visit) => if visit.taken is none { cycle } else { none }).min()
+    else return "No pixel was late.\n"
+  opening = "The first late pixel was due on cycle {due}, and"
+  for cycle in due + 1..=end {
+    if @states[cycle].cells[0].wish() == :draw {
+      return "{opening} ready on cycle {cycle}.\n{@walk_back(cycle - 1)}"
+    }
+  }
+
+  reason = match follow(@states[end], 0) {
+    none => "Held up by a deadlock.\n"
+    some(id) if @states[end].cells[id].bytes.is_empty() =>
+      "Held up by {name(id)}, which has no program.\n"
+    some(id) if @states[end].cells[id].wish() == :stop =>
+      "Held up by {name(id)}, which has halted.\n"
+    else => @walk_back(end - 1)
+  }
+
+  "{opening} never ready.\n{reason}"
+}
+
+fn follow(state: Plain, start: Int) -> Int? {
+  var id = start
+  for _ in 0..100 { id = state.blocker(id) else return id }
+  none
+}
+
+fn History.walk_back(self, last: Int) -> Text {
+  var charged = List<(Int, Int)>(), id = 0, first = last
+  for cycle in reverse 0..=last {
+    id = follow(@states[cycle], id) else panic("the walk came to a deadlock")
+    cell = @states[cycle].cells[id]
+    if cell.wish() == :draw { break }
+
+    // The instruction really finishes on this cycle.
+    expect cell.wish() != :stop and @states[cycle + 1].cells[id].waited == cell.waited
+    charged.push((id, cell.at))
+    first = cycle
+  }
+
+  var text = "Held up from cycle {first} to {last} by:\n"
+  for place in Set.of(charged).keys().sorted() {
+    text.add(
+      "  {name(place.0)} {@caption(place.0, place.1)}: {charged.count(each => each == place)}\n"
+    )
+  }
+
+  text
 }
