@@ -26,12 +26,21 @@ pub fn due_cycle(timing: Timing, width: Size, column: Size, row: Size) -> Int {
 }
 
 pub fn last_cycle(target: Picture) -> Int {
+  claim every run: Run {
+    if run.timing == target.timing and run.width == target.width {
+      result == run.due(target.height * target.width - 1)
+    }
+  }
+
   due_cycle(target.timing, target.width, target.width - 1, target.height - 1)
 }
 
 // Returns how many pixels are due before this cycle.
 pub fn pixels_before(timing: Timing, width: Size, cycle: Int) -> Size {
-  require width > 0
+  require width > 0, cycle >= 0
+  claim every run: Run {
+    if run.timing == timing and run.width == width { run.start(result) <= cycle <= run.due(result) }
+  }
 
   if cycle <= timing.lead { return 0 }
   (elapsed, row_cycles) = (cycle - timing.lead, width * timing.pace + timing.blank)

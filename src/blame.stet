@@ -61,6 +61,8 @@ fn cause_of(machine: Machine, culprit: Id?, trails: [Trail]) -> Cause {
 // A processor whose wait ends takes on the trail of its partner, who has only just come to the
 // pass.
 fn hand_over(edit trails: [Trail], machine: Machine, movers: Mask) {
+  proved require movers <= grid.everyone
+
   var remaining = movers
   while remaining != 0 {
     id = grid.pop(edit remaining)
@@ -73,6 +75,8 @@ fn hand_over(edit trails: [Trail], machine: Machine, movers: Mask) {
 
 // Charges the cycle that's about to run. No walk goes back past a `put beam`.
 fn charge(edit trails: [Trail], machine: Machine, movers: Mask, listing: Listing) {
+  proved require movers <= grid.everyone
+
   var remaining = movers
   while remaining != 0 {
     id = grid.pop(edit remaining)

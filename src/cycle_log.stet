@@ -2,6 +2,7 @@
 import ./assembler { Programs }
 import ./beam
 import ./grid { Id }
+import ./ideal { Run }
 import ./listing as listings { Listing }
 import ./machine as machines { Machine }
 import ./picture { Picture }
@@ -53,6 +54,13 @@ pub data AfterTheFrame { last_cycle: Int }
 pub type CycleLog { start: Stepper, last_cycle: Int, shown: List<Id> }
 
 pub fn CycleLog.new(programs: Programs, target: Picture, span: Span, only: Selection?) -> CycleLog {
+  claim if succeeds {
+    run = result.start.run()
+    run.is_of(programs, target)
+      and result.start.machine.cycle == span.first
+      and result.last_cycle == min(span.last, run.due(target.height * target.width - 1))
+  }
+
   last_cycle = beam.last_cycle(target)
   if span.first > last_cycle { fail AfterTheFrame { last_cycle } }
 
@@ -66,8 +74,16 @@ pub fn CycleLog.new(programs: Programs, target: Picture, span: Span, only: Selec
 }
 
 pub fn CycleLog.print<E>(self, listing: Listing, target: Picture, write: fn([u8]) fails E) {
+  // The wording is only tested, but what it's given is what the ideal machine does.
+  claim before describe(drawn, position, _) { drawn == @start.run().pixel(position) }
+  claim before line(machine, id, note, _) {
+    machine.is_in(@start.run()) and is_true(note, @start.run(), machine.cycle, id)
+  }
+
   var stepper = copy @start
   for cycle in @start.machine.cycle..@last_cycle + 1 {
+    invariant stepper.run() == @start.run() and stepper.machine.cycle == cycle
+
     var lines = ""
     for id in @shown {
       lines.add(line(stepper.machine, id, note_for(stepper, id), listing))
@@ -84,8 +100,28 @@ pub fn CycleLog.print<E>(self, listing: Listing, target: Picture, write: fn([u8]
 
 type Note = receives(u8, Id) | sends(u8, Id) | draws(u8) | waits_for(Id) | waits_for_beam
 
+// It tells of a wait just when the table counts one, and of every pass that takes place.
+spec fn is_true(note: Note?, run: Run, cycle: Int, id: Id) -> Bool {
+  state = run.state(cycle)
+  (instruction, own) = (state.instruction(id), state.processors[id].a)
+  (moves, partner) = (run.moves(cycle, id), processor.partner_for(instruction, id))
+  is_wait = note is some(:waits_for(_) | :waits_for_beam)
+  run.waited(cycle + 1, id) == run.waited(cycle, id) + Int(is_wait) and match note {
+    some(:receives(value, other)) =>
+      moves and instruction is :calculate(_, _) and partner == other and value == state.heard_by(id)
+    some(:sends(value, other)) =>
+      moves and instruction is :put(_) and partner == other and value == own
+    some(:draws(value)) => moves and instruction == :put(:beam) and value == own
+    some(:waits_for(other)) => state.is_waiting_for(id, other)
+    some(:waits_for_beam) => instruction == :put(:beam)
+    none => partner is none and instruction != :put(:beam)
+  }
+}
+
 // Says what a processor passes or waits for on the cycle that's about to run, if anything.
 fn note_for(stepper: Stepper, id: Id) -> Note? {
+  claim is_true(result, stepper.run(), stepper.machine.cycle, id)
+
   machine = stepper.machine
   (instruction, own) = (machine.instruction(id), machine.processors[id].a)
   if instruction == :put(:beam) {
@@ -97,7 +133,8 @@ fn note_for(stepper: Stepper, id: Id) -> Note? {
   }
 
   if machine.waits_for(id) is some(other) { return :waits_for(other) }
-  partner = try processor.partner_for(instruction, id)
+  if instruction is not (:calculate(_, :neighbor(_)) | :put(:neighbor(_))) { return none }
+  partner = processor.partner_for(instruction, id) else panic("nobody reaches over the edge")
   if instruction is :put(_) { return :sends(own, partner) }
   :receives(machine.processors[partner].a, partner)
 }
