@@ -6,6 +6,7 @@ import ./grid { Id }
 import ./ideal { Run }
 import ./machine { Machine }
 import ./rules { State, follows, has_stayed }
+import ./walk { along_waits, awaited_by, end_of_waits }
 
 // Each processor waits for the next, and the last waits for the first.
 pub type Chain = List<Id>
@@ -86,11 +87,35 @@ fn chain_from(machine: Machine, start: Id) -> Chain? {
 
 // Follows the waits to a processor that isn't waiting for a neighbor. It's none if they go round.
 pub fn follow_waits(machine: Machine, start: Id) -> Id? {
+  spec state = machine.state()
+  claim if result is some(end) {
+    end == end_of_waits(state, start) and awaited_by(state, end) is none
+  }
+
+  claim if result is none {
+    any ring: Chain {
+      is_closed(state, ring)
+        and any hops in 0..grid.count { ring[0] == along_waits(state, start, hops) }
+    }
+  }
+
   var path: List<Id> = [start]
   loop {
+    invariant path.size > 0 and is_path(state, path) and path.all_distinct(id => Int(id))
+    invariant every hops in 0..path.size { path[hops] == along_waits(state, start, hops) }
+
+    proof pigeonhole_in_range(path, id => Int(id), 0, grid.count)
     last = path[path.size - 1]
-    next = machine.waits_for(last) else return last
-    if path.has(next) { return none }
+    next = machine.waits_for(last) else {
+      proof walk.waits_end_for_good(state, start, path.size - 1, grid.count)
+      return last
+    }
+
+    if path.find(next) is some(at) {
+      prove is_closed(state, path[at..])
+      return none
+    }
+
     path.push(next)
   }
 }
