@@ -2,43 +2,77 @@
 //
 // They're defined by a walk back in time, which would need every cycle kept. So this goes forward
 // instead, and keeps for each processor what that walk would charge if it began at its latest move.
+part blame_rules
+
 import ./assembler { Assembly }
 import ./beam
 import ./deadlock
 import ./grid { Id, Mask }
+import ./ideal { Run }
+import ./judge { Miss }
 import ./listing as listings { Listing }
 import ./machine as machines { Machine }
 import ./picture { Picture }
 import ./processor
 import ./stepper as steppers { Stepper }
+import ./walk { Charge, back_from, end_of_waits }
 
 // How many cycles are charged to each of the listing's entries.
 type Trail = List<Int>
 
 pub data Charges { first_cycle: Int, last_cycle: Int, counts: List<Int> }
 pub type Cause = work(Charges) | deadlock | stopped(Id)
-pub data Delay { ready: Int?, cause: Cause }
+pub data Delay { due: Int, ready: Int?, cause: Cause, model: ProofOnly<Run> }
 
-// Takes the cycle of a pixel that was late.
-pub fn find(assembly: Assembly, target: Picture, due: Int) -> Delay {
+pub fn find(assembly: Assembly, target: Picture, miss: Miss) -> Delay {
+  require miss.row < target.height, miss.column < target.width
+  claim result.model.is_of(assembly.programs, target)
+  claim result.due == result.model.due(miss.row * target.width + miss.column)
+  claim result.is_right(assembly.listing, result.model.start(target.height * target.width))
+
+  due = beam.due_cycle(target.timing, target.width, miss.column, miss.row)
   last_cycle = beam.last_cycle(target)
   var stepper = Stepper.at(assembly.programs, target, 0)
   var trails = List.filled(grid.count, List.filled(assembly.listing.entries.size, 0))
   var culprit: Id? = grid.corner
+  model = stepper.model
+  proof {
+    ideal.the_beam_comes_once(model, miss.row * target.width + miss.column)
+    ideal.the_beam_comes_once(model, target.height * target.width - 1)
+  }
+
+  prove model.has_beam(due) and model.has_beam(last_cycle) and 0 <= due <= last_cycle
   while stepper.machine.cycle <= last_cycle and not is_ready(stepper.machine, due) {
+    invariant stepper.model == model and stepper.machine.cycle <= last_cycle + 1
+    invariant are_up_to_date(trails, assembly.listing, model, stepper.machine)
+    invariant every cycle in due + 1..stepper.machine.cycle { not is_offering(model, cycle) }
+    invariant if stepper.machine.cycle <= last_cycle {
+      culprit == grid.corner
+    } else {
+      culprit is none or culprit == end_of_waits(model.state(last_cycle), grid.corner)
+    }
+
+    spec before = stepper.machine.cycle
     movers = stepper.skip_idle_cycles()
+    prove stepper.model == model
+    prove model.is_beam_away(before, stepper.machine.cycle)
+    prove stepper.machine.cycle <= last_cycle and (before > due or stepper.machine.cycle <= due)
+    prove every cycle in before..stepper.machine.cycle + 1 {
+      is_offering(model, cycle) == is_offering(model, before)
+    }
+
     if stepper.machine.cycle == last_cycle {
       culprit = deadlock.follow_waits(stepper.machine, grid.corner)
     }
 
-    hand_over(edit trails, stepper.machine, movers)
-    charge(edit trails, stepper.machine, movers, assembly.listing)
+    hand_over(edit trails, stepper.machine, movers, proof_only(assembly.listing), model)
+    charge(edit trails, stepper.machine, movers, assembly.listing, model)
     _ = stepper.step()
   }
 
   machine = stepper.machine
   ready = if is_ready(machine, due) { machine.cycle } else { none }
-  Delay { ready, cause: cause_of(machine, culprit, trails) }
+  Delay { due, ready, cause: cause_of(machine, culprit, trails), model }
 }
 
 fn is_ready(machine: Machine, due: Int) -> Bool {
@@ -47,10 +81,34 @@ fn is_ready(machine: Machine, due: Int) -> Bool {
 
 // The culprit is where the waits from the corner led on the cycle that has just run.
 fn cause_of(machine: Machine, culprit: Id?, trails: [Trail]) -> Cause {
+  claim every run: Run {
+    every listing: Listing {
+      if machine.is_in(run)
+          and machine.cycle > 0
+          and are_up_to_date(trails, listing, run, machine)
+          and (culprit is none
+            or culprit == grid.corner
+            or culprit == end_of_waits(run.state(machine.cycle - 1), grid.corner)) {
+        result.is_right(listing, run, machine.cycle)
+      }
+    }
+  } by {
+    if result is :work(_) and culprit is some(id) {
+      ideal.time_goes_on(run, machine.cycle - 1, machine.cycle)
+      walk.a_mover_waits_for_nobody(run, machine.cycle - 1, id)
+      walk.only_movers_are_charged(run, machine.cycle - 1, id)
+    }
+  }
+
   end = deadlock.follow_waits(machine, grid.corner) else return :deadlock
   if machine.instruction(end) == :halt { return :stopped(end) }
 
-  counts = trails[culprit else panic("a deadlock never ends")]
+  mover = culprit else panic("a deadlock never ends")
+  if machine.activity[mover].since != machine.cycle {
+    panic("the waits end at a processor that moves")
+  }
+
+  counts = trails[mover]
   :work(Charges {
     first_cycle: machine.cycle - counts.sum(),
     last_cycle: machine.cycle - 1,
@@ -58,15 +116,38 @@ fn cause_of(machine: Machine, culprit: Id?, trails: [Trail]) -> Cause {
   })
 }
 
-// A processor whose wait ends takes on the trail of its partner, who has only just come to the
-// pass.
-fn hand_over(edit trails: [Trail], machine: Machine, movers: Mask) {
-  proved require movers <= grid.everyone
+// A processor whose wait ends takes on the trail of its partner, who came to the pass last.
+fn hand_over(
+  edit trails: [Trail],
+  machine: Machine,
+  movers: Mask,
+  listing: ProofOnly<Listing>,
+  run: ProofOnly<Run>,
+) {
+  proved require machine.is_in(run) and are_movers(movers, run, machine.cycle)
+  proved require are_up_to_date(trails, listing, run, machine)
+  claim trails.size == grid.count
+  claim every id in 0..grid.count { is_handed_over(trails[id], listing, run, machine.cycle, id) }
 
   var remaining = movers
   while remaining != 0 {
+    invariant remaining <= grid.everyone and trails.size == grid.count
+    invariant every other in 0..grid.count {
+      if grid.has(remaining, other) {
+        grid.has(movers, other) and is_up_to_date(trails[other], listing, run, machine.cycle, other)
+      } else {
+        is_handed_over(trails[other], listing, run, machine.cycle, other)
+      }
+    }
+
     id = grid.pop(edit remaining)
-    if machine.activity[id].since < machine.cycle
+    proof {
+      if run.since(machine.cycle, id) != machine.cycle and machine.instruction(id) != :put(:beam) {
+        walk.a_wait_leads_to_the_partner(run, machine.cycle, id)
+      }
+    }
+
+    if machine.activity[id].since != machine.cycle
         and processor.partner_for(machine.instruction(id), id) is some(partner) {
       trails.edit_two(id, partner, (own, other) => own.copy_from(other))
     }
@@ -74,12 +155,39 @@ fn hand_over(edit trails: [Trail], machine: Machine, movers: Mask) {
 }
 
 // Charges the cycle that's about to run. No walk goes back past a `put beam`.
-fn charge(edit trails: [Trail], machine: Machine, movers: Mask, listing: Listing) {
-  proved require movers <= grid.everyone
+fn charge(
+  edit trails: [Trail],
+  machine: Machine,
+  movers: Mask,
+  listing: Listing,
+  run: ProofOnly<Run>,
+) {
+  proved require machine.is_in(run)
+    and are_movers(movers, run, machine.cycle)
+    and trails.size == grid.count
+  proved require every id in 0..grid.count {
+    is_handed_over(trails[id], listing, run, machine.cycle, id)
+  }
+
+  claim trails.size == grid.count
+  claim every id in 0..grid.count {
+    is_up_to_date(trails[id], listing, run, machine.cycle + 1, id)
+  }
 
   var remaining = movers
   while remaining != 0 {
+    invariant remaining <= grid.everyone and trails.size == grid.count
+    invariant every other in 0..grid.count {
+      if grid.has(remaining, other) {
+        grid.has(movers, other)
+          and is_handed_over(trails[other], listing, run, machine.cycle, other)
+      } else {
+        is_up_to_date(trails[other], listing, run, machine.cycle + 1, other)
+      }
+    }
+
     id = grid.pop(edit remaining)
+    proof walk.a_mover_waits_for_nobody(run, machine.cycle, id)
     if machine.instruction(id) == :put(:beam) {
       trails[id].fill(0)
     } else {

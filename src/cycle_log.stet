@@ -55,7 +55,7 @@ pub type CycleLog { start: Stepper, last_cycle: Int, shown: List<Id> }
 
 pub fn CycleLog.new(programs: Programs, target: Picture, span: Span, only: Selection?) -> CycleLog {
   claim if succeeds {
-    run = result.start.run()
+    run = result.start.model
     run.is_of(programs, target)
       and result.start.machine.cycle == span.first
       and result.last_cycle == min(span.last, run.due(target.height * target.width - 1))
@@ -75,14 +75,14 @@ pub fn CycleLog.new(programs: Programs, target: Picture, span: Span, only: Selec
 
 pub fn CycleLog.print<E>(self, listing: Listing, target: Picture, write: fn([u8]) fails E) {
   // The wording is only tested, but what it's given is what the ideal machine does.
-  claim before describe(drawn, position, _) { drawn == @start.run().pixel(position) }
+  claim before describe(drawn, position, _) { drawn == @start.model.pixel(position) }
   claim before line(machine, id, note, _) {
-    machine.is_in(@start.run()) and is_true(note, @start.run(), machine.cycle, id)
+    machine.is_in(@start.model) and is_true(note, @start.model, machine.cycle, id)
   }
 
   var stepper = copy @start
   for cycle in @start.machine.cycle..@last_cycle + 1 {
-    invariant stepper.run() == @start.run() and stepper.machine.cycle == cycle
+    invariant stepper.model == @start.model and stepper.machine.cycle == cycle
 
     var lines = ""
     for id in @shown {
@@ -104,7 +104,12 @@ type Note = receives(u8, Id) | sends(u8, Id) | draws(u8) | waits_for(Id) | waits
 spec fn is_true(note: Note?, run: Run, cycle: Int, id: Id) -> Bool {
   state = run.state(cycle)
   (instruction, own) = (state.instruction(id), state.processors[id].a)
-  (moves, partner) = (run.moves(cycle, id), processor.partner_for(instruction, id))
+  partner = match instruction {
+    :calculate(_, :neighbor(side)) | :put(:neighbor(side)) => grid.neighbor(id, side)
+    else => none
+  }
+
+  moves = run.moves(cycle, id)
   is_wait = note is some(:waits_for(_) | :waits_for_beam)
   run.waited(cycle + 1, id) == run.waited(cycle, id) + Int(is_wait) and match note {
     some(:receives(value, other)) =>
@@ -120,7 +125,7 @@ spec fn is_true(note: Note?, run: Run, cycle: Int, id: Id) -> Bool {
 
 // Says what a processor passes or waits for on the cycle that's about to run, if anything.
 fn note_for(stepper: Stepper, id: Id) -> Note? {
-  claim is_true(result, stepper.run(), stepper.machine.cycle, id)
+  claim is_true(result, stepper.model, stepper.machine.cycle, id)
 
   machine = stepper.machine
   (instruction, own) = (machine.instruction(id), machine.processors[id].a)

@@ -92,12 +92,7 @@ pub fn follow_waits(machine: Machine, start: Id) -> Id? {
     end == end_of_waits(state, start) and awaited_by(state, end) is none
   }
 
-  claim if result is none {
-    any ring: Chain {
-      is_closed(state, ring)
-        and any hops in 0..grid.count { ring[0] == along_waits(state, start, hops) }
-    }
-  }
+  claim if result is none { waits_go_round(state, start) }
 
   var path: List<Id> = [start]
   loop {
@@ -131,6 +126,14 @@ spec fn is_path(state: State, chain: [Id]) -> Bool {
 
 spec fn is_closed(state: State, chain: [Id]) -> Bool {
   chain.size > 0 and is_path(state, chain) and state.is_waiting_for(chain[chain.size - 1], chain[0])
+}
+
+// The waits from this processor lead into a closed chain.
+pub spec fn waits_go_round(state: State, start: Id) -> Bool {
+  any ring: Chain {
+    is_closed(state, ring)
+      and any hops in 0..grid.count { ring[0] == along_waits(state, start, hops) }
+  }
 }
 
 spec fn is_led_by(state: State, chain: [Id], lowest: Id) -> Bool {

@@ -39,6 +39,16 @@ pub fn run(programs: Programs, take target: Picture) -> Report {
     result.model.pixel(position) != late and result.model.pixel(position) == target.pixel(position)
   }
 
+  claim match result.first_late {
+    none => every position in 0..size { result.model.pixel(position) != late }
+    some(miss) => {
+      first = miss.row * target.width + miss.column
+      first < size
+        and result.model.pixel(first) == late
+        and every position in 0..first { result.model.pixel(position) != late }
+    }
+  }
+
   var machine = Machine.new(programs)
   model: ProofOnly<Run> =
     proof_only(Run { slots: machine.slots, timing: target.timing, width: target.width })

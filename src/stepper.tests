@@ -12,7 +12,9 @@ test "each cycle is the plain machine's, whether it's stepped to or started at" 
   var idle = Int(target.timing.lead)
   for position in 1..=target.width * target.height {
     for left in reverse 0..=idle {
-      expect stepper == Stepper.at(programs, target, stepper.machine.cycle)
+      fresh = Stepper.at(programs, target, stepper.machine.cycle)
+      expect fresh.machine == stepper.machine
+      expect fresh.position == stepper.position and fresh.due == stepper.due
       taken = model.step(with_beam: left == 0)
       drawn = if taken is some(value) { value % 16 } else { Int(plain_frame.late) }
       expect stepper.step().map(shown => Int(shown)) == if left == 0 { drawn } else { none }

@@ -1,6 +1,5 @@
 // Words why a frame's first late pixel was late.
 import ./assembler { Assembly }
-import ./beam
 import ./blame { Charges }
 import ./grid
 import ./listing as listings { Listing }
@@ -8,9 +7,7 @@ import ./report as reports { Report }
 
 pub fn explain(assembly: Assembly, report: Report) -> Text {
   miss = report.first_late else return "No pixel was late.\n"
-  target = report.target
-  due = beam.due_cycle(target.timing, target.width, miss.column, miss.row)
-  delay = blame.find(assembly, target, due)
+  delay = blame.find(assembly, report.target, miss)
 
   outcome = if delay.ready is some(cycle) { "ready on cycle {cycle}" } else { "never ready" }
   reason = match delay.cause {
@@ -20,7 +17,7 @@ pub fn explain(assembly: Assembly, report: Report) -> Text {
       "Held up by {grid.name(id)}, which {reports.why_stopped(assembly.programs, id)}.\n"
   }
 
-  "The first late pixel was due on cycle {due}, and {outcome}.\n{reason}"
+  "The first late pixel was due on cycle {delay.due}, and {outcome}.\n{reason}"
 }
 
 fn list_charges(charges: Charges, listing: Listing) -> Text {
