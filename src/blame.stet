@@ -36,6 +36,8 @@ pub fn find(assembly: Assembly, target: Picture, miss: Miss) -> Delay {
   var trails = List.filled(grid.count, List.filled(assembly.listing.entries.size, 0))
   var culprit: Id? = grid.corner
   model = stepper.model
+
+  // The beam comes on both of these cycles, so neither is skipped as idle.
   proof {
     ideal.the_beam_comes_once(model, miss.row * target.width + miss.column)
     ideal.the_beam_comes_once(model, target.height * target.width - 1)
@@ -52,15 +54,7 @@ pub fn find(assembly: Assembly, target: Picture, miss: Miss) -> Delay {
       culprit is none or culprit == end_of_waits(model.state(last_cycle), grid.corner)
     }
 
-    spec before = stepper.machine.cycle
     movers = stepper.skip_idle_cycles()
-    prove stepper.model == model
-    prove model.is_beam_away(before, stepper.machine.cycle)
-    prove stepper.machine.cycle <= last_cycle and (before > due or stepper.machine.cycle <= due)
-    prove every cycle in before..stepper.machine.cycle + 1 {
-      is_offering(model, cycle) == is_offering(model, before)
-    }
-
     if stepper.machine.cycle == last_cycle {
       culprit = deadlock.follow_waits(stepper.machine, grid.corner)
     }

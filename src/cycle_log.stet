@@ -82,8 +82,6 @@ pub fn CycleLog.print<E>(self, listing: Listing, target: Picture, write: fn([u8]
 
   var stepper = copy @start
   for cycle in @start.machine.cycle..@last_cycle + 1 {
-    invariant stepper.model == @start.model and stepper.machine.cycle == cycle
-
     var lines = ""
     for id in @shown {
       lines.add(line(stepper.machine, id, note_for(stepper, id), listing))

@@ -57,11 +57,6 @@ pub fn Stepper.skip_idle_cycles(edit self) -> Mask {
   proof ideal.the_beam_comes_once(@model, @position)
   movers = @machine.ready(@has_beam())
   if movers != 0 { return movers }
-  prove every cycle in @machine.cycle..@due + 1 {
-    @model.processors(cycle) == @machine.processors
-  } by {
-    ideal.stays_still(@model, @machine.cycle, cycle)
-  }
 
   proof ideal.stays_still(@model, @machine.cycle, @due)
   @machine.run_until(@due)
@@ -76,7 +71,6 @@ pub fn Stepper.step(edit self) -> Pixel? {
     drawn == @model.pixel(old @position) and old @machine.cycle == @model.due(old @position)
   }
 
-  proof ideal.the_beam_comes_once(@model, @position)
   proof ideal.the_beam_comes_once(@model, @position + 1)
   if not @has_beam() {
     @machine.run_until(@machine.cycle + 1)

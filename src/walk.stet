@@ -90,7 +90,6 @@ pub proof fn only_movers_are_charged(run: Run, cycle: Int, id: Id) {
     if run.moves(cycle - 1, id) {
       only_movers_are_charged(run, cycle - 1, id)
     } else {
-      ideal.time_goes_on(run, cycle - 1, cycle)
       a_wait_leads_to_the_partner(run, cycle, id)
       only_movers_are_charged(run, cycle - 1, processor.partner_for(instruction, id) else id)
     }
