@@ -46,6 +46,49 @@ In both files, a line ends with LF or CR LF, and the last needs no ending. A CR 
 
 `put beam` waits for the beam, which takes the value's low four bits. If A1 isn't at a `put beam` on a pixel's cycle, that pixel is late, and the value goes to a later one.
 
+## Why was a pixel late?
+Three options add to the end of the report, in the same words in either style. They obey `--pace`, and change neither the report nor its verdict.
+
+| Option | What it does |
+|-|-|
+| `--why` | Says which instructions held up the first late pixel |
+| `--log FROM-TO`, or `--log N` | Shows every processor that has a program on those cycles, up to the frame's last |
+| `--only A1,B2` | Keeps just those processors in the log |
+
+The carpet can't keep up at pace 3, so ask why, and look at the cycles around its first late pixel:
+
+    tmp/brigade examples/carpet.asm examples/carpet.pic --pace 3 --why --log 16-20 --only A1,B1
+
+    The first late pixel was due on cycle 19, and ready on cycle 20.
+    Held up from cycle 17 to 19 by:
+      A1 3.1 get right: 1
+      A1 3.2 xor down: 1
+      A1 3.3 shr 1: 1
+
+    Cycle 16: row 0, column 0 is 0
+      A1 a=0   x=0   y=0   3.4 put beam (sends 0 to the beam)
+      B1 a=1   x=0   y=0   5.1 put left (waits for A1)
+    Cycle 17
+      A1 a=0   x=0   y=0   3.1 get right (receives 1 from B1)
+      B1 a=1   x=0   y=0   5.1 put left (sends 1 to A1)
+    Cycle 18
+      A1 a=1   x=0   y=0   3.2 xor down (receives 0 from A2)
+      B1 a=1   x=0   y=0   5.2 add 1
+    Cycle 19: row 0, column 1 is late
+      A1 a=1   x=0   y=0   3.3 shr 1
+      B1 a=2   x=0   y=0   5.3 and 31
+    Cycle 20
+      A1 a=0   x=0   y=0   3.4 put beam (waits for the beam)
+      B1 a=2   x=0   y=0   5.1 put left (waits for A1)
+
+`3.2 xor down` is the second instruction on line 3 of the file, and the `1` after it is how many cycles it's charged with. The log shows the registers as each cycle begins, and the heading of a wrong pixel ends like `is 11, but should be 2`.
+
+Here the neighbors aren't to blame, since A1 never waits for them. It runs three instructions between one `put beam` and the next, and the beam leaves it two cycles. So one of them has to go, and the neighbors could do the halving. `--why` on the sunset at `--pace 4` finds a neighbor at fault instead: 10 of its 12 cycles go to B1.
+
+A late pixel's value is *ready* on the first later cycle that A1 begins at `put beam`, up to the one just after the frame. `--why` starts at A1 on the cycle before that, or on the frame's last if the value is `never ready`. It follows the waits from neighbor to neighbor, to a processor that isn't waiting for one, and charges the cycle to that processor's instruction. From there it does the same on the cycle before, and so on, until it reaches a `put beam` or has charged cycle 0. But if the value is never ready, and the frame ends with A1's waits going round or ending at a stopped processor, it says `Held up by a deadlock.` or names that processor.
+
+A cycle is 1 to 18 decimal digits. FROM can't be after TO or after the frame's last cycle, and `--only` needs `--log`.
+
 ## Speed
 The machine runs a cycle at a time, and skips blocked processors with ready masks. Most of a large frame takes one of two shortcuts, which give the same answers:
 - **Traces.** What the machine does between two pixels is written down once, as arithmetic with no waits, and is played whenever the processors go that way again.
@@ -64,8 +107,10 @@ These frames have 12 to 17 million pixels. The times vary by about a third from 
 
 Traces don't help if the jumps never fall into a pattern, or if some 65,000 instructions run between two pixels, as when a processor never waits under a very slow beam. Unless the grid repeats, such programs run at 60 to 300 million instructions a second, so 10,000 pixels at `--pace 65535` take 10 s or more. A picture that comes through a pipe is read whole. `python3 bench/load.py BUILD...` times all of these but the pipe.
 
+`--log` takes both shortcuts to its first cycle, so a short one adds about the frame's own time at most: 1 ms at the end of a sunset of 12 million pixels. A long one prints some 8 million lines a second. `--why` costs nothing if no pixel was late. Otherwise it goes a cycle at a time from cycle 0 until the value is ready, and skips only the cycles on which nobody can move. That's 7 s for the whole of that sunset, and far longer if a processor never waits under a very slow beam. Neither takes more memory for more cycles.
+
 ## What's proved, and what's tested
-The proofs are about an ideal machine, which looks at every processor on every cycle and takes no shortcuts. It's defined in src/manual.stet (the instructions), src/rules.stet (one cycle) and src/ideal.stet (a frame), apart from the code that runs, but for decoding a byte and finding a neighbor, which have claims of their own. Those definitions are taken on trust, and are only tested against a second slow machine.
+The proofs are about an ideal machine, which looks at every processor on every cycle and takes no shortcuts. It's defined in src/manual.stet (the instructions), src/rules.stet (one cycle), src/ideal.stet (a frame) and src/walk.stet (what `--why` charges), apart from the code that runs, but for decoding a byte and finding a neighbor, which have claims of their own. Those definitions are taken on trust, and are only tested against a second slow machine.
 
 Proved of the ideal machine, for any programs and timing:
 - A send finishes only together with the receive that faces it, and the other way round. The receiver gets the sender's value, and two that are both ready always pass.
@@ -81,12 +126,20 @@ Proved of the real one, for a whole frame, with its ready masks, its jumps over 
 - The counts of late and wrong pixels are right, and so is the place of the first of each.
 - Once the input is accepted, and unless the output is lost, the exit code is 0 if every pixel is on time and in the target's color, and 1 if not. It's 3 exactly when writing the output fails.
 
+Proved of `--log` and `--why`:
+- Wherever the log begins, the registers, passes and drawn pixels that it shows are the ideal machine's, as the result's pixels are. A line tells of a wait exactly when the table counts one.
+- The first late pixel, and the cycles on which it's due and ready, are the ideal machine's.
+- `--why`'s span and counts are those of the walk back that's described above. Each cycle of the span is charged exactly once, to an instruction that finished on it. That the span's last instruction finished is checked on every call, and the rest is proved from that.
+- It blames a deadlock only if A1's waits lead into a closed chain, and a stopped processor only if they end there.
+
 It's also proved that an instruction's bytes read back as that instruction, that the error color and `!` are chosen only for a late pixel, and that a single byte counts as a color only if it's a hex digit or a period, and then as the right one.
 
 The proofs begin with the programs' bytes and the stored target, and end with the pixels, counts and chains that are handed over for printing. They cover the runs that finish. These are only tested:
 - That a run finishes, without a panic, and quickly. Whole frames of generated programs are compared with running them a cycle at a time, and full-size ones with checksums.
 - Reading the picture's file, and printing the pictures and the summary, against plain versions that go a pixel at a time.
 - That a row drawn with `#` or a CR alone is refused with its line, on generated drawings, on short lines against the plain version, with a CR at each place in a file, and on large files and pipes.
+- The text of the log and of `--why`, with which lines are shown and each instruction's line, place and words, against plain versions that keep every cycle. A whole frame's printed log is also added up and compared with the printed report.
+- That those options leave the report's text alone, by examples. Their memory is only measured by hand.
 - That each deadlock is listed just once, on generated programs.
 - By examples: reading the programs and the options, which other input is refused, the cycle on which a deadlock closed, waits for a processor that has stopped, and the wording of the rest of the report.
 
