@@ -107,7 +107,7 @@ These frames have 12 to 17 million pixels. The times vary by about a third from 
 
 Traces don't help if the jumps never fall into a pattern, or if some 65,000 instructions run between two pixels, as when a processor never waits under a very slow beam. Unless the grid repeats, such programs run at 60 to 300 million instructions a second, so 10,000 pixels at `--pace 65535` take 10 s or more. A picture that comes through a pipe is read whole. `python3 bench/load.py BUILD...` times all of these but the pipe.
 
-`--log` takes both shortcuts to its first cycle, so a short one adds about the frame's own time at most: 1 ms at the end of a sunset of 12 million pixels. A long one prints some 8 million lines a second. `--why` costs nothing if no pixel was late. Otherwise it goes a cycle at a time from cycle 0 until the value is ready, and skips only the cycles on which nobody can move. That's 7 s for the whole of that sunset, and far longer if a processor never waits under a very slow beam. Neither takes more memory for more cycles.
+`--log` takes both shortcuts to its first cycle, so a short one adds about the frame's own time at most: 1 to 3 ms at the end of a sunset of 12 million pixels. A long one prints some 8 million lines a second. `--why` costs nothing if no pixel was late. Otherwise it goes a cycle at a time from cycle 0 until the value is ready, and skips only the cycles on which nobody can move. That's about 8 s for the whole of that sunset, and far longer if a processor never waits under a very slow beam. Neither takes more memory for more cycles.
 
 ## What's proved, and what's tested
 The proofs are about an ideal machine, which looks at every processor on every cycle and takes no shortcuts. It's defined in src/manual.stet (the instructions), src/rules.stet (one cycle), src/ideal.stet (a frame) and src/walk.stet (what `--why` charges), apart from the code that runs, but for decoding a byte and finding a neighbor, which have claims of their own. Those definitions are taken on trust, and are only tested against a second slow machine.
