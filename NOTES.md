@@ -1,7 +1,7 @@
 # Notes
 
 ## Open questions
-None.
+- May a picture give a digit the error color, `ff00ff`? The ticket for `color` lines allows any six hex digits, but a pixel that's on time would then show the error color, against rule 4. For now that one value is refused with its file and line, in either style and even for a digit that no row uses, so that a picture is good or bad whatever it's run with. Near ones, such as `fe00ff`, are accepted, though they look the same. To allow it, late pixels would need another color in such a picture.
 
 ## Rules that must always hold
 1. Each value that's passed is received exactly once: none is lost, doubled or changed on the way.
@@ -16,6 +16,8 @@ None.
 10. `--why` charges each cycle of its span exactly once, to an instruction that really finished on that cycle.
 11. `--log`, `--only` and `--why` change neither the report nor its verdict, and a run without them is no slower for their being there.
 12. The memory of `--log` and `--why` doesn't grow with the cycles that they cover.
+13. A picture's colors never change which pixels are right, wrong or late.
+14. A picture that sets no colors is drawn in the usual ones, and its run is no slower for there being `color` lines.
 
 ## Other rules
 - A value that reaches the corner too late goes to the next pixel that the beam comes to, so the rest of the picture slips.
@@ -32,6 +34,8 @@ None.
 - A heading must begin its line, and `[` is refused anywhere else but in a comment. A label is any other single word.
 - A word ends at a space, a tab, a form feed or the line's end. A no-break space or a vertical tab is part of the word.
 - Only one mistake is reported, and lines are read from the top. On one line, a CR alone comes first, then a row drawn with `#`, and then any other complaint. A file that isn't UTF-8 is refused as that, with no line, whatever else is wrong in it.
+- The word `color` is in lower case. A `color` line's form is checked first, then whether its digit already has a line, and then whether it gives the error color.
+- In the color style, the terminal's colors are set again wherever the digits change, even between two digits that look the same.
 - Shifting by 8 or more gives 0, and a loop whose register starts at 0 runs 256 times.
 - An instruction is shown without its labels. A label alone, or nothing between two commas, takes no place in its line.
 - The log shows the whole value that's sent to the beam, and the heading shows the color, which is its low four bits. Both are in decimal.
