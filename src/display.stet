@@ -1,21 +1,15 @@
 // Draws a screen as lines of text, in symbols or in a terminal's colors.
 import masks
 import ./page { Page }
+import ./palette { Palette, Rgb }
 import ./pixel { Pixel, color_count, lanes, late }
 import ./window { Window }
 
 pub type Style = text | color
 
-// 0xRRGGBB. The colors run round the rainbow, so that arithmetic on them makes smooth shades.
-const palette: [u32; color_count] = [
-  0x14121f, 0x3b1f4a, 0x7a2548, 0xc4373f, 0xef7135, 0xfbb040, 0xfdea7a, 0xa5d957,
-  0x45ad5a, 0x1b7f70, 0x1d4e89, 0x2f7fd1, 0x5fbcf0, 0xb4e6f5, 0x8a93a6, 0xffffff,
-]
-
 // Color 0 is shown as a period, which lets a drawing stand out from its background.
 const digits: [u8; color_count] = padded(".123456789abcdef")
 
-const error_rgb: u32 = 0xff00ff
 const error_symbol: u8 = '!'
 
 const widest_gap = 8
@@ -24,7 +18,19 @@ const widest_gap = 8
 pub type Gap = Int where 0 <= it <= widest_gap
 
 // Prints pictures of one size side by side. Each takes one of the terminal's columns for a pixel.
-pub fn print<E>(take windows: List<Window>, gap: Gap, style: Style, write: fn([u8]) fails E) {
+pub fn print<E>(
+  take windows: List<Window>,
+  gap: Gap,
+  style: Style,
+  palette: Palette,
+  write: fn([u8]) fails E,
+) {
+  cells = if style == :color and palette != Palette.usual() {
+    Cells.new(palette)
+  } else {
+    usual_cells
+  }
+
   var out = Page.new()
   for band in 0..windows[0].band_count() {
     var is_new = false
@@ -34,7 +40,7 @@ pub fn print<E>(take windows: List<Window>, gap: Gap, style: Style, write: fn([u
       out.begin_band()
       match style {
         :text => put_text_lines(edit out, windows, gap, write)
-        :color => put_colored_lines(edit out, windows, gap, write)
+        :color => put_colored_lines(edit out, windows, gap, cells, write)
       }
     }
 
@@ -64,20 +70,26 @@ simd fn put_text_lines<E>(edit out: Page, windows: [Window], gap: Gap, write: fn
 
 // A character is twice as tall as it's wide, so each shows two rows: one in the upper half block,
 // and one in the background.
-simd fn put_colored_lines<E>(edit out: Page, windows: [Window], gap: Gap, write: fn([u8]) fails E) {
+simd fn put_colored_lines<E>(
+  edit out: Page,
+  windows: [Window],
+  gap: Gap,
+  cells: Cells,
+  write: fn([u8]) fails E,
+) {
   (width, rows) = (windows[0].width, windows[0].rows)
   for row in 0..rows by 2 {
-    (lower_row, cells) = if row + 1 < rows {
-      (row + 1, full_cells[..])
+    (lower_row, line_cells) = if row + 1 < rows {
+      (row + 1, cells.full[..])
     } else {
-      (row, top_cells[..])
+      (row, cells.top[..])
     }
 
     for index, view in windows {
       if index > 0 { out.put([u8(' '); widest_gap], gap) }
       upper = view.pixels[row * width..][..width + lanes]
       lower = view.pixels[lower_row * width..][..width + lanes]
-      put_cells(edit out, upper, lower, width, cells, write)
+      put_cells(edit out, upper, lower, width, line_cells, write)
       out.put(reset, reset.size)
     }
 
@@ -131,13 +143,25 @@ const pixel_count = color_count + 1
 const half_block = "▀"
 const half_blocks: [u8; 96] = padded(half_block.repeat(lanes))
 const reset: [u8; 4] = padded("\u{1b}[0m")
-const full_cells: List<Cell> = all_cells(has_background: true)
-const top_cells: List<Cell> = all_cells(has_background: false)  // for an odd last row
 
-fn all_cells(has_background: Bool) -> List<Cell> {
+// A cell for each pair of pixels. The top ones are for an odd last row.
+type Cells { full: List<Cell>, top: List<Cell> }
+
+// These are made as the program is built, so a picture that sets no colors doesn't wait for them.
+const usual_cells: Cells = Cells.new(Palette.usual())
+
+fn Cells.new(palette: Palette) -> Cells {
+  Cells {
+    full: all_cells(palette, has_background: true),
+    top: all_cells(palette, has_background: false),
+  }
+}
+
+fn all_cells(palette: Palette, has_background: Bool) -> List<Cell> {
   List.filled_by(pixel_count * pixel_count, pair => {
-    background = if has_background { ";48;2;{channels(u8(pair % pixel_count))}" } else { "" }
-    escape = "\u{1b}[38;2;{channels(u8(pair / pixel_count))}{background}m"
+    (upper, lower) = (palette.rgb(u8(pair / pixel_count)), palette.rgb(u8(pair % pixel_count)))
+    background = if has_background { ";48;2;{channels(lower)}" } else { "" }
+    escape = "\u{1b}[38;2;{channels(upper)}{background}m"
     var cell: Cell = padded(escape + half_block.repeat(short_run))
     cell[cell.size - 1] = u8(escape.size)
     cell
@@ -150,16 +174,7 @@ fn padded<n>(text: Str) -> [u8; n] {
   block
 }
 
-fn channels(pixel: Pixel) -> Text {
-  color = rgb(pixel)
-  "{color >> 16};{(color >> 8) & 0xff};{color & 0xff}"
-}
-
-fn rgb(pixel: Pixel) -> u32 {
-  claim (result == error_rgb) == (pixel == late)
-
-  if pixel == late { error_rgb } else { palette[pixel] }
-}
+fn channels(rgb: Rgb) -> Text { "{rgb >> 16};{(rgb >> 8) & 0xff};{rgb & 0xff}" }
 
 pub inline fn symbol(pixel: Pixel) -> u8 {
   claim (result == error_symbol) == (pixel == late)

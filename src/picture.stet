@@ -5,6 +5,7 @@
 //   2ff2
 import masks
 import ./bands { Bands }
+import ./palette { Palette }
 import ./pixel { Color, Pixel, color_count, lanes }
 import ./source { Mistake }
 
@@ -19,7 +20,7 @@ pub data Timing {
 }
 
 // Every row has the same number of pixels.
-pub data Picture { timing: Timing, width: Size, height: Size, bands: Bands }
+pub data Picture { timing: Timing, palette: Palette, width: Size, height: Size, bands: Bands }
 
 // Its colors, with the rows end to end.
 pub spec fn Picture.pixels(self) -> [Pixel] {
@@ -64,7 +65,15 @@ pub type Parser {
 }
 
 pub fn Parser.new() -> Parser {
-  Parser { picture: Picture { timing: Timing {}, width: 0, height: 0, bands: Bands.new() } }
+  Parser {
+    picture: Picture {
+      timing: Timing {},
+      palette: Palette.usual(),
+      width: 0,
+      height: 0,
+      bands: Bands.new(),
+    },
+  }
 }
 
 // Reads the lines that end in this text, and returns how many bytes they took.

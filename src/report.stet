@@ -95,13 +95,13 @@ pub fn Report.print<E>(self, style: Style, write: fn([u8]) fails E) {
   target_column = max(@target.width, "Result".size) + 3
   if not @is_match and target_column + @target.width <= terminal_columns {
     write("{"Result".pad_end(target_column)}Target\n")
-    display.print([drawn, wanted], target_column - @target.width, style, write)
+    display.print([drawn, wanted], target_column - @target.width, style, @target.palette, write)
   } else {
     write("Result\n")
-    display.print([drawn], 0, style, write)
+    display.print([drawn], 0, style, @target.palette, write)
     if not @is_match {
       write("\nTarget\n")
-      display.print([wanted], 0, style, write)
+      display.print([wanted], 0, style, @target.palette, write)
     }
   }
 
