@@ -1,11 +1,13 @@
-// Reads a target picture: the beam's timing, and then a row of hex digits for each line of pixels.
+// Reads a target picture: the beam's timing, its own colors, and a row of hex digits for each line
+// of pixels.
 //
 //   pace 4
+//   color 2 8b5a2b
 //   .22.
 //   2ff2
 import masks
 import ./bands { Bands }
-import ./palette { Palette }
+import ./palette { Palette, Rgb }
 import ./pixel { Color, Pixel, color_count, lanes }
 import ./source { Mistake }
 
@@ -58,6 +60,7 @@ pub fn parse(text: Str) -> Picture { Parser.new().finish(text) }
 pub type Parser {
   picture: Picture,
   given: List<Setting> = [],
+  given_colors: List<Color> = [],
   line: Int = 0,           // how many lines have been read
   band: List<Pixel> = [],  // the colors of the band that's being read
   band_size: Size = 0,     // how many it will have
@@ -122,6 +125,7 @@ fn Parser.add_line(edit self, bytes: [u8]) {
 
   content = before.trim()
   name = content.words().first() else return
+  if name == "color" { return @add_color(content) }
   setting = Setting.from_name(name) else return @add_row(content)
   if @given.has(setting) {
     fail Mistake { line, message: "{setting.name} is given twice" }
@@ -156,6 +160,32 @@ fn Timing.set(edit self, line: Int, setting: Setting, digits: Str) {
   } else {
     fail Mistake { line, message: "{setting.name} takes a number of cycles from {least} to 65535" }
   }
+}
+
+fn Parser.add_color(edit self, content: Str) {
+  line = @line
+  (color, rgb) = read_color_line(content) else fail Mistake {
+    line,
+    message: "color takes one symbol and six hex digits with no #, as in color 3 8b5a2b",
+  }
+
+  if @given_colors.has(color) {
+    fail Mistake { line, message: "color {Int(color).hex(1)} is given twice" }
+  }
+
+  @given_colors.push(color)
+  if not @picture.palette.set(color, rgb) {
+    fail Mistake {
+      line,
+      message: "{Int(rgb).hex(6)} is kept for late pixels: choose another color",
+    }
+  }
+}
+
+fn read_color_line(content: Str) -> (Color, Rgb)? {
+  [_, symbol, digits] = content.words().list() else return none
+  if symbol.size != 1 or is_stray(symbol[0]) or digits.size != 6 { return none }
+  (color_of(symbol[0]), u32(try digits.parse_digits(16)))
 }
 
 fn Parser.add_row(edit self, symbols: [u8]) {

@@ -146,3 +146,33 @@ test "lines with no pixels are quick to read, however wide the rows around them 
   picture = parse("{row}\n{filler.repeat(1 << 16)}{row}")
   expect picture.width == row.size and picture.height == 2
 }
+
+test "a color line sets one digit, wherever it stands" {
+  picture = parse("color . 000000 # night\n.1\n\tcolor  B\t00FF7f#leaf\r\n23\ncolor f fe00ff")
+  var wanted = Palette.usual()
+  expect wanted.set(0, 0) and wanted.set(11, 0x00ff7f) and wanted.set(15, 0xfe00ff)
+  expect picture.palette == wanted and picture.rows() == [[0, 1], [2, 3]]
+}
+
+test "a color line of any other form is refused, and shown the right one" {
+  bad_counts = ["", "3", "8b5a2b", "3 8b5a2b 1", "3 8b 5a 2b", "3 #8b5a2b", "# 8b5a2b"]
+  bad_symbols = ["10", "03", "..", "g", "!", "é"].map(symbol => "{symbol} 8b5a2b")
+  bad_digits = [
+    "fff", "8b5a2", "08b5a2b", "8b5a2g", "8b5a2.", "+b5a2b", "0x5a2b", "8b_a2b", "8b5aé",
+  ]
+  for rest in bad_counts.map(words => "{words}")
+      + bad_symbols
+      + bad_digits.map(digits => "3 {digits}") {
+    expect mistake_in("1\ncolor {rest}\n1")
+      == "2: color takes one symbol and six hex digits with no #, as in color 3 8b5a2b"
+  }
+}
+
+test "a digit has one color line at most, however it's spelled" {
+  expect mistake_in("color 0 000000\n1\ncolor . 000000") == "3: color 0 is given twice"
+  expect mistake_in("color f ffffff\ncolor F 123456\n1") == "2: color f is given twice"
+}
+
+test "colors alone aren't a picture" {
+  expect mistake_in("color 1 123456\n") == "1: the picture has no pixels"
+}
