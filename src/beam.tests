@@ -7,7 +7,7 @@ import ./plain_frame
 fn swept(programs: Str, timing: Timing, width: Size, height: Size) -> Text {
   var machine = Machine.new(assembler.assemble(programs).programs)
   rows = plain_frame.rows_of(sweep(edit machine, timing, width, height * width), width)
-  plain_frame.lines(rows, is_colored: false).join("/")
+  plain_frame.lines(rows, Map(), is_colored: false).join("/")
 }
 
 test "a corner that keeps up draws every value, by its low four bits" {

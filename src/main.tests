@@ -1,5 +1,7 @@
 // These tests run the real main on a simulated machine.
+import random
 import server/scenarios { CommandResult, run_command, start_command, write_file }
+import ./plain_frame
 
 const files = [
   ("relay", "[A1] get right, put beam\n[B1] add 1, put left\n"),
@@ -702,5 +704,31 @@ test "no digit may have the error color, whether or not a row uses it" with scen
       expect run_on("[A1] add 1, put beam\n", target, "--style {style.name}")
         == refused("t.pic:2", "ff00ff is kept for late pixels: choose another color")
     }
+  })
+}
+
+// Leaves what a terminal would show, without its colors.
+fn without_escapes(outcome: CommandResult) -> CommandResult {
+  pieces = outcome.stdout.split('\u{1b}').list()
+  shown = pieces[1..].map(piece => piece.cut('m').1 else panic("an escape ends with m"))
+  CommandResult { ..outcome, stdout: pieces[0] + shown.join("") }
+}
+
+test "color lines change nothing but the color style's escapes" with scenarios {
+  var rng = random.new(u64(each(0..8)))
+  (rows, pace) = each(("123 456 789", 2), ("123 4f6 789", 2), ("123 456 789", 1))
+  var lines = rows.words().map(row => "{row}")
+  plain = lines.join("\n")
+  for line in plain_frame.random_color_lines(edit rng) {
+    lines.insert(rng.below(lines.size + 1), line)
+  }
+
+  (counter, colored) = ("[A1] add 1, put beam\n", lines.join("\n"))
+  options = "--pace {pace} --why --log 0-99 --style"
+  with_tool(() => {
+    usual = run_on(counter, plain, "{options} text")
+    expect usual.stderr == "" and run_on(counter, colored, "{options} text") == usual
+    expect without_escapes(run_on(counter, colored, "{options} color"))
+      == without_escapes(run_on(counter, plain, "{options} color"))
   })
 }

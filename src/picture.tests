@@ -68,6 +68,10 @@ fn expect_plain_answer(text: Str, piece_size: Size) {
   found = parse_in_pieces(text, piece_size)
   expect found.timing == wanted.timing
   expect found.rows() == wanted.rows
+  for pixel in 0..=color_count {
+    usual = Int(Palette.usual().rgb(u8(pixel)))
+    expect found.palette.rgb(u8(pixel)) == (wanted.colors.get(u8(pixel)) else usual)
+  }
 }
 
 test "any file, whole or damaged, reads as the plain parser reads it" (seed: u64) {
@@ -114,6 +118,14 @@ test "so does every character, beside a #" {
   odd = Char(u8(each(0..256)))
   for line in ["#{odd}", "{odd}#", "{odd}##", "1{odd}#", "##{odd}x"] {
     expect_plain_answer("1\n{line}\n", 1000)
+  }
+}
+
+test "so does every character, at each place in a color line" {
+  line = "color 3 ff00fe "
+  at = each(0..line.size)
+  for code in 0..256 {
+    expect_plain_answer("color a 123456\n1\n{line[..at]}{Char(u8(code))}{line[at + 1..]}\n1", 1000)
   }
 }
 

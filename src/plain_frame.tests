@@ -12,7 +12,8 @@ import ./source { Mistake }
 pub const late: u8 = 16
 
 pub type Rows = List<List<u8>>
-pub data Target { timing: Timing, rows: Rows }
+pub type Colors = Map<u8, Int>  // 0xRRGGBB, for the digits that have a color line
+pub data Target { timing: Timing, rows: Rows, colors: Colors = Map() }
 
 pub fn parse(text: Str) -> Target {
   var target = Target { timing: Timing {}, rows: [] }, given = List<Text>()
@@ -44,6 +45,8 @@ pub fn parse(text: Str) -> Target {
       if name == "lead" { target.timing.lead = number }
       if name == "pace" { target.timing.pace = number }
       if name == "blank" { target.timing.blank = number }
+    } else if name == "color" {
+      parse_color(edit target.colors, line, words)
     } else {
       row = parse_row(line, content)
       if target.rows.first() is some(first) and row.size != first.size {
@@ -59,6 +62,25 @@ pub fn parse(text: Str) -> Target {
   }
 
   target
+}
+
+fn parse_color(edit colors: Colors, line: Int, words: [Str]) {
+  hex = "0123456789abcdef"
+  message = "color takes one symbol and six hex digits with no #, as in color 3 8b5a2b"
+  if words.map(word => word.size) != [5, 1, 6] { fail Mistake { line, message } }
+  spelled = (words[1].replace(".", "0") + words[2]).lower_ascii()
+  digits = spelled.bytes.map(byte => hex.find(byte) else fail Mistake { line, message })
+  if colors.has(u8(digits[0])) {
+    fail Mistake { line, message: "color {spelled[..1]} is given twice" }
+  }
+
+  if spelled[1..] == "ff00ff" {
+    fail Mistake { line, message: "ff00ff is kept for late pixels: choose another color" }
+  }
+
+  var rgb = 0
+  for digit in digits[1..] { rgb = 16 * rgb + digit }
+  colors[u8(digits[0])] = rgb
 }
 
 fn parse_row(line: Int, symbols: Str) -> List<u8> {
@@ -99,17 +121,20 @@ const palette = [
   0x1b7f70, 0x1d4e89, 0x2f7fd1, 0x5fbcf0, 0xb4e6f5, 0x8a93a6, 0xffffff, 0xff00ff,
 ]
 
-pub fn lines(rows: Rows, is_colored: Bool) -> List<Text> {
-  if is_colored { return rows.chunks(2).map(pair => colored_line(pair)) }
+pub fn lines(rows: Rows, colors: Colors, is_colored: Bool) -> List<Text> {
+  if is_colored {
+    return rows.chunks(2).map(pair => colored_line(pair, colors))
+  }
+
   rows.map(row => row.map(pixel => ".123456789abcdef!"[pixel]).utf8_lossy())
 }
 
-fn colored_line(rows: [List<u8>]) -> Text {
+fn colored_line(rows: [List<u8>], colors: Colors) -> Text {
   var line = ""
   for column, upper in rows[0] {
     if column == 0 or rows.any(row => row[column] != row[column - 1]) {
-      line.add("\u{1b}[38;2;{channels(upper)}")
-      if rows.get(1) is some(lower) { line.add(";48;2;{channels(lower[column])}") }
+      line.add("\u{1b}[38;2;{channels(upper, colors)}")
+      if rows.get(1) is some(lower) { line.add(";48;2;{channels(lower[column], colors)}") }
       line.add("m")
     }
 
@@ -119,21 +144,21 @@ fn colored_line(rows: [List<u8>]) -> Text {
   line + "\u{1b}[0m"
 }
 
-fn channels(pixel: u8) -> Text {
-  color = palette[pixel]
+fn channels(pixel: u8, colors: Colors) -> Text {
+  color = colors.get(pixel) else palette[pixel]
   "{color >> 16};{(color >> 8) & 0xff};{color & 0xff}"
 }
 
 // Returns a report as far as the waiting cycles.
 pub fn report(drawn: Rows, target: Target, is_colored: Bool) -> Text {
-  "{pictures(drawn, target.rows, is_colored)}\n{summary(drawn, target)}\n"
+  "{pictures(drawn, target.rows, target.colors, is_colored)}\n{summary(drawn, target)}\n"
 }
 
-fn pictures(drawn: Rows, wanted: Rows, is_colored: Bool) -> Text {
-  left = lines(drawn, is_colored)
+fn pictures(drawn: Rows, wanted: Rows, colors: Colors, is_colored: Bool) -> Text {
+  left = lines(drawn, colors, is_colored)
   if drawn == wanted { return "Result\n{left.join("\n")}\n" }
 
-  right = lines(wanted, is_colored)
+  right = lines(wanted, colors, is_colored)
   width = drawn[0].size
   if width > 38 {
     return "Result\n{left.join("\n")}\n\nTarget\n{right.join("\n")}\n"
@@ -182,7 +207,7 @@ fn first_at(row: Int, column: Int, cycle: Int) -> Text {
 }
 
 // Returns a valid picture file. Some have rows that repeat, some have runs of one color, and some
-// are untidy, with comments, spaces and settings among the rows.
+// are untidy, with comments, spaces and settings among the rows. Half set colors.
 pub fn random_picture(edit rng: random.Rng, width: Size, height: Size) -> Text {
   symbols = ["..1", ".123456789abcdef", ".0123456789abcdefABCDEF"][rng.below(3)]
   rows = List.filled_by(1 + rng.below([3, height][rng.below(2)]), _ => {
@@ -200,6 +225,22 @@ pub fn random_picture(edit rng: random.Rng, width: Size, height: Size) -> Text {
     all.insert(rng.below(2) * rng.below(all.size + 1), setting)
   }
 
+  if rng.below(2) == 0 {
+    for line in random_color_lines(edit rng) { all.insert(rng.below(all.size + 1), line) }
+  }
+
   ending = ["\n", "\n", "\r\n"][rng.below(3)]
   "{["", "", "\u{feff}"][rng.below(3)]}{all.join(ending)}{["", ending][rng.below(2)]}"
+}
+
+// Many of these have the same color, the shortest or longest escape, or nearly the error color.
+pub fn random_color_lines(edit rng: random.Rng) -> List<Text> {
+  var symbols = copy [".123456789abcdef", "0123456789ABCDEF"][rng.below(2)].bytes
+  rng.shuffle(edit symbols)
+  symbols[..1 + rng.below(16)].map(symbol => {
+    any_but_error = (0xff00ff + 1 + rng.below(0xffffff)) % 0x1000000
+    digits = [any_but_error, any_but_error, 0, 0xffffff, 0xff00fe][rng.below(5)].hex(6)
+    spelled = if rng.below(2) == 0 { digits.upper_ascii() } else { digits }
+    "color {Char(symbol)} {spelled}{["", " # bark", "#1"][rng.below(3)]}"
+  })
 }
