@@ -79,12 +79,8 @@ simd fn put_colored_lines<E>(
 ) {
   (width, rows) = (windows[0].width, windows[0].rows)
   for row in 0..rows by 2 {
-    (lower_row, line_cells) = if row + 1 < rows {
-      (row + 1, cells.full[..])
-    } else {
-      (row, cells.top[..])
-    }
-
+    lower_row = min(row + 1, rows - 1)
+    line_cells = if lower_row > row { cells.full } else { cells.top }
     for index, view in windows {
       if index > 0 { out.put([u8(' '); widest_gap], gap) }
       upper = view.pixels[row * width..][..width + lanes]
@@ -103,7 +99,7 @@ inline fn put_cells<E>(
   upper: [Pixel],
   lower: [Pixel],
   width: Size,
-  cells: [Cell],
+  cells: CellTable,
   write: fn([u8]) fails E,
 ) {
   var changes: u64 = 1
@@ -144,8 +140,11 @@ const half_block = "▀"
 const half_blocks: [u8; 96] = padded(half_block.repeat(lanes))
 const reset: [u8; 4] = padded("\u{1b}[0m")
 
-// A cell for each pair of pixels. The top ones are for an odd last row.
-type Cells { full: List<Cell>, top: List<Cell> }
+// A cell for each pair of pixels. Its size is fixed, so that looking one up needs no guard.
+type CellTable = [Cell; pixel_count * pixel_count]
+
+// The top ones are for an odd last row.
+type Cells { full: CellTable, top: CellTable }
 
 // These are made as the program is built, so a picture that sets no colors doesn't wait for them.
 const usual_cells: Cells = Cells.new(Palette.usual())
@@ -157,15 +156,18 @@ fn Cells.new(palette: Palette) -> Cells {
   }
 }
 
-fn all_cells(palette: Palette, has_background: Bool) -> List<Cell> {
-  List.filled_by(pixel_count * pixel_count, pair => {
+fn all_cells(palette: Palette, has_background: Bool) -> CellTable {
+  var cells: CellTable = [padded(""); pixel_count * pixel_count]
+  for pair in 0..cells.size {
     (upper, lower) = (palette.rgb(u8(pair / pixel_count)), palette.rgb(u8(pair % pixel_count)))
     background = if has_background { ";48;2;{channels(lower)}" } else { "" }
     escape = "\u{1b}[38;2;{channels(upper)}{background}m"
     var cell: Cell = padded(escape + half_block.repeat(short_run))
     cell[cell.size - 1] = u8(escape.size)
-    cell
-  })
+    cells[pair] = cell
+  }
+
+  cells
 }
 
 fn padded<n>(text: Str) -> [u8; n] {
