@@ -64,3 +64,9 @@ expect_checksum '2008767154 473010729' ring blanks --pace 7 --style color
 expect_checksum '3290937093 33563295' endless square
 expect_checksum '441518253 33563295' endless blanks
 cat square | expect_checksum '2046694155 16781901' snake /dev/stdin --pace 2
+
+# This checksum is of the ring's output in color above, with those two colors replaced in its text.
+{ echo 'color . ffffff'; cat blanks; echo 'color 3 8b5a2b'; } > painted
+expect_checksum '694524393 477741612' ring painted --pace 7 --style color
+cat painted | expect_checksum '694524393 477741612' ring /dev/stdin --pace 7 --style color
+expect_checksum '2662115330 33563332' snake painted --pace 1
