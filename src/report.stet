@@ -7,6 +7,7 @@ import ./grid { Id }
 import ./ideal { Run }
 import ./judge { Miss, Score }
 import ./machine { Machine }
+import ./palette { Palette }
 import ./picture { Picture }
 import ./pixel { late }
 import ./screen { Screen }
@@ -28,6 +29,7 @@ pub fn run(programs: Programs, take target: Picture) -> Report {
   spec size = (old target).height * (old target).width
   require target.width > 0
   claim result.model.is_of(programs, target) and result.screen.size == size
+  claim result.model.slots == Machine.new(programs).slots
   claim every position in 0..size {
     result.screen.pixels[position] == result.model.pixel(position)
   }
@@ -65,6 +67,30 @@ pub fn run(programs: Programs, take target: Picture) -> Report {
     findings,
     model,
   }
+}
+
+// A palette changes neither what's drawn nor what's wanted, and so not which pixels are right,
+// wrong or late. This is only here to be proved, and covers the runs that finish.
+pub fn colors_are_only_looks(
+  programs: Programs,
+  target: Picture,
+  palette: Palette,
+) -> ProofOnly<Bool> {
+  require target.width > 0
+  claim result
+
+  painted = Picture { ..target, palette }
+  prove every position in 0..target.height * target.width {
+    painted.pixel(position) == target.pixel(position)
+  }
+
+  prove painted.pixels() == target.pixels()
+  (first, second) = (run(programs, target), run(programs, painted))
+  proof_only(
+    first.screen.pixels == second.screen.pixels
+      and first.target.pixels() == second.target.pixels()
+      and first.is_match == second.is_match
+  )
 }
 
 // The wording is only tested, but what it's given is the ideal machine's score and last state.
