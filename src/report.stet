@@ -80,11 +80,6 @@ pub fn colors_are_only_looks(
   claim result
 
   painted = Picture { ..target, palette }
-  prove every position in 0..target.height * target.width {
-    painted.pixel(position) == target.pixel(position)
-  }
-
-  prove painted.pixels() == target.pixels()
   (first, second) = (run(programs, target), run(programs, painted))
   proof_only(
     first.screen.pixels == second.screen.pixels
