@@ -38,13 +38,24 @@ An instruction takes one byte, or two if it has a number, and one cycle. One tha
     1234
     5678
 
-Those timings are the defaults, and each can be up to 65535. A row has a hex digit for each pixel, and `.` also means 0. The colors are black (0), purple to yellow (1 to 6), greens (7 to 9), blues (a to d), gray (e) and white (f).
+Those timings are the defaults, and each can be up to 65535. A row has a hex digit for each pixel, and `.` also means 0. The usual colors are black (0), purple to yellow (1 to 6), greens (7 to 9), blues (a to d), gray (e) and white (f).
 
 In both files, `#` begins a comment. But a picture's line is refused if its first word looks like a row drawn with `#`: two or more characters, with at least one `#`, and nothing else but hex digits and periods. So `####`, `#1234` and `...# edge` are refused, while `#note`, `# .##.`, `123#top` and `456 ##` have comments. A `#` with spaces around it is always safe. The rule can't catch every drawing: in one that's a single pixel wide, a `#` is a comment, and that row is lost.
 
 In both files, a line ends with LF or CR LF, and the last needs no ending. A CR alone is refused, even in a comment. Lines are counted by their LFs.
 
 `put beam` waits for the beam, which takes the value's low four bits. If A1 isn't at a `put beam` on a pixel's cycle, that pixel is late, and the value goes to a later one.
+
+## A picture's own colors
+    color . 000000   # night
+    color 3 8b5a2b   # bark
+    .33.
+
+A `color` line has one symbol, as a row would have it, and exactly six hex digits, two each for red, green and blue. Put no `#` before them, since that begins a comment. The line can stand before, between or after the rows, and holds for the whole picture. examples/stripes.pic makes a ramp of grays this way.
+
+The color style draws both the result and the target in those colors, and any other digit in its usual one. You can set a digit that the rows don't use, in case the programs draw it. This is only about looks: two digits with the same color still differ when the result is judged, and the text style, the summary, `--why` and `--log` don't change.
+
+A second line for the same digit is refused, and `.` counts as `0`. The magenta `ff00ff` is refused too, in either style, because only a late pixel may show it.
 
 ## Why was a pixel late?
 Three options add to the end of the report, in the same words in either style. They obey `--pace`, and change neither the report nor its verdict.
@@ -122,6 +133,7 @@ Proved of the real one, for a whole frame, with its ready masks, its jumps over 
 - The screen has every pixel, and each is the one that the ideal machine draws there.
 - The frame ends with the last pixel's cycle, and with the ideal machine's registers and counts of waiting cycles.
 - Each deadlock that's found is a closed chain of waiting processors, and nobody who is in one when the frame ends is missed.
+- Whatever colors the digits are given, the result and the target have the same pixels, and the verdict is the same.
 - A pixel that's stored, of the result or the target, reads back as it went in.
 - The counts of late and wrong pixels are right, and so is the place of the first of each.
 - Once the input is accepted, and unless the output is lost, the exit code is 0 if every pixel is on time and in the target's color, and 1 if not. It's 3 exactly when writing the output fails.
@@ -132,11 +144,12 @@ Proved of `--log` and `--why`:
 - `--why`'s span and counts are those of the walk back that's described above. Each cycle of the span is charged exactly once, to an instruction that finished on it. That the span's last instruction finished is checked on every call, and the rest is proved from that.
 - It blames a deadlock only if A1's waits lead into a closed chain, and a stopped processor only if they end there.
 
-It's also proved that an instruction's bytes read back as that instruction, that the error color and `!` are chosen only for a late pixel, and that a single byte counts as a color only if it's a hex digit or a period, and then as the right one.
+It's also proved that an instruction's bytes read back as that instruction, that the error color and `!` are chosen only for a late pixel, whatever colors a picture sets, that a digit can be given any color but that one, which changes no other digit's, and that a single byte counts as a color only if it's a hex digit or a period, and then as the right one.
 
 The proofs begin with the programs' bytes and the stored target, and end with the pixels, counts and chains that are handed over for printing. They cover the runs that finish. These are only tested:
 - That a run finishes, without a panic, and quickly. Whole frames of generated programs are compared with running them a cycle at a time, and full-size ones with checksums.
-- Reading the picture's file, and printing the pictures and the summary, against plain versions that go a pixel at a time.
+- Reading the picture's file with its `color` lines, and printing the pictures in those colors and the summary, against plain versions that go a pixel at a time.
+- That adding `color` lines to a file changes nothing in the output but the color style's escapes, on generated lines.
 - That a row drawn with `#` or a CR alone is refused with its line, on generated drawings, on short lines against the plain version, with a CR at each place in a file, and on large files and pipes.
 - The text of the log and of `--why`, with which lines are shown and each instruction's line, place and words, against plain versions that keep every cycle. A whole frame's printed log is also added up and compared with the printed report.
 - That those options leave the report's text alone, by examples. Their memory is only measured by hand.

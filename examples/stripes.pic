@@ -1,4 +1,21 @@
 pace 6
+# A ramp of grays, from black to white.
+color . 000000
+color 1 111111
+color 2 222222
+color 3 333333
+color 4 444444
+color 5 555555
+color 6 666666
+color 7 777777
+color 8 888888
+color 9 999999
+color a aaaaaa
+color b bbbbbb
+color c cccccc
+color d dddddd
+color e eeeeee
+color f ffffff
 
 .123456789abcdef.123456789abcdef.
 123456789abcdef.123456789abcdef.1
