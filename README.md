@@ -121,7 +121,7 @@ Traces don't help if the jumps never fall into a pattern, or if some 65,000 inst
 `--log` takes both shortcuts to its first cycle, so a short one adds about the frame's own time at most: 1 to 3 ms at the end of a sunset of 12 million pixels. A long one prints some 8 million lines a second. `--why` costs nothing if no pixel was late. Otherwise it goes a cycle at a time from cycle 0 until the value is ready, and skips only the cycles on which nobody can move. That's about 8 s for the whole of that sunset, and far longer if a processor never waits under a very slow beam. Neither takes more memory for more cycles.
 
 ## What's proved, and what's tested
-The proofs are about an ideal machine, which looks at every processor on every cycle and takes no shortcuts. It's defined in src/manual.stet (the instructions), src/rules.stet (one cycle), src/ideal.stet (a frame) and src/walk.stet (what `--why` charges), apart from the code that runs, but for decoding a byte and finding a neighbor, which have claims of their own. Those definitions are taken on trust, and are only tested against a second slow machine.
+The proofs are about an ideal machine, which looks at every processor on every cycle and takes no shortcuts. It's defined in src/manual.stet (the instructions), src/rules.stet (one cycle), src/ideal.stet (a frame) and src/walk.stet (what `--why` charges). It shares only two jobs with the code that runs, decoding a byte and finding a neighbor, and those have claims of their own. That it's the machine described above is only tested, by comparing the real one with a second slow one.
 
 Proved of the ideal machine, for any programs and timing:
 - A send finishes only together with the receive that faces it, and the other way round. The receiver gets the sender's value, and two that are both ready always pass.
@@ -133,20 +133,25 @@ Proved of the real one, for a whole frame, with its ready masks, its jumps over 
 - The screen has every pixel, and each is the one that the ideal machine draws there.
 - The frame ends with the last pixel's cycle, and with the ideal machine's registers and counts of waiting cycles.
 - Each deadlock that's found is a closed chain of waiting processors, and nobody who is in one when the frame ends is missed.
-- Whatever colors the digits are given, the result and the target have the same pixels, and the verdict is the same.
+- Giving the digits other colors changes no digit of the result or of the target, and doesn't change which pixels are late or whether the picture matches.
 - A pixel that's stored, of the result or the target, reads back as it went in.
 - The counts of late and wrong pixels are right, and so is the place of the first of each.
-- Once the input is accepted, and unless the output is lost, the exit code is 0 if every pixel is on time and in the target's color, and 1 if not. It's 3 exactly when writing the output fails.
+- Once the input is accepted, the exit code is 0 if every pixel is on time and has the target's digit, and 1 if not. It's 3 instead exactly when writing the output fails. This doesn't cover `--help`, or a closed pipe, which ends the run early.
 
 Proved of `--log` and `--why`:
 - Wherever the log begins, the registers, passes and drawn pixels that it shows are the ideal machine's, as the result's pixels are. A line tells of a wait exactly when the table counts one.
 - The first late pixel, and the cycles on which it's due and ready, are the ideal machine's.
-- `--why`'s span and counts are those of the walk back that's described above. Each cycle of the span is charged exactly once, to an instruction that finished on it. That the span's last instruction finished is checked on every call, and the rest is proved from that.
+- `--why`'s span and counts are those of the walk back that's described above. That each count goes to the right instruction in your file is only tested.
+- Each cycle of the span is charged exactly once, to an instruction that finished on it. That the span's last instruction finished is checked on every call, and the rest is proved from that.
 - It blames a deadlock only if A1's waits lead into a closed chain, and a stopped processor only if they end there.
 
-It's also proved that an instruction's bytes read back as that instruction, that the error color and `!` are chosen only for a late pixel, whatever colors a picture sets, that a digit can be given any color but that one, which changes no other digit's, and that a single byte counts as a color only if it's a hex digit or a period, and then as the right one.
+Proved of single instructions, colors and symbols:
+- An instruction's bytes read back as that instruction.
+- The error color and `!` are chosen for a late pixel and no other, whatever colors a picture sets. A digit can still be given a color that looks the same, such as `fe00ff`.
+- A digit can be given any color but `ff00ff`, and doing so changes no other digit's.
+- A byte counts as a row's symbol only if it's a hex digit or a period, and it then stands for the right digit.
 
-The proofs begin with the programs' bytes and the stored target, and end with the pixels, counts and chains that are handed over for printing. They cover the runs that finish. These are only tested:
+The proofs begin once the files and options have been read, with the programs' bytes and the target's pixels, colors and timing. They end with the pixels, counts and chains that are handed over for printing. They cover the runs that finish. These are only tested:
 - That a run finishes, without a panic, and quickly. Whole frames of generated programs are compared with running them a cycle at a time, and full-size ones with checksums.
 - Reading the picture's file with its `color` lines, and printing the pictures in those colors and the summary, against plain versions that go a pixel at a time.
 - That adding `color` lines to a file changes nothing in the output but the color style's escapes, on generated lines.
@@ -156,4 +161,4 @@ The proofs begin with the programs' bytes and the stored target, and end with th
 - That each deadlock is listed just once, on generated programs.
 - By examples: reading the programs and the options, which other input is refused, the cycle on which a deadlock closed, waits for a processor that has stopped, and the wording of the rest of the report.
 
-Indexes and sums that aren't proved to be in range are checked as it runs, and so is the rule that a pixel which has a trace isn't learned again.
+Indexes and sums that aren't proved to be in range are checked as it runs, and so is the rule that no trace is stored twice. A check that fails stops the run with a panic.
