@@ -30,3 +30,20 @@ I found no wrong pixel, count, verdict, deadlock, log or explanation, and no pan
       [A1] add 1, sub right, put beam, xor 3
       [B1] loopy on, on: put left
       [B5] top: mul 35, loopy top, mul 128
+
+## 2027-01-08, a second look, at 03a34c2
+I found no new bug. The code is the same as in the review above, so its two bugs are still open.
+
+### What I tried
+- The whole report, exit code and one pixel's heading in the log, against a new model that goes a cycle at a time. About 1,000 frames had 0.6 to 17 million pixels. Another 6,000 had rows near the sizes of the read and write buffers, repeated bands, the longest color escapes, long comments, and files within a byte of a multiple of 64 KB. All agreed byte for byte.
+- 172,000 programs files that were mistyped or cut short, against a separate assembler. The same ones were refused, and the 58,000 others ran as their tidy forms do.
+- A frame of over 2^32 pixels and 2^48 cycles with `--log` at its end, and a single row of over 2^31 pixels. Each found its one wrong pixel, on the right cycle.
+- A pipe, a socket and a terminal as output, blocking or not, with a late reader, and stopped and resumed while printing. Also signals, a limit on file size, a full or closed standard error, and odd file names.
+- 5,000 programs bred to be slow or large. On 16 million pixels, the two winners took 29 s and 29 MB. A log of 64 million cycles took no more memory than one of 1,000.
+- README.md's puzzle, which can be solved, and what it says of `--why` on the sunset, which is right.
+
+### For the owner to decide
+- **Stopping a slow `--why` loses the verdict, if the output is a file or a pipe.** Run `[A1] get right` / `[B1] get left` / `[F6] i: jmp i` on 320 by 240 periods with `--pace 65535 --why > out`, and press Ctrl-C after 5 s. The file has both pictures, but not the summary, the table or the deadlock, though they were known at once. A terminal does show them before the wait.
+- **A comment can still hide a row behind a rare line break.** With `[A1] add 1, put beam`, the picture `123 # a`, U+2028, `999` matches as one row, with exit code 0. So it does with U+2029, U+0085, a vertical tab or a form feed. That follows README.md, but it's the fault for which a CR alone is refused, in any editor that breaks the line there.
+- **Under a very slow beam, one blank cycle can make a repeating grid 40 times slower.** `[A1] put beam` / `[A6 B6 C6 D6 E6 F6] add 1`, on 256 by 240 periods at `pace 65535`, takes 1.1 s, and 43 s with `blank 1`. README.md warns of slow beams, but doesn't say that a blank matters.
+- **A terminal gets the color style even with `TERM=dumb` or `NO_COLOR=1`.** Every cell is the same half block, so without colors neither the picture nor its late pixels can be seen. The summary is right, and `--style text` avoids it.
