@@ -533,6 +533,33 @@ test "so is one with no program, or the corner itself" with scenarios {
   expect_added(programs, "lead 0\n1", "--why", added)
 }
 
+test "a label's control characters are spelled out, and labels that look alike still differ"
+    with scenarios {
+  programs =
+    "[A1] jmp \u{1b}c\n\u{1b}c: jz \u{9b}2J\n\u{9b}2J: jz été\nété: jz \\x1bc\n\\x1bc: put beam\n"
+  added = """
+    The first late pixel was due on cycle 1, and ready on cycle 4.
+    Held up from cycle 0 to 3 by:
+      A1 1.1 jmp \\x1bc: 1
+      A1 2.1 jz \\xc2\\x9b2J: 1
+      A1 3.1 jz été: 1
+      A1 4.1 jz \\x1bc: 1
+
+    Cycle 0
+      A1 a=0   x=0   y=0   1.1 jmp \\x1bc
+    Cycle 1: row 0, column 0 is late
+      A1 a=0   x=0   y=0   2.1 jz \\xc2\\x9b2J
+    Cycle 2
+      A1 a=0   x=0   y=0   3.1 jz été
+    Cycle 3
+      A1 a=0   x=0   y=0   4.1 jz \\x1bc
+    Cycle 4
+      A1 a=0   x=0   y=0   5.1 put beam (waits for the beam)
+
+    """
+  expect_added(programs, "lead 1\n..\n", "--why --log 0-4", added)
+}
+
 // Shows the escape character as ^.
 fn legible(outcome: CommandResult) -> CommandResult {
   CommandResult { ..outcome, stdout: outcome.stdout.replace("\u{1b}", "^") }
