@@ -4,7 +4,7 @@
 //   [B1 C1]  get right, put left
 import ./code { Address, Condition, Destination, Instruction, Operation, Program, Register, Source }
 import ./grid { Id, Side }
-import ./listing { Entry, Listing }
+import ./listing { Caption, Entry, Listing }
 import ./source { Mistake }
 
 // One program for each processor. It's empty if the processor isn't used.
@@ -14,7 +14,7 @@ pub data Assembly { programs: Programs, listing: Listing }
 
 // A jump names its label until the whole section has been read.
 type Draft = finished(Instruction) | jump(Condition, Text)
-type Statement { line: Int, address: Address, caption: Frozen<Text>, draft: Draft }
+type Statement { line: Int, address: Address, caption: Frozen<Caption>, draft: Draft }
 
 // A heading, and the program below it.
 type Section {
@@ -108,7 +108,7 @@ fn Section.add(edit self, line: Int, piece: Str) {
   }
 
   place = 1 + @statements.count(earlier => earlier.line == line)
-  caption = Frozen.of("{line}.{place} {words.join(" ")}")
+  caption = Frozen<Caption>.of("{line}.{place} {words.join(" ")}")
   @statements.push(Statement { line, address, caption, draft })
 }
 

@@ -3,8 +3,11 @@ import ./code { Address }
 import ./grid { Id }
 
 // A caption, such as "3.2 add 0x10", has the line, the place in that line, and the words.
-// Processors with the same heading share it.
-pub data Entry { id: Id, address: Address, caption: Frozen<Text> }
+// The words may be anybody's, so it has nothing that a terminal would act on.
+pub type Caption = Text where not it.chars.any(char => char.is_unsafe_to_print())
+
+// Processors with the same heading share their captions.
+pub data Entry { id: Id, address: Address, caption: Frozen<Caption> }
 
 pub type Listing {
   pub readonly entries: List<Entry>,             // in grid order, and then program order

@@ -560,6 +560,51 @@ test "a label's control characters are spelled out, and labels that look alike s
   expect_added(programs, "lead 1\n..\n", "--why --log 0-4", added)
 }
 
+// Any characters, from the ranges that have the control characters and the direction marks.
+fn odd_text(edit rng: random.Rng, size: Size) -> Text {
+  ranges = [(0, 0x20), (0x7e, 0x24), (0x61b, 3), (0x200d, 4), (0x2027, 9), (0x2065, 6)]
+  var text = ""
+  for _ in 0..size {
+    (first, count) = ranges[rng.below(ranges.size)]
+    text.push_char(Char.of(u32(first + rng.below(count))) else panic("none is a surrogate"))
+  }
+
+  text
+}
+
+fn is_safe_to_show(outcome: CommandResult) -> Bool {
+  (outcome.stdout + outcome.stderr).chars.all(char => char == '\n' or not char.is_unsafe_to_print())
+}
+
+test "any label is shown just as an error message shows it" (seed: u64) with scenarios {
+  var rng = random.new(seed)
+  label = "L{odd_text(edit rng, 40).words().list().join("")}\\é\""
+  with_tool(() => {
+    refusal = run_on("[A1] jmp {label}", ".")
+    [_, _, shown, _] = refusal.stderr.split('\'').list() else panic("the label is in quotes")
+    expect is_safe_to_show(refusal)
+    for style in display.Style.all {
+      outcome = run_on("[A1] {label}: jmp {label}", ".", "--why --log 0 --style {style.name}")
+      expect outcome.stdout.ends_with(
+        "by:\n  A1 1.1 jmp {shown}: 17\n\nCycle 0\n  A1 a=0   x=0   y=0   1.1 jmp {shown}\n"
+      )
+    }
+  })
+}
+
+test "no part of a programs file puts a control character in the output" with scenarios {
+  text = "[A1] L: add 1, jz L, jmp L # c\n[B1] halt"
+  with_tool(() => {
+    for at in 0..text.size {
+      var rng = random.new(u64(at))
+      for _ in 0..8 {
+        programs = text.replace(text[at..at + 1], text[at..at + 1] + odd_text(edit rng, 2))
+        expect is_safe_to_show(run_on(programs, ".", "--why --log 0-16"))
+      }
+    }
+  })
+}
+
 // Shows the escape character as ^.
 fn legible(outcome: CommandResult) -> CommandResult {
   CommandResult { ..outcome, stdout: outcome.stdout.replace("\u{1b}", "^") }
