@@ -18,6 +18,7 @@
 12. The memory of `--log` and `--why` doesn't grow with the cycles that they cover.
 13. A picture's colors never change which pixels are right, wrong or late.
 14. A picture that sets no colors is drawn in the usual ones, and its run is no slower for there being `color` lines.
+15. Nothing in a programs file can put a control character in the output.
 
 ## Other rules
 - A value that reaches the corner too late goes to the next pixel that the beam comes to, so the rest of the picture slips.
@@ -38,6 +39,7 @@
 - In the color style, the terminal's colors are set again wherever the digits change, even between two digits that look the same.
 - Shifting by 8 or more gives 0, and a loop whose register starts at 0 runs 256 times.
 - An instruction is shown without its labels. A label alone, or nothing between two commas, takes no place in its line.
+- A label's backslashes aren't escaped, so two labels can be shown alike. They're still different labels.
 - The log shows the whole value that's sent to the beam, and the heading shows the color, which is its low four bits. Both are in decimal.
 - `--only` takes names and commas, and nothing else, so a space or an empty name is refused. A cycle may have leading zeros, which count among its 18 digits.
 - If `--log` or `--only` is given twice, the last one counts, as with the other options.

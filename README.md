@@ -92,7 +92,7 @@ The carpet can't keep up at pace 3, so ask why, and look at the cycles around it
       A1 a=0   x=0   y=0   3.4 put beam (waits for the beam)
       B1 a=2   x=0   y=0   5.1 put left (waits for A1)
 
-`3.2 xor down` is the second instruction on line 3 of the file, and the `1` after it is how many cycles it's charged with. The log shows the registers as each cycle begins, and the heading of a wrong pixel ends like `is 11, but should be 2`.
+`3.2 xor down` is the second instruction on line 3 of the file, and the `1` after it is how many cycles it's charged with. The log shows the registers as each cycle begins, and the heading of a wrong pixel ends like `is 11, but should be 2`. A label is shown as in an error message, with the bytes of any control character, line separator or direction mark spelled out, as in `jmp \x1bc`.
 
 Here the neighbors aren't to blame, since A1 never waits for them. It runs three instructions between one `put beam` and the next, and the beam leaves it two cycles. So one of them has to go, and the neighbors could do the halving. `--why` on the sunset at `--pace 4` finds a neighbor at fault instead: 10 of its 12 cycles go to B1.
 

@@ -2,6 +2,7 @@
 //
 //   [A1]     top: get right, put beam, jmp top
 //   [B1 C1]  get right, put left
+import system
 import ./code { Address, Condition, Destination, Instruction, Operation, Program, Register, Source }
 import ./grid { Id, Side }
 import ./listing { Caption, Entry, Listing }
@@ -108,7 +109,10 @@ fn Section.add(edit self, line: Int, piece: Str) {
   }
 
   place = 1 + @statements.count(earlier => earlier.line == line)
-  caption = Frozen<Caption>.of("{line}.{place} {words.join(" ")}")
+  escaped = system.unquoted_line(words.join(" "))
+
+  // allow(slow-guard): a caption is checked once, however often it's printed.
+  caption = Frozen<Caption>.of("{line}.{place} {escaped}")
   @statements.push(Statement { line, address, caption, draft })
 }
 

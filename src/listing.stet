@@ -3,7 +3,7 @@ import ./code { Address }
 import ./grid { Id }
 
 // A caption, such as "3.2 add 0x10", has the line, the place in that line, and the words.
-// The words may be anybody's, so it has nothing that a terminal would act on.
+// The programs may be anybody's, so it holds nothing that a terminal would act on.
 pub type Caption = Text where not it.chars.any(char => char.is_unsafe_to_print())
 
 // Processors with the same heading share their captions.
