@@ -533,6 +533,32 @@ test "so is one with no program, or the corner itself" with scenarios {
   expect_added(programs, "lead 0\n1", "--why", added)
 }
 
+test "a deadlock or a halt is named at once, however busy the others are" with scenarios {
+  (programs, due, reason) = each(
+    ("[A1] get right\n[B1] get left", 16, "a deadlock"),
+    ("[A1] get right, put beam\n[B1] put left, halt", 65_551, "B1, which has halted"),
+  )
+  others = "A3 B3 C3 D3 E3 F3 A4 B4 C4 D4 E4 F4 A5 B5 C5 D5 E5 F5 A6 B6 C6 D6 E6 F6"
+  expect_added(
+    "{programs}\n[{others}] idle: jmp idle\n",
+    "{".".repeat(38)}\n".repeat(50),
+    "--why",
+    "The first late pixel was due on cycle {due}, and never ready.\nHeld up by {reason}.\n",
+    "--pace 65535",
+  )
+}
+
+test "neither is to blame for a value that was ready before it" with scenarios {
+  programs = "[A1] add 1, put beam, {each("get right", "get down", "halt")}\n[B1] get left"
+  added = """
+    The first late pixel was due on cycle 0, and ready on cycle 1.
+    Held up from cycle 0 to 0 by:
+      A1 1.1 add 1: 1
+
+    """
+  expect_added(programs, "lead 0\n{each("11", "1111")}", "--why", added)
+}
+
 test "a label's control characters are spelled out, and labels that look alike still differ"
     with scenarios {
   programs =

@@ -54,3 +54,10 @@ expect_ending stuck square --pace 65535 --why <<'END'
 The first late pixel was due on cycle 65535, and never ready.
 Held up by a deadlock.
 END
+
+# Here none is idle, so the answer has to come from the frame that has already run.
+echo '[F6] idle: jmp idle' >> stuck
+expect_ending stuck square --pace 65535 --why <<'END'
+The first late pixel was due on cycle 65535, and never ready.
+Held up by a deadlock.
+END
