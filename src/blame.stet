@@ -30,6 +30,9 @@ pub fn find(assembly: Assembly, target: Picture, miss: Miss) -> Delay {
   claim result.due == result.model.due(miss.row * target.width + miss.column)
   claim result.is_right(assembly.listing, result.model.start(target.height * target.width))
 
+  // The frame is only run again if there are instructions to charge.
+  claim if result.cause is not :work(_) { Stepper.at never called }
+
   due = beam.due_cycle(target.timing, target.width, miss.column, miss.row)
   last_cycle = beam.last_cycle(target)
   var stepper = Stepper.at(assembly.programs, target, 0)

@@ -102,6 +102,9 @@ fn main() -> u8 {
   claim (result == 3) == (io.with_stdout failed _)
   claim cli.read failed _ or result == 2 or report.run returned _
 
+  // An explanation can take long, so the report has been written out before it begins.
+  claim before why.explain(_, _) { report.Report.print returned _ and io.with_stdout returned _ }
+
   options = cli.read<Options>("brigade") catch e { return cli.report(e) }
   output = run(options) catch e {
     return io.report(2, "brigade: {system.unquoted_line(e.message)}")
