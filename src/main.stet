@@ -84,13 +84,16 @@ fn run(options: Options) -> Output {
   Output { report: report.run(assembly.programs, target), assembly, explains: options.why, log }
 }
 
-fn Output.print<E>(self, style: display.Style, write: fn([u8]) fails E) {
-  @report.print(style, write)
-  if @explains { write("\n{why.explain(@assembly, @report)}") }
-  if @log is some(log) {
-    write("\n")
-    log.print(@assembly.listing, @report.target, write)
-  }
+// Each `with_stdout` writes out all that it was given before it returns.
+fn Output.print(self, style: display.Style) {
+  io.with_stdout(write => @report.print(style, write))
+  io.with_stdout(write => {
+    if @explains { write("\n{why.explain(@assembly, @report)}") }
+    if @log is some(log) {
+      write("\n")
+      log.print(@assembly.listing, @report.target, write)
+    }
+  })
 }
 
 fn main() -> u8 {
@@ -111,7 +114,7 @@ fn main() -> u8 {
   }
 
   usual_style: display.Style = if Terminal.is_terminal(:output) { :color } else { :text }
-  io.with_stdout(write => output.print(options.style else usual_style, write)) catch e {
+  output.print(options.style else usual_style) catch e {
     return io.report(3, "brigade: the output is incomplete: {e}")
   }
 
