@@ -19,6 +19,7 @@
 13. A picture's colors never change which pixels are right, wrong or late.
 14. A picture that sets no colors is drawn in the usual ones, and its run is no slower for there being `color` lines.
 15. Nothing in a programs file can put a control character in the output.
+16. `--why` adds no more than about the frame's own time when it names a deadlock or a stopped processor. The whole report has been written out before any explanation begins.
 
 ## Other rules
 - A value that reaches the corner too late goes to the next pixel that the beam comes to, so the rest of the picture slips.

@@ -118,7 +118,7 @@ These frames have 12 to 17 million pixels. The times vary by about a third from 
 
 Traces don't help if the jumps never fall into a pattern, or if some 65,000 instructions run between two pixels, as when a processor never waits under a very slow beam. Unless the grid repeats, such programs run at 60 to 300 million instructions a second, so 10,000 pixels at `--pace 65535` take 10 s or more. A picture that comes through a pipe is read whole. `python3 bench/load.py BUILD...` times all of these but the pipe.
 
-`--log` takes both shortcuts to its first cycle, so a short one adds about the frame's own time at most: 1 to 3 ms at the end of a sunset of 12 million pixels. A long one prints some 8 million lines a second. `--why` costs nothing if no pixel was late. Otherwise it goes a cycle at a time from cycle 0 until the value is ready, and skips only the cycles on which nobody can move. That's about 8 s for the whole of that sunset, and far longer if a processor never waits under a very slow beam. Neither takes more memory for more cycles.
+`--log` takes both shortcuts to its first cycle, so a short one adds about the frame's own time at most: 1 to 3 ms at the end of a sunset of 12 million pixels. A long one prints some 8 million lines a second. `--why` costs nothing if no pixel was late, or if it names a deadlock or a processor that has halted or has no program. Otherwise it goes a cycle at a time from cycle 0 until the value is ready, and skips only the cycles on which nobody can move. That's about 8 s for the whole of that sunset, and far longer if a processor never waits under a very slow beam. The whole report is written out first, even to a file or a pipe, so interrupting the wait doesn't lose it. Neither option takes more memory for more cycles.
 
 ## What's proved, and what's tested
 The proofs are about an ideal machine, which looks at every processor on every cycle and takes no shortcuts. It's defined in src/manual.stet (the instructions), src/rules.stet (one cycle), src/ideal.stet (a frame) and src/walk.stet (what `--why` charges). It shares only two jobs with the code that runs, decoding a byte and finding a neighbor, and those have claims of their own. That it's the machine described above is only tested, by comparing the real one with a second slow one.
@@ -143,7 +143,7 @@ Proved of `--log` and `--why`:
 - The first late pixel, and the cycles on which it's due and ready, are the ideal machine's.
 - `--why`'s span and counts are those of the walk back that's described above. That each count goes to the right instruction in your file is only tested.
 - Each cycle of the span is charged exactly once, to an instruction that finished on it. That the span's last instruction finished is checked on every call, and the rest is proved from that.
-- It blames a deadlock only if A1's waits lead into a closed chain, and a stopped processor only if they end there.
+- It blames a deadlock only if A1's waits lead into a closed chain, and a stopped processor only if they end there. It finds either without running the frame again.
 
 Proved of single instructions, colors and symbols:
 - An instruction's bytes read back as that instruction.
@@ -158,6 +158,7 @@ The proofs begin once the files and options have been read, with the programs' b
 - That a row drawn with `#` or a CR alone is refused with its line, on generated drawings, on short lines against the plain version, with a CR at each place in a file, and on large files and pipes.
 - The text of the log and of `--why`, with which lines are shown and each instruction's line, place and words, against plain versions that keep every cycle. A whole frame's printed log is also added up and compared with the printed report.
 - That those options leave the report's text alone, by examples. Their memory is only measured by hand.
+- That the whole report reaches a file or a pipe before a slow `--why`, by interrupting one.
 - That each deadlock is listed just once, on generated programs.
 - By examples: reading the programs and the options, which other input is refused, the cycle on which a deadlock closed, waits for a processor that has stopped, and the wording of the rest of the report.
 

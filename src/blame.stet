@@ -12,8 +12,10 @@ import ./ideal { Run }
 import ./judge { Miss }
 import ./listing as listings { Listing }
 import ./machine as machines { Machine }
-import ./picture { Picture }
+import ./pixel { late }
 import ./processor
+import ./report as reports { Report }
+import ./rules { State }
 import ./stepper as steppers { Stepper }
 import ./walk { Charge, back_from, end_of_waits }
 
@@ -24,26 +26,39 @@ pub data Charges { first_cycle: Int, last_cycle: Int, counts: List<Int> }
 pub type Cause = work(Charges) | deadlock | stopped(Id)
 pub data Delay { due: Int, ready: Int?, cause: Cause, model: ProofOnly<Run> }
 
-pub fn find(assembly: Assembly, target: Picture, miss: Miss) -> Delay {
-  require miss.row < target.height, miss.column < target.width
-  claim result.model.is_of(assembly.programs, target)
-  claim result.due == result.model.due(miss.row * target.width + miss.column)
-  claim result.is_right(assembly.listing, result.model.start(target.height * target.width))
+pub fn find(assembly: Assembly, report: Report, miss: Miss) -> Delay {
+  spec first = miss.row * report.target.width + miss.column
+  spec size = report.target.height * report.target.width
+  require miss.row < report.target.height, miss.column < report.target.width
+  proved require report.model.is_of(assembly.programs, report.target) and report.first_late == miss
+  claim result.model.is_of(assembly.programs, report.target)
+  claim result.due == result.model.due(first)
+  claim result.is_right(assembly.listing, result.model.start(size))
 
   // The frame is only run again if there are instructions to charge.
   claim if result.cause is not :work(_) { Stepper.at never called }
 
+  target = report.target
+  model = report.model
   due = beam.due_cycle(target.timing, target.width, miss.column, miss.row)
+
+  // A value that was ever ready would have gone to a later pixel, or still be waiting for one.
+  proof late_pixels_mean_no_offer(model, first, size)
+  dead_end = find_dead_end(report.machine)
+  if report.stays_late and dead_end is some(cause) {
+    return Delay { due, ready: none, cause, model }
+  }
+
   last_cycle = beam.last_cycle(target)
   var stepper = Stepper.at(assembly.programs, target, 0)
   var trails = List.filled(grid.count, List.filled(assembly.listing.entries.size, 0))
   var culprit: Id? = grid.corner
-  model = stepper.model
+  prove stepper.model == model
 
   // The beam comes on both of these cycles, so neither is skipped as idle.
   proof {
-    ideal.the_beam_comes_once(model, miss.row * target.width + miss.column)
-    ideal.the_beam_comes_once(model, target.height * target.width - 1)
+    ideal.the_beam_comes_once(model, first)
+    ideal.the_beam_comes_once(model, size - 1)
   }
 
   prove model.has_beam(due) and model.has_beam(last_cycle) and 0 <= due <= last_cycle
@@ -69,7 +84,30 @@ pub fn find(assembly: Assembly, target: Picture, miss: Miss) -> Delay {
 
   machine = stepper.machine
   ready = if is_ready(machine, due) { machine.cycle } else { none }
-  Delay { due, ready, cause: cause_of(machine, culprit, trails), model }
+  proof {
+    if ready is not none {
+      walk.waits_end_for_good(machine.state(), grid.corner, 0, grid.count)
+    }
+  }
+
+  Delay { due, ready, cause: :work(charges_of(machine, culprit, trails)), model }
+}
+
+// Returns the deadlock or the stopped processor that the corner's waits lead to, if they do.
+fn find_dead_end(machine: Machine) -> Cause? {
+  claim if result is none { can_go_on(machine.state()) }
+  claim if result is some(cause) {
+    cause is not :work(_) and every run: Run {
+      every listing: Listing {
+        if machine.is_in(run) { cause.is_right(listing, run, machine.cycle) }
+      }
+    }
+  }
+
+  claim if result is not none { machine.instruction(grid.corner) != :put(:beam) }
+
+  end = deadlock.follow_waits(machine, grid.corner) else return :deadlock
+  if machine.instruction(end) == :halt { :stopped(end) } else { none }
 }
 
 fn is_ready(machine: Machine, due: Int) -> Bool {
@@ -77,28 +115,26 @@ fn is_ready(machine: Machine, due: Int) -> Bool {
 }
 
 // The culprit is where the waits from the corner led on the cycle that has just run.
-fn cause_of(machine: Machine, culprit: Id?, trails: [Trail]) -> Cause {
+fn charges_of(machine: Machine, culprit: Id?, trails: [Trail]) -> Charges {
   claim every run: Run {
     every listing: Listing {
       if machine.is_in(run)
           and machine.cycle > 0
+          and can_go_on(machine.state())
           and are_up_to_date(trails, listing, run, machine)
           and (culprit is none
             or culprit == grid.corner
             or culprit == end_of_waits(run.state(machine.cycle - 1), grid.corner)) {
-        result.is_right(listing, run, machine.cycle)
+        Cause.work(result).is_right(listing, run, machine.cycle)
       }
     }
   } by {
-    if result is :work(_) and culprit is some(id) {
+    if culprit is some(id) {
       ideal.time_goes_on(run, machine.cycle - 1, machine.cycle)
       walk.a_mover_waits_for_nobody(run, machine.cycle - 1, id)
       walk.only_movers_are_charged(run, machine.cycle - 1, id)
     }
   }
-
-  end = deadlock.follow_waits(machine, grid.corner) else return :deadlock
-  if machine.instruction(end) == :halt { return :stopped(end) }
 
   mover = culprit else panic("a deadlock never ends")
   if machine.activity[mover].since != machine.cycle {
@@ -106,11 +142,7 @@ fn cause_of(machine: Machine, culprit: Id?, trails: [Trail]) -> Cause {
   }
 
   counts = trails[mover]
-  :work(Charges {
-    first_cycle: machine.cycle - counts.sum(),
-    last_cycle: machine.cycle - 1,
-    counts,
-  })
+  Charges { first_cycle: machine.cycle - counts.sum(), last_cycle: machine.cycle - 1, counts }
 }
 
 // A processor whose wait ends takes on the trail of its partner, who came to the pass last.

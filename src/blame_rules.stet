@@ -5,6 +5,37 @@ spec fn is_offering(run: Run, cycle: Int) -> Bool {
   run.state(cycle).instruction(grid.corner) == :put(:beam)
 }
 
+proof fn an_offer_waits_for_the_beam(run: Run, from: Int, until: Int) {
+  require 0 <= from <= until, run.is_beam_away(from, until)
+  decreases until
+  claim is_offering(run, until) or every cycle in from..until { not is_offering(run, cycle) }
+
+  if from < until {
+    ideal.next_cycle(run, until - 1)
+    an_offer_waits_for_the_beam(run, from, until - 1)
+  }
+}
+
+proof fn late_pixels_mean_no_offer(run: Run, first: Int, end: Int) {
+  require 0 <= first < end
+  decreases end
+  claim run.due(first) < run.start(end)
+  claim (every position in first..end { run.pixel(position) == late })
+    == every cycle in run.due(first)..run.start(end) { not is_offering(run, cycle) }
+
+  if first < end - 1 {
+    late_pixels_mean_no_offer(run, first, end - 1)
+    ideal.the_beam_comes_once(run, end - 1)
+    an_offer_waits_for_the_beam(run, run.start(end - 1), run.due(end - 1))
+  }
+}
+
+// The corner's waits end, and not at a processor that has stopped.
+spec fn can_go_on(state: State) -> Bool {
+  end = end_of_waits(state, grid.corner)
+  walk.awaited_by(state, end) is none and state.instruction(end) != :halt
+}
+
 // Takes the cycle just after the frame.
 pub spec fn Delay.is_right(self, listing: Listing, frame_end: Int) -> Bool {
   end = @ready else frame_end
@@ -21,8 +52,7 @@ spec fn Cause.is_right(self, listing: Listing, run: Run, cycle: Int) -> Bool {
   match self {
     :deadlock => deadlock.waits_go_round(state, grid.corner)
     :stopped(id) => id == end and state.instruction(id) == :halt
-    :work(charges) => walk.awaited_by(state, end) is none
-      and state.instruction(end) != :halt
+    :work(charges) => can_go_on(state)
       and charges.first_cycle == cycle - charged.size
       and charges.last_cycle == cycle - 1
       and is_tally(charges.counts, listing, charged)

@@ -100,6 +100,32 @@ pub fn score(screen: Screen, target: Picture) -> Score {
   total
 }
 
+// Whether every pixel from the first late one on is late.
+pub fn Score.stays_late(self, target: Picture) -> Bool {
+  first = @late.first else return false
+  first.row * target.width + first.column + @late.count == target.height * target.width
+}
+
+pub proof fn a_full_count_leaves_no_gap(
+  fault: Fault,
+  drawn: [Pixel],
+  wanted: [Pixel],
+  from: Int,
+  until: Int,
+) {
+  spec count = faults(fault, drawn, wanted, until) - faults(fault, drawn, wanted, from)
+
+  require 0 <= from <= until
+  decreases until
+
+  claim count <= until - from
+  claim (count == until - from) == every at in from..until { has_fault(fault, drawn, wanted, at) }
+
+  if from < until {
+    a_full_count_leaves_no_gap(fault, drawn, wanted, from, until - 1)
+  }
+}
+
 inline fn is_wrong(drawn: Pixel, wanted: Pixel) -> Bool { (drawn != late) & (drawn != wanted) }
 
 fn is_miss(fault: Fault, drawn: Pixel, wanted: Pixel) -> Bool {

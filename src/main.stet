@@ -68,6 +68,7 @@ fn stream_picture(path: Path) -> picture.Picture? {
 }
 
 type Output { assembly: Assembly, report: report.Report, explains: Bool, log: CycleLog? }
+  claim @report.model.is_of(@assembly.programs, @report.target)
 
 fn run(options: Options) -> Output {
   assembly = load(options.programs, assembler.assemble)

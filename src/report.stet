@@ -19,11 +19,19 @@ const terminal_columns = 80
 pub type Report {
   pub readonly is_match: Bool,
   pub readonly first_late: Miss?,
+  pub readonly stays_late: Bool,  // there is one, and no pixel after it is on time
   screen: Screen,
+  pub readonly machine: Machine,  // as the frame left it
   pub readonly target: Picture,
   findings: Text,  // all that goes below the pictures
   pub readonly model: ProofOnly<Run>,
 }
+  claim @machine.is_in(@model) and @machine.cycle == @model.start(@target.height * @target.width)
+  claim if @first_late is some(miss) {
+    (first, size) = (miss.row * @target.width + miss.column, @target.height * @target.width)
+    @model.pixel(first) == late
+      and @stays_late == every position in first..size { @model.pixel(position) == late }
+  }
 
 pub fn run(programs: Programs, take target: Picture) -> Report {
   spec size = (old target).height * (old target).width
@@ -35,6 +43,7 @@ pub fn run(programs: Programs, take target: Picture) -> Report {
   }
 
   claim result.target.width == target.width and result.target.pixels() == target.pixels()
+  claim result.target.height == target.height and result.target.timing == target.timing
 
   // Programs pass just if the ideal machine has every pixel on time, and in the target's color.
   claim result.is_match == every position in 0..size {
@@ -58,11 +67,20 @@ pub fn run(programs: Programs, take target: Picture) -> Report {
   score = judge.score(screen, target)
 
   prove screen.pixels == model.picture(size)
+  proof {
+    if score.late.first is some(miss) {
+      first = miss.row * target.width + miss.column
+      judge.a_full_count_leaves_no_gap(:late, screen.pixels, target.pixels(), first, size)
+    }
+  }
+
   findings = word_findings(programs, target, score, machine, model)
   Report {
     is_match: score.is_match(),
     first_late: score.late.first,
+    stays_late: score.stays_late(target),
     screen,
+    machine,
     target,
     findings,
     model,

@@ -6,8 +6,10 @@ import ./listing as listings { Listing }
 import ./report as reports { Report }
 
 pub fn explain(assembly: Assembly, report: Report) -> Text {
+  proved require report.model.is_of(assembly.programs, report.target)
+
   miss = report.first_late else return "No pixel was late.\n"
-  delay = blame.find(assembly, report.target, miss)
+  delay = blame.find(assembly, report, miss)
 
   outcome = if delay.ready is some(cycle) { "ready on cycle {cycle}" } else { "never ready" }
   reason = match delay.cause {
