@@ -215,6 +215,21 @@ test "a CR alone is refused in either file" with scenarios {
   })
 }
 
+test "a programs file is refused at its first bad line" with scenarios {
+  not_the_corner = "only A1 reaches the beam, and this is B1"
+  (programs, line, message) = each<(Str, Int, Str)>(
+    ("[A1] top: add 1\n[A1]\njmp top\n", 2, "A1 already has a program"),
+    ("[B1] put beam\n[A1] bogus\n", 1, not_the_corner),
+    ("[A1] get up\njmp nowhere\n", 1, "A1 is at the edge, so it can't use up"),
+    ("[A1 B1] get right\nput beam\nget left\nbogus\n# a\rb\n", 2, not_the_corner),
+    ("[A1] jmp nowhere\nbogus\n[Z9] add 1\n", 1, "there's no label 'nowhere'"),
+    ("[A1] jmp end\nbogus, end: add 1\n", 2, "'bogus' isn't an instruction"),
+  )
+  with_tool(() => {
+    expect run_on(programs, ".\n") == refused("p.asm:{line}", message)
+  })
+}
+
 // Puts a CR at each place in a good file, and expects it to be refused unless it makes a CR LF.
 fn expect_only_cr_lf(name: Str, text: Str, run_with: fn(Str) -> CommandResult) {
   usual = run_with(text)
