@@ -1,3 +1,6 @@
+import random
+import ./plain_mistakes
+
 fn mistake_in(text: Str) -> Text {
   _ = assemble(text) catch e { return "{e.line}: {e.message}" }
   "none"
@@ -79,6 +82,28 @@ test "each mistake names its line" {
   expect mistake_in("[A1] put 3") == "1: put takes up, down, left, right, a, x, y or beam"
   expect mistake_in("[A1] add {each("", "256", "-1", "beam", "1 2", "0x", "9".repeat(30))}")
     == "1: add takes up, down, left, right, a, x, y or a number from 0 to 255"
+}
+
+fn expect_first_mistake(edit rng: random.Rng) -> Text {
+  sample = plain_mistakes.random_sample(edit rng)
+  found = mistake_in(sample.text())
+  expect sample.right_answers().has(found)
+  found
+}
+
+test "whatever mistakes a file has, one of its first bad line's is reported" (seed: u64) {
+  var rng = random.new(seed)
+  for _ in 0..100 { _ = expect_first_mistake(edit rng) }
+}
+
+test "the generated files lead to every kind of answer" {
+  var rng = random.new(1)
+  found = List.filled_by(2000, _ => expect_first_mistake(edit rng)).join("\n")
+  kinds = [
+    "none", "CR alone", "expected a heading", "expected ]", "no processor", "Z9", "already",
+    "begin its line", "one word", "twice", "no label", "bogus", "takes", "16 bytes", "edge", "beam",
+  ]
+  for kind in kinds { expect found.contains(kind) }
 }
 
 test "nobody may reach over the edge, and only the corner reaches the beam" {
