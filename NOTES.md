@@ -20,6 +20,7 @@
 14. A picture that sets no colors is drawn in the usual ones, and its run is no slower for there being `color` lines.
 15. Nothing in a programs file can put a control character in the output.
 16. `--why` adds no more than about the frame's own time when it names a deadlock or a stopped processor. The whole report has been written out before any explanation begins.
+17. A refused programs file is reported at its first bad line.
 
 ## Other rules
 - A value that reaches the corner too late goes to the next pixel that the beam comes to, so the rest of the picture slips.
@@ -36,6 +37,7 @@
 - A heading must begin its line, and `[` is refused anywhere else but in a comment. A label is any other single word.
 - A word ends at a space, a tab, a form feed or the line's end. A no-break space or a vertical tab is part of the word.
 - Only one mistake is reported, and lines are read from the top. On one line, a CR alone comes first, then a row drawn with `#`, and then any other complaint. A file that isn't UTF-8 is refused as that, with no line, whatever else is wrong in it.
+- In judging whether a label is missing, any line that begins with `[` ends the heading above, even if it's a bad heading. What has a space or a CR inside it, as in `get 1 end:`, isn't a label, so a `jmp end` above that is the first mistake.
 - The word `color` is in lower case. A `color` line's form is checked first, then whether its digit already has a line, and then whether it gives the error color.
 - In the color style, the terminal's colors are set again wherever the digits change, even between two digits that look the same.
 - Shifting by 8 or more gives 0, and a loop whose register starts at 0 runs 256 times.

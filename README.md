@@ -31,6 +31,8 @@ The processors run from A1, at the top left, to F6. Each has three one-byte regi
 
 An instruction takes one byte, or two if it has a number, and one cycle. One that names a side first waits until that neighbor is at the other half of the pass, and then both finish on the same cycle.
 
+A file with mistakes is refused at the first line that has one, for any of its heading's processors. A missing label is a mistake of the jump's line. One that's further down under the same heading isn't missing, even if its own line has a mistake.
+
 ## Pictures
     lead 16     # cycles before the first pixel
     pace 4      # cycles from one pixel to the next
@@ -156,6 +158,8 @@ The proofs begin once the files and options have been read, with the programs' b
 - Reading the picture's file with its `color` lines, and printing the pictures in those colors and the summary, against plain versions that go a pixel at a time.
 - That adding `color` lines to a file changes nothing in the output but the color style's escapes, on generated lines.
 - That a row drawn with `#` or a CR alone is refused with its line, on generated drawings, on short lines against the plain version, with a CR at each place in a file, and on large files and pipes.
+- That a programs file is refused at its first bad line, on generated files with several mistakes.
+- That a programs file puts no control character in the output, with generated ones in each part of a file. The instructions that `--why` and `--log` show are also checked for them on every run.
 - The text of the log and of `--why`, with which lines are shown and each instruction's line, place and words, against plain versions that keep every cycle. A whole frame's printed log is also added up and compared with the printed report.
 - That those options leave the report's text alone, by examples. Their memory is only measured by hand.
 - That the whole report reaches a file or a pipe before a slow `--why`, by interrupting one.

@@ -19,26 +19,18 @@ type Statement { line: Int, address: Address, caption: Frozen<Caption>, draft: D
 
 // A heading, and the program below it.
 type Section {
-  line: Int,
   ids: List<Id>,
   statements: List<Statement> = [],
-  labels: Map<Text, Int> = Map(),
+  labels: Map<Text, Int?>,  // all of them from the start, and each one's offset once it's reached
   size: Int = 0,
 }
 
 pub fn assemble(text: Str) -> Assembly {
-  var programs = List.filled_by<Program>(grid.count, _ => []), named = Set<Id>()
-  var entries = List<Entry>()
-  for section in read_sections(text) {
+  var programs = List.filled_by<Program>(grid.count, _ => []), entries = List<Entry>()
+  for section in read_sections(text.lines()) {
     program = section.link()
     for id in section.ids {
-      if named.has(id) {
-        fail Mistake { line: section.line, message: "{grid.name(id)} already has a program" }
-      }
-
-      named.add(id)
       for statement in section.statements {
-        statement.check_wiring(id)
         entries.push(Entry { id, address: statement.address, caption: statement.caption })
       }
 
@@ -49,13 +41,15 @@ pub fn assemble(text: Str) -> Assembly {
   Assembly { programs, listing: Listing.new(entries) }
 }
 
-fn read_sections(text: Str) -> List<Section> {
-  var sections = List<Section>()
-  source.each_line(text, (line, content) => {
+// Every mistake is found as its line is read, so the one that's reported is on the first bad line.
+fn read_sections(lines: [Str]) -> List<Section> {
+  var sections = List<Section>(), named = Set<Id>()
+  source.each_line(lines, (line, content) => {
     var rest = content
     if content.strip_prefix("[") is some(heading) {
       (names, some(after)) = heading.cut(']') else fail Mistake { line, message: "expected ]" }
-      sections.push(Section { line, ids: read_heading(line, names) })
+      ids = read_heading(line, names, edit named)
+      sections.push(Section { ids, labels: find_labels(after, below: lines[line..]) })
       rest = after
     }
 
@@ -71,11 +65,16 @@ fn read_sections(text: Str) -> List<Section> {
   sections
 }
 
-fn read_heading(line: Int, names: Str) -> List<Id> {
+fn read_heading(line: Int, names: Str, edit named: Set<Id>) -> List<Id> {
   var ids = List<Id>()
   for word in names.words() {
     id = grid.from_name(word)
       else fail Mistake { line, message: "'{word}' isn't a processor from A1 to F6" }
+    if named.has(id) {
+      fail Mistake { line, message: "{grid.name(id)} already has a program" }
+    }
+
+    named.add(id)
     ids.push(id)
   }
 
@@ -86,17 +85,39 @@ fn read_heading(line: Int, names: Str) -> List<Id> {
   ids
 }
 
+// Looks ahead from a heading to the next one. A label counts even if its line has a mistake.
+fn find_labels(after_heading: Str, below: [Str]) -> Map<Text, Int?> {
+  var labels = Map<Text, Int?>()
+  note_labels(edit labels, after_heading)
+  for text in below {
+    content = source.content(text)
+    if content.starts_with("[") { break }
+    note_labels(edit labels, content)
+  }
+
+  labels
+}
+
+fn note_labels(edit labels: Map<Text, Int?>, content: Str) {
+  (labeled, some(_)) = content.cut_last(':') else return
+  for before_colon in labeled.split(':') {
+    label = before_colon.cut_last(',').1 else before_colon
+    labels[label.trim()] = none
+  }
+}
+
 // Adds some labels, an instruction, or both.
 fn Section.add(edit self, line: Int, piece: Str) {
   var rest = piece
   while rest.cut(':') is (before, some(after)) {
     label = before.trim()
     if label.words().count() != 1 { fail Mistake { line, message: "a label must be one word" } }
-    if @labels.has(label) {
+    edit offset = @labels.get(label) else panic("every label was found with its heading")
+    if offset is not none {
       fail Mistake { line, message: "the label '{label}' is used twice" }
     }
 
-    @labels[label] = @size
+    offset = @size
     rest = after
   }
 
@@ -108,12 +129,18 @@ fn Section.add(edit self, line: Int, piece: Str) {
     fail Mistake { line, message: "this doesn't fit in a processor's {code.capacity} bytes" }
   }
 
+  if draft is :jump(_, label) and not @labels.has(label) {
+    fail Mistake { line, message: "there's no label '{label}'" }
+  }
+
   place = 1 + @statements.count(earlier => earlier.line == line)
   escaped = system.unquoted_line(words.join(" "))
 
   // allow(slow-guard): a caption is checked once, however often it's printed.
   caption = Frozen<Caption>.of("{line}.{place} {escaped}")
-  @statements.push(Statement { line, address, caption, draft })
+  statement = Statement { line, address, caption, draft }
+  for id in @ids { statement.check_wiring(id) }
+  @statements.push(statement)
 }
 
 fn read_instruction(line: Int, words: [Str]) -> Draft {
@@ -170,7 +197,7 @@ fn Section.link(self) -> Program {
   for statement in @statements {
     instruction: Instruction = match statement.draft {
       :finished(finished) => finished
-      :jump(condition, label) => :jump(condition, @address_of(statement.line, label))
+      :jump(condition, label) => :jump(condition, @address_of(label))
     }
 
     bytes.append(instruction.encode())
@@ -180,8 +207,8 @@ fn Section.link(self) -> Program {
 }
 
 // A program starts again when it runs off its end, so a label at the end means the start.
-fn Section.address_of(self, line: Int, label: Str) -> Address {
-  offset = @labels.get(label) else fail Mistake { line, message: "there's no label '{label}'" }
+fn Section.address_of(self, label: Str) -> Address {
+  some(some(offset)) = @labels.get(label) else panic("every jump's label has been reached")
   if offset == @size { 0 } else { offset }
 }
 

@@ -70,6 +70,7 @@ test "sixteen bytes fit, and seventeen don't" {
 test "each mistake names its line" {
   expect mistake_in("\nget 1") == "2: expected a heading such as [A1] before any instruction"
   expect mistake_in("[A1") == "1: expected ]"
+  expect mistake_in("[A1 halt [B1]") == "1: 'halt' isn't a processor from A1 to F6"
   expect mistake_in("[]") == "1: the heading names no processor"
   expect mistake_in("[G1]") == "1: 'G1' isn't a processor from A1 to F6"
   expect mistake_in("[A1]\n[B1 a1]") == "2: A1 already has a program"
@@ -82,6 +83,13 @@ test "each mistake names its line" {
   expect mistake_in("[A1] put 3") == "1: put takes up, down, left, right, a, x, y or beam"
   expect mistake_in("[A1] add {each("", "256", "-1", "beam", "1 2", "0x", "9".repeat(30))}")
     == "1: add takes up, down, left, right, a, x, y or a number from 0 to 255"
+}
+
+test "a label on a bad line counts, if it's one word and under the same heading" {
+  expect mistake_in("[A1] jmp end\n{each("halt [B1]\nend:", "end\r:", "end:\r", ": end:")}")
+    .starts_with("2: ")
+  expect mistake_in("[A1] jmp end\n{each("get 1 end:", "halt\rend:", "[B1 end:", "[A1] end:")}")
+    == "1: there's no label 'end'"
 }
 
 fn expect_first_mistake(edit rng: random.Rng) -> Text {

@@ -55,7 +55,7 @@ const bad_parts = [
   Part { text: "bogus", mistake: "'bogus' isn't an instruction" },
   Part { text: "end: jmp", labels: ["end"], mistake: "jmp takes a label" },
   Part { text: "a b: top:", labels: ["top"], mistake: "a label must be one word" },
-  Part { text: "halt [B1]", mistake: "a heading must begin its line" },
+  Part { text: "halt [B1", mistake: "a heading must begin its line" },  // a ] would close "[A1"
 ]
 
 data Line { heading: Heading?, parts: List<Part>, comment: Text }
@@ -111,7 +111,8 @@ fn Sample.mistakes_on(self, index: Int) -> List<Text> {
   if line.heading?.mistake is some(message) { return [message] }
   start = @lines[..next].find_last_where(each => each.heading is not none) else {
     if line.parts.map(part => part.text).join(",").is_empty() { return [] }
-    return ["expected a heading such as [A1] before any instruction"]
+    own = line.parts.filter(part => part.only_for is none).filter_map(part => part.mistake)
+    return own + ["expected a heading such as [A1] before any instruction"]
   }
 
   var mistakes = List<Text>()

@@ -10,11 +10,11 @@ pub inline fn refuse_lone_cr(line: Int, text: [u8]) {
 }
 
 // Returns a line without its comment, or the spaces around it.
-fn content(line: Str) -> Str { line.cut('#').0.trim() }
+pub fn content(line: Str) -> Str { line.cut('#').0.trim() }
 
 // Calls visit with each line that has more than a comment, and its number.
-pub fn each_line<E>(text: Str, visit: fn(Int, Str) fails E) {
-  for index, line in text.lines() {
+pub fn each_line<E>(lines: [Str], visit: fn(Int, Str) fails E) {
+  for index, line in lines {
     refuse_lone_cr(index + 1, line)
     if not content(line).is_empty() { visit(index + 1, content(line)) }
   }
