@@ -810,6 +810,13 @@ test "a bad color line is refused with its line" with scenarios {
   })
 }
 
+test "the hint for a mistyped line mentions color" with scenarios {
+  hint = "expected lead, pace, blank, color or a row of hex digits and periods"
+  with_tool(() => {
+    expect run_on("[A1] put beam\n", ".3\ncolour 3 8b5a2b\n") == refused("t.pic:2", hint)
+  })
+}
+
 test "no digit may have the error color, whether or not a row uses it" with scenarios {
   target = "1\ncolor {each("1 ff00ff", "7 FF00fF")}\n"
   with_tool(() => {

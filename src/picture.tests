@@ -36,7 +36,7 @@ test "each mistake names its line" {
   expect mistake_in("12\n123") == "2: this row is 3 wide, and the first is 2"
   expect mistake_in("lead 1\nlead 1") == "2: lead is given twice"
   expect mistake_in(each("1g", "1 2", "speed 3", "é"))
-    == "1: expected lead, pace, blank or a row of hex digits and periods"
+    == "1: expected lead, pace, blank, color or a row of hex digits and periods"
   expect mistake_in("pace {each("", "0", "65536", "-1", "1 2", "9".repeat(30))}")
     == "1: pace takes a number of cycles from 1 to 65535"
   expect mistake_in("lead 65536") == "1: lead takes a number of cycles from 0 to 65535"

@@ -84,7 +84,7 @@ fn parse_color(edit colors: Colors, line: Int, words: [Str]) {
 }
 
 fn parse_row(line: Int, symbols: Str) -> List<u8> {
-  message = "expected lead, pace, blank or a row of hex digits and periods"
+  message = "expected lead, pace, blank, color or a row of hex digits and periods"
   symbols.bytes.map(byte => {
     if byte == '.' { u8(0) } else { u8(byte.to_digit(16) else fail Mistake { line, message }) }
   })
