@@ -42,6 +42,14 @@ test "each mistake names its line" {
   expect mistake_in("lead 65536") == "1: lead takes a number of cycles from 0 to 65535"
 }
 
+test "whichever keyword of a good picture is mistyped, the hint names it" (seed: u64) {
+  var rng = random.new(seed)
+  for line in plain_frame.random_picture(edit rng, 1, 1).lines() {
+    [keyword, _, ..] = line.cut('#').0.words().list() else continue
+    expect mistake_in("x{line}").contains(keyword)
+  }
+}
+
 test "damaged text is read or refused, without a panic" (position: u8, byte: u8?) {
   var text = copy "lead 0 # now\npace 12\nblank 3\n.1f\nA0.\n".bytes
   at = Int(position) % text.size
