@@ -197,7 +197,10 @@ fn Parser.add_row(edit self, symbols: [u8]) {
 
   (line, width) = (@line, @picture.width)
   if not are_colors(symbols) {
-    fail Mistake { line, message: "expected lead, pace, blank or a row of hex digits and periods" }
+    fail Mistake {
+      line,
+      message: "expected lead, pace, blank, color or a row of hex digits and periods",
+    }
   }
 
   if symbols.size != width {
