@@ -34,3 +34,10 @@ expect_text err 'the output is incomplete'
 
 expect_exit 0 "$PROGRAM" --help
 expect_text out usage
+
+for option in --help -h; do
+  for output in '> /dev/full' '>&-'; do
+    expect_exit 3 sh -c "\"\$PROGRAM\" $option $output"
+    expect_text err 'the output is incomplete'
+  done
+done
