@@ -106,6 +106,9 @@ fn main() -> u8 {
   claim (result == 3) == (io.with_stdout failed _)
   claim cli.read failed _ or result == 2 or report.run returned _
 
+  // Nothing gets round those claims, by printing another way or by ending the program itself.
+  claim Console.print never called and Console.line never called and Exit.quit never called
+
   // An explanation can take long, so the report has been written out before it begins.
   claim before why.explain(_, _) { report.Report.print returned _ and io.with_stdout returned _ }
 
