@@ -138,7 +138,7 @@ Proved of the real one, for a whole frame, with its ready masks, its jumps over 
 - Giving the digits other colors changes no digit of the result or of the target, and doesn't change which pixels are late or whether the picture matches.
 - A pixel that's stored, of the result or the target, reads back as it went in.
 - The counts of late and wrong pixels are right, and so is the place of the first of each.
-- Once the input is accepted, the exit code is 0 if every pixel is on time and has the target's digit, and 1 if not. It's 3 instead exactly when writing the output fails. This doesn't cover `--help`, or a closed pipe, which ends the run early.
+- Once the input is accepted, the exit code is 0 if every pixel is on time and has the target's digit, and 1 if not. It's 3 instead exactly when writing the output fails, and that goes for `--help` too. This doesn't cover a closed pipe, which ends the run early.
 
 Proved of `--log` and `--why`:
 - Wherever the log begins, the registers, passes and drawn pixels that it shows are the ideal machine's, as the result's pixels are. A line tells of a wait exactly when the table counts one.

@@ -97,6 +97,18 @@ fn Output.print(self, style: display.Style) {
   })
 }
 
+fn print_help(lines: [LogLine]) -> u8 {
+  io.with_stdout(write => for line in lines { write("{line}\n") }) catch e {
+    return report_lost_output(e)
+  }
+
+  0
+}
+
+fn report_lost_output(error: io.Error) -> u8 {
+  io.report(3, "brigade: the output is incomplete: {error}")
+}
+
 fn main() -> u8 {
   // The picture alone decides between 0 and 1. The only other way to exit with 0 is by --help.
   claim every report.run(_, _) returned outcome {
@@ -112,15 +124,16 @@ fn main() -> u8 {
   // An explanation can take long, so the report has been written out before it begins.
   claim before why.explain(_, _) { report.Report.print returned _ and io.with_stdout returned _ }
 
-  options = cli.read<Options>("brigade") catch e { return cli.report(e) }
+  options = cli.read<Options>("brigade", prints_help: false) catch e {
+    return if e.reason == :help { print_help(e.help) } else { cli.report(e) }
+  }
+
   output = run(options) catch e {
     return io.report(2, "brigade: {system.unquoted_line(e.message)}")
   }
 
   usual_style: display.Style = if Terminal.is_terminal(:output) { :color } else { :text }
-  output.print(options.style else usual_style) catch e {
-    return io.report(3, "brigade: the output is incomplete: {e}")
-  }
+  output.print(options.style else usual_style) catch e { return report_lost_output(e) }
 
   if output.report.is_match { 0 } else { 1 }
 }
