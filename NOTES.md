@@ -1,7 +1,7 @@
 # Notes
 
 ## Open questions
-- May a picture give a digit the error color, `ff00ff`? The ticket for `color` lines allows any six hex digits, but a pixel that's on time would then show the error color, against rule 4. For now that one value is refused with its file and line, in either style and even for a digit that no row uses, so that a picture is good or bad whatever it's run with. Near ones, such as `fe00ff`, are accepted, though they look the same. To allow it, late pixels would need another color in such a picture.
+None.
 
 ## Rules that must always hold
 1. Each value that's passed is received exactly once: none is lost, doubled or changed on the way.
@@ -39,6 +39,7 @@
 - Only one mistake is reported, and lines are read from the top. On one line, a CR alone comes first, then a row drawn with `#`, and then any other complaint. A file that isn't UTF-8 is refused as that, with no line, whatever else is wrong in it.
 - In judging whether a label is missing, any line that begins with `[` ends the heading above, even if it's a bad heading. What has a space or a CR inside it, as in `get 1 end:`, isn't a label, so a `jmp end` above that is the first mistake.
 - The word `color` is in lower case. A `color` line's form is checked first, then whether its digit already has a line, and then whether it gives the error color.
+- `ff00ff` is refused even for a digit that no row uses. Near colors, such as `fe00ff`, are allowed.
 - In the color style, the terminal's colors are set again wherever the digits change, even between two digits that look the same.
 - Shifting by 8 or more gives 0, and a loop whose register starts at 0 runs 256 times.
 - An instruction is shown without its labels. A label alone, or nothing between two commas, takes no place in its line.
