@@ -10,10 +10,7 @@ proof fn an_offer_waits_for_the_beam(run: Run, from: Int, until: Int) {
   decreases until
   claim is_offering(run, until) or every cycle in from..until { not is_offering(run, cycle) }
 
-  if from < until {
-    ideal.next_cycle(run, until - 1)
-    an_offer_waits_for_the_beam(run, from, until - 1)
-  }
+  if from < until { an_offer_waits_for_the_beam(run, from, until - 1) }
 }
 
 proof fn late_pixels_mean_no_offer(run: Run, first: Int, end: Int) {
