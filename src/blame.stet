@@ -53,7 +53,9 @@ pub fn find(assembly: Assembly, report: Report, miss: Miss) -> Delay {
   var stepper = Stepper.at(assembly.programs, target, 0)
   var trails = List.filled(grid.count, List.filled(assembly.listing.entries.size, 0))
   var culprit: Id? = grid.corner
-  prove stepper.model == model
+  proof ideal.there_is_one_run(
+    assembly.programs, target, model, report.machine, stepper.model, stepper.machine,
+  )
 
   // The beam comes on both of these cycles, so neither is skipped as idle.
   proof {

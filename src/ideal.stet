@@ -102,6 +102,24 @@ pub spec fn Run.start(self, position: Int) -> Int {
 // How many cycles the beam is away for before this pixel.
 pub spec fn Run.gap(self, position: Int) -> Int { @due(position) - @start(position) }
 
+// Some programs and a picture have only one run that a machine can be in.
+pub proof fn there_is_one_run(
+  programs: Programs,
+  target: Picture,
+  one: Run,
+  first: Machine,
+  other: Run,
+  second: Machine,
+) {
+  require one.is_of(programs, target), first.is_in(one)
+  require other.is_of(programs, target), second.is_in(other)
+  claim one == other
+
+  prove every id in 0..grid.count {
+    every address in 0..code.capacity { first.slots[id][address] == second.slots[id][address] }
+  }
+}
+
 // The definitions above, for one cycle.
 pub proof fn next_cycle(run: Run, cycle: Int) {
   require cycle >= 0
