@@ -114,10 +114,6 @@ pub proof fn there_is_one_run(
   require one.is_of(programs, target), first.is_in(one)
   require other.is_of(programs, target), second.is_in(other)
   claim one == other
-
-  prove every id in 0..grid.count {
-    every address in 0..code.capacity { first.slots[id][address] == second.slots[id][address] }
-  }
 }
 
 // The definitions above, for one cycle.
