@@ -86,8 +86,12 @@ pub fn find(assembly: Assembly, report: Report, miss: Miss) -> Delay {
 
   machine = stepper.machine
   ready = if is_ready(machine, due) { machine.cycle } else { none }
-  proof {
-    if ready is not none {
+
+  // If it's never ready, this is the frame's last state, where a dead end would have been found.
+  prove can_go_on(machine.state()) by {
+    if ready is none {
+      prove machine.cycle == report.machine.cycle and report.stays_late
+    } else {
       walk.waits_end_for_good(machine.state(), grid.corner, 0, grid.count)
     }
   }
