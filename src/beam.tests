@@ -1,6 +1,5 @@
 import random
 import ./assembler { Programs }
-import ./code
 import ./plain { Plain }
 import ./plain_frame
 
@@ -38,7 +37,7 @@ test "the screen is the one that the plain machine draws" (
   height: Small,
 ) {
   programs = plain.random_programs(seed)
-  var machine = Machine.new(programs.map<code.Program>(bytes => bytes))
+  var machine = Machine.new(programs)
   timing = Timing { lead: lead - 1, pace, blank: blank - 1 }
   screen = plain_frame.rows_of(sweep(edit machine, timing, width, height * width), width)
 
@@ -74,7 +73,7 @@ fn random_timing(edit rng: random.Rng) -> Timing {
 test "a long frame ends as it does if every cycle is run" (seed: u64) {
   var rng = random.new(seed)
   width = 1 + rng.below([8, 70, 600][rng.below(3)])
-  programs: Programs = plain.random_programs(seed).map<code.Program>(bytes => bytes)
+  programs = plain.random_programs(seed)
   expect_plain_sweep(programs, random_timing(edit rng), width, 1 + rng.below(3000) / width)
 }
 
@@ -82,7 +81,7 @@ test "so does one that's cut short, even within a row" (seed: u64) {
   var rng = random.new(seed)
   (timing, width) = (random_timing(edit rng), 1 + rng.below([8, 600][rng.below(2)]))
   size = rng.below([2 * width, 3000][rng.below(2)])
-  var machine = Machine.new(plain.random_programs(seed).map<code.Program>(bytes => bytes))
+  var machine = Machine.new(plain.random_programs(seed))
   var model = copy machine
   pixels = plain_frame.rows_of(sweep(edit machine, timing, width, size), 1)
   expect pixels.size == size

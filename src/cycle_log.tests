@@ -1,15 +1,14 @@
 import random
 import ./assembler
+import ./capture { printed }
 import ./plain_frame
 import ./plain_history { History }
 import ./report
 
 fn logged(programs: Str, target: Picture, span: Span, only: Selection? = none) -> Text {
   assembly = assembler.assemble(programs)
-  var bytes = List<u8>()
   log = CycleLog.new(assembly.programs, target, span, only)
-  log.print(assembly.listing, target, piece => bytes.extend(piece))
-  bytes.utf8_lossy()
+  printed(write => log.print(assembly.listing, target, write))
 }
 
 test "any part of the log is the plain one" (seed: u64) {
@@ -27,13 +26,12 @@ test "any part of the log is the plain one" (seed: u64) {
 test "a whole frame's log has the report's pixels, and its waits add up to the table's" (
   seed: u64,
 ) {
-  var rng = random.new(seed), printed = List<u8>()
+  var rng = random.new(seed)
   (sample, width) = (plain_history.random_sample(edit rng), 1 + rng.below(6))
   target = picture.parse(plain_frame.random_picture(edit rng, width, 3))
-  report.run(assembler.assemble(sample.text).programs, target)
-    .print(:text, piece => printed.extend(piece))
-  (reported, log) =
-    (printed.utf8_lossy(), logged(sample.text, target, Span { first: 0, last: 999 }))
+  outcome = report.run(assembler.assemble(sample.text).programs, target)
+  reported = printed(write => outcome.print(:text, write))
+  log = logged(sample.text, target, Span { first: 0, last: 999 })
   lines = log.lines()
 
   colors = lines.filter_map(each => each.cut_text(" is ").1?.cut(',').0)

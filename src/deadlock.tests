@@ -1,6 +1,5 @@
 import random
 import ./assembler
-import ./code
 import ./plain { Plain }
 
 // Returns each chain's names, and the cycle on which it closed.
@@ -45,7 +44,7 @@ test "a chain can take in the whole grid" {
 }
 
 // Some of these are in a chain in most runs, where few of the programs that talk properly are.
-fn quarreling_programs(seed: u64) -> List<List<u8>> {
+fn quarreling_programs(seed: u64) -> assembler.Programs {
   var programs = plain.random_programs(seed), rng = random.new(seed)
   for edit bytes in programs {
     if bytes.size < 16 and rng.below(2) == 0 { bytes.push(u8(120 * rng.below(2) + rng.below(4))) }
@@ -56,7 +55,7 @@ fn quarreling_programs(seed: u64) -> List<List<u8>> {
 
 test "it reports just those whose waits lead back to them, and they never move again" (seed: u64) {
   programs = quarreling_programs(seed)
-  var machine = Machine.new(programs.map<code.Program>(bytes => bytes)), model = Plain.new(programs)
+  var machine = Machine.new(programs), model = Plain.new(programs)
   for _ in 0..seed % 40 {
     _ = machine.meet_beam()
     _ = model.step(with_beam: true)

@@ -1,3 +1,4 @@
+import ./capture { printed }
 import ./picture
 import ./screen { Screen }
 
@@ -5,9 +6,8 @@ fn lines_of(rows: [List<Pixel>], style: Style, palette: Palette = Palette.usual(
   var screen = Screen.new()
   for row in rows { screen.extend(row) }
   target = picture.parse("{"0".repeat(rows[0].size)}\n".repeat(rows.size))
-  var bytes = List<u8>()
-  print([Window.on_result(screen, target)], 0, style, palette, piece => bytes.extend(piece))
-  bytes.lines().map(line => line.utf8_lossy())
+  text = printed(write => print([Window.on_result(screen, target)], 0, style, palette, write))
+  text.lines().map(line => "{line}")
 }
 
 test "no two pixels look alike, so none can pass for a late one" {

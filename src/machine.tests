@@ -54,10 +54,6 @@ test "cycles on which nobody can move are skipped" {
   expect running("[A1] put beam", 1 << 60).waiting_cycles(0) == 1 << 60
 }
 
-fn loaded(programs: [List<u8>]) -> Machine {
-  Machine.new(programs.map<code.Program>(bytes => bytes))
-}
-
 fn expect_same(machine: Machine, model: Plain) {
   for id, cell in model.cells {
     actual = machine.processors[id]
@@ -69,7 +65,7 @@ fn expect_same(machine: Machine, model: Plain) {
 
 test "it agrees with a machine that looks at everybody on every cycle" (seed: u64) {
   programs = plain.random_programs(seed)
-  var machine = loaded(programs), model = Plain.new(programs), rng = random.new(seed)
+  var machine = Machine.new(programs), model = Plain.new(programs), rng = random.new(seed)
   for _ in 0..20 {
     gap = rng.below(8)
     machine.run_until(machine.cycle + gap)
@@ -95,11 +91,11 @@ test "it agrees with a machine that looks at everybody on every cycle" (seed: u6
 test "every byte does what the plain machine does" {
   for byte in 0..256 {
     for a in [u8(0), 3, 127, 128] {
-      var programs = List.filled(36, List<u8>())
+      var programs: Programs = List.filled(36, [])
       programs[0] = [0x07, 2, 0x7d, 0x07, 1, 0x7e, 0x07, a, u8(byte), 5]
       programs[1] = [0x07, 6, 0x7a]
       programs[6] = [0x00]
-      var machine = loaded(programs), model = Plain.new(programs)
+      var machine = Machine.new(programs), model = Plain.new(programs)
       machine.run_until(7)
       for _ in 0..7 { _ = model.step(with_beam: false) }
       expect_same(machine, model)
@@ -108,7 +104,7 @@ test "every byte does what the plain machine does" {
 }
 
 test "any order of the ready processors gives the same machine" (seed: u64) {
-  var machine = loaded(plain.random_programs(seed)), rng = random.new(seed)
+  var machine = Machine.new(plain.random_programs(seed)), rng = random.new(seed)
   var order = List.filled_by(grid.count, id => id)
   for _ in 0..60 {
     var shuffled = copy machine

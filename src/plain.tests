@@ -1,6 +1,7 @@
 // A slow and obvious machine to compare the real one with, and programs to compare them on. It
 // reads raw bytes, looks at every processor on every cycle, and calls none of the program's code.
 import random
+import ./assembler { Programs }
 
 pub data Cell {
   bytes: List<u8>,
@@ -13,7 +14,7 @@ pub data Cell {
 
 pub data Plain { cells: List<Cell> }
 
-pub fn Plain.new(programs: [List<u8>]) -> Plain {
+pub fn Plain.new(programs: Programs) -> Plain {
   Plain { cells: programs.map(bytes => Cell { bytes }) }
 }
 
@@ -123,8 +124,8 @@ fn Cell.run(edit self, heard: Int) {
 
 // Random bytes seldom talk to each other, so this writes both halves of each pass. The passes are
 // in one order for everybody, so they keep flowing until some programs are damaged on purpose.
-pub fn random_programs(seed: u64) -> List<List<u8>> {
-  var rng = random.new(seed), programs = List.filled(36, List<u8>())
+pub fn random_programs(seed: u64) -> Programs {
+  var rng = random.new(seed), programs: Programs = List.filled(36, [])
   size = 2 + rng.below(5)
   for _ in 0..rng.below(8 * size * size) {
     id = rng.below(size) * 6 + rng.below(size)

@@ -64,7 +64,7 @@ pub type History {
 }
 
 pub fn History.new(sample: Sample, target: Target) -> History {
-  var model = Plain.new(assembler.assemble(sample.text).programs.map<List<u8>>(bytes => bytes))
+  var model = Plain.new(assembler.assemble(sample.text).programs)
   var states: List<Plain> = [model], visits = Map<Int, Visit>(), idle = Int(target.timing.lead)
   for row, colors in target.rows {
     for column, wanted in colors {

@@ -1,5 +1,5 @@
 import random
-import ./code
+import ./capture { printed }
 import ./plain
 import ./plain_frame
 
@@ -11,11 +11,7 @@ fn example(name: Str) -> Text {
   found.1.utf8_lossy()
 }
 
-fn Report.text(self, style: Style = :text) -> Text {
-  var bytes = List<u8>()
-  @print(style, piece => bytes.extend(piece))
-  bytes.into_text() else panic("a report is UTF-8")
-}
+fn Report.text(self, style: Style = :text) -> Text { printed(write => @print(style, write)) }
 
 fn run_example(programs: Str, target: Str) -> Report {
   run(assembler.assemble(example(programs)).programs, picture.parse(example(target)))
@@ -85,7 +81,7 @@ fn expect_plain_report(programs: Programs, text: Str, style: Style) {
 
 test "the pictures and the summary are the plain ones" (seed: u64, style: Style) {
   var rng = random.new(seed)
-  programs: Programs = plain.random_programs(seed).map<code.Program>(bytes => bytes)
+  programs = plain.random_programs(seed)
   (width, height) = (1 + rng.below(70), 1 + rng.below(12))
   expect_plain_report(programs, plain_frame.random_picture(edit rng, width, height), style)
 }

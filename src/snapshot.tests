@@ -1,8 +1,6 @@
 import ./plain
 
-fn random_machine(seed: u64) -> Machine {
-  Machine.new(plain.random_programs(seed).map<code.Program>(bytes => bytes))
-}
+fn random_machine(seed: u64) -> Machine { Machine.new(plain.random_programs(seed)) }
 
 test "a snapshot brings the whole machine back" (seed: u64, cycles: u8) {
   var original = random_machine(seed), other = random_machine(seed)

@@ -1,14 +1,13 @@
 import random
 import ./assembler
-import ./code
 import ./plain { Plain }
 import ./plain_frame
 
 test "each cycle is the plain machine's, whether it's stepped to or started at" (seed: u64) {
   var rng = random.new(seed)
   target = picture.parse(plain_frame.random_picture(edit rng, 1 + Int(seed % 4), 3))
-  programs: Programs = plain.random_programs(seed).map<code.Program>(bytes => bytes)
-  var stepper = Stepper.at(programs, target, 0), model = Plain.new(plain.random_programs(seed))
+  programs = plain.random_programs(seed)
+  var stepper = Stepper.at(programs, target, 0), model = Plain.new(programs)
   var idle = Int(target.timing.lead)
   for position in 1..=target.width * target.height {
     for left in reverse 0..=idle {

@@ -24,7 +24,7 @@ fn trace_until(edit running: Machine, due: Int) -> List<Action>? {
 }
 
 test "a trace changes the registers as the machine does" (seed: u64) {
-  var running = Machine.new(plain.random_programs(seed).map<code.Program>(bytes => bytes))
+  var running = Machine.new(plain.random_programs(seed))
   for gap in 0..20 {
     var memory = memory_of(running), model = copy running
     model.run_until(running.cycle + gap)
