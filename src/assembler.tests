@@ -67,7 +67,7 @@ test "sixteen bytes fit, and seventeen don't" {
     == "9: this doesn't fit in a processor's 16 bytes"
 }
 
-test "each mistake names its line" {
+test "each mistake in a programs file names its line" {
   expect mistake_in("\nget 1") == "2: expected a heading such as [A1] before any instruction"
   expect mistake_in("[A1") == "1: expected ]"
   expect mistake_in("[A1 halt [B1]") == "1: 'halt' isn't a processor from A1 to F6"

@@ -77,7 +77,9 @@ test "a long frame ends as it does if every cycle is run" (seed: u64) {
   expect_plain_sweep(programs, random_timing(edit rng), width, 1 + rng.below(3000) / width)
 }
 
-test "so does one that's cut short, even within a row" (seed: u64) {
+test "a frame that's cut short, even within a row, ends as it does if every cycle is run" (
+  seed: u64,
+) {
   var rng = random.new(seed)
   (timing, width) = (random_timing(edit rng), 1 + rng.below([8, 600][rng.below(2)]))
   size = rng.below([2 * width, 3000][rng.below(2)])
@@ -106,7 +108,7 @@ fn random_odometer(edit rng: random.Rng) -> Programs {
     """).programs
 }
 
-test "so does one with processors that seldom move" (seed: u64) {
+test "a frame with processors that seldom move ends as it does if every cycle is run" (seed: u64) {
   var rng = random.new(seed)
   width = 1 + rng.below([70, 2000][rng.below(2)])
   expect_plain_sweep(random_odometer(edit rng), random_timing(edit rng), width, 8000 / width)

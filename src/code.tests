@@ -10,7 +10,7 @@ test "no two bytes mean the same, unless they halt" {
   }
 }
 
-test "the layout of a byte" {
+test "each part of an instruction has its own bits in the byte" {
   expect Instruction.calculate(:add, :number(200)).encode() == [0b0_0001_111, 200]
   expect Instruction.put(:neighbor(:left)).encode() == [0b0_1111_010]
   expect Instruction.jump(:not_zero, 13).encode() == [0b1_010_1101]

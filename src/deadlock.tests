@@ -9,12 +9,12 @@ fn chains_in(text: Str, cycles: Int = 50) -> List<Text> {
   find_all(machine).map(chain => "{chain.map(grid.name).join(" ")} {closing_cycle(machine, chain)}")
 }
 
-test "two that both send, or both receive, are a chain" {
+test "two neighbors that both send, or both receive, are a chain" {
   expect chains_in("[A1] put right\n[B1] put left") == ["A1 B1 0"]
   expect chains_in("[C3] get down\n[C4] get 1, get 2, get up") == ["C3 C4 2"]
 }
 
-test "two that are about to meet aren't" {
+test "two processors that are about to meet aren't a chain" {
   expect chains_in("[A1] put right\n[B1] get left", each(0, 1)).is_empty()
 }
 
@@ -53,7 +53,9 @@ fn quarreling_programs(seed: u64) -> assembler.Programs {
   programs
 }
 
-test "it reports just those whose waits lead back to them, and they never move again" (seed: u64) {
+test "just those whose waits lead back to them are reported, and they never move again" (
+  seed: u64,
+) {
   programs = quarreling_programs(seed)
   var machine = Machine.new(programs), model = Plain.new(programs)
   for _ in 0..seed % 40 {

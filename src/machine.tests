@@ -63,7 +63,7 @@ fn expect_same(machine: Machine, model: Plain) {
   }
 }
 
-test "it agrees with a machine that looks at everybody on every cycle" (seed: u64) {
+test "the machine agrees with one that looks at everybody on every cycle" (seed: u64) {
   programs = plain.random_programs(seed)
   var machine = Machine.new(programs), model = Plain.new(programs), rng = random.new(seed)
   for _ in 0..20 {

@@ -19,7 +19,7 @@ fn with_tool(scene: fn()) {
   scenarios.run(main, autostart: false, files: files.map(x => (x.0, x.1.bytes)), scene)
 }
 
-test "a picture that matches" with scenarios {
+test "a picture that matches gets its whole report, and exit code 0" with scenarios {
   expected = """
     Result
     123
@@ -177,7 +177,7 @@ test "a picture that's drawn with # is refused" with scenarios {
   })
 }
 
-test "any other # begins a comment" with scenarios {
+test "a # that isn't part of a drawn row begins a comment" with scenarios {
   expected = """
     Result
     123
@@ -510,7 +510,7 @@ test "a value that's never ready is followed back from the frame's last cycle" w
   expect_added(programs, "lead 2\npace 3\n...\n", "--why", added)
 }
 
-test "a deadlock is to blame even if the frame's last cycle closes it" with scenarios {
+test "--why blames a deadlock even if the frame's last cycle closes it" with scenarios {
   programs = "[A1] put beam, get right\n[B1] get right\n[C1] add 1, add 1, add 1, get left\n"
   added = """
     The first late pixel was due on cycle 2, and never ready.
@@ -525,7 +525,7 @@ test "a deadlock is to blame even if the frame's last cycle closes it" with scen
   expect_added(programs, "lead 0\npace 2\n..\n", "--why --log 2", added)
 }
 
-test "so is a halted processor that the corner waits for through another" with scenarios {
+test "--why blames a halted processor that the corner waits for through another" with scenarios {
   programs = "[A1] get right, put beam\n[B1] get right, put left\n[C1] get 7, put left, halt\n"
   added = """
     The first late pixel was due on cycle 20, and never ready.
@@ -538,7 +538,7 @@ test "so is a halted processor that the corner waits for through another" with s
   expect_added(programs, "77\n", "--why --log 19-20 --only D4", added)
 }
 
-test "so is one with no program, or the corner itself" with scenarios {
+test "--why blames a processor with no program, or a corner that has stopped" with scenarios {
   (programs, reason) = each(
     ("[A1] put down", "A2, which has no program"),
     ("[A1] unused:\n[C1] get down\n[C2] get up", "A1, which has no program"),
@@ -563,7 +563,7 @@ test "a deadlock or a halt is named at once, however busy the others are" with s
   )
 }
 
-test "neither is to blame for a value that was ready before it" with scenarios {
+test "--why blames no deadlock or halt for a value that was ready before it" with scenarios {
   programs = "[A1] add 1, put beam, {each("get right", "get down", "halt")}\n[B1] get left"
   added = """
     The first late pixel was due on cycle 0, and ready on cycle 1.

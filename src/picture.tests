@@ -31,7 +31,7 @@ test "a color's symbol reads back" (color: Color) {
   expect parse("{Char(display.symbol(color))}").rows() == [[color]]
 }
 
-test "each mistake names its line" {
+test "each mistake in a picture names its line" {
   expect mistake_in("pace 3\n") == "1: the picture has no pixels"
   expect mistake_in("12\n123") == "2: this row is 3 wide, and the first is 2"
   expect mistake_in("lead 1\nlead 1") == "2: lead is given twice"
@@ -93,13 +93,13 @@ test "any file, whole or damaged, reads as the plain parser reads it" (seed: u64
   expect_plain_answer(text.utf8_lossy(), 1 + rng.below(2000))
 }
 
-test "so does a picture of several bands" {
+test "a picture of several bands reads as the plain parser reads it" {
   (width, height) = each((3, 9001), (32, 1024), (33, 777), (9001, 5))
   var rng = random.new(each(1, 2, 3))
   expect_plain_answer(plain_frame.random_picture(edit rng, width, height), 20_000)
 }
 
-test "so does every character, at each edge of a vector" {
+test "every character, at each edge of a vector, reads as the plain parser reads it" {
   row = "1".repeat(40)
   for code in 0..256 {
     for column in [0, 31, 32, 39] {
@@ -109,7 +109,7 @@ test "so does every character, at each edge of a vector" {
   }
 }
 
-test "so does every short line, wherever it is" {
+test "every short line, wherever it is, reads as the plain parser reads it" {
   symbols = ["", "1", ".", "#", "g", " ", "\r"]
   start = each(symbols) + each(symbols)
   for third in symbols {
@@ -122,14 +122,14 @@ test "so does every short line, wherever it is" {
   }
 }
 
-test "so does every character, beside a #" {
+test "every character beside a # reads as the plain parser reads it" {
   odd = Char(u8(each(0..256)))
   for line in ["#{odd}", "{odd}#", "{odd}##", "1{odd}#", "##{odd}x"] {
     expect_plain_answer("1\n{line}\n", 1000)
   }
 }
 
-test "so does every character, at each place in a color line" {
+test "every character, at each place in a color line, reads as the plain parser reads it" {
   line = "color 3 ff00fe "
   at = each(0..line.size)
   for code in 0..256 {
@@ -174,7 +174,7 @@ test "a color line sets one digit, wherever it stands" {
   expect picture.palette == wanted and picture.rows() == [[0, 1], [2, 3]]
 }
 
-test "a color line of any other form is refused, and shown the right one" {
+test "a color line of the wrong form is refused, and shown the right one" {
   bad_counts = ["", "3", "8b5a2b", "3 8b5a2b 1", "3 8b 5a 2b", "3 #8b5a2b", "# 8b5a2b"]
   bad_symbols = ["10", "03", "..", "g", "!", "é"].map(symbol => "{symbol} 8b5a2b")
   bad_digits = [

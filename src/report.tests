@@ -86,18 +86,18 @@ test "the pictures and the summary are the plain ones" (seed: u64, style: Style)
   expect_plain_report(programs, plain_frame.random_picture(edit rng, width, height), style)
 }
 
-test "so are those with runs of one color, of every length" {
+test "a report with runs of one color, of every length, is the plain one" {
   text = List.filled_by(70, size => ["c", "d"][size % 2].repeat(size)).join("")
   expect_plain_report(assembler.assemble("").programs, "{text}\n".repeat(3), :color)
 }
 
-test "so are those of several bands, whether or not they repeat" {
+test "a report of several bands is the plain one, whether or not they repeat" {
   programs = assembler.assemble(example(each("stripes.asm", "gridlock.asm"))).programs
   rows = "0123456789abcdef0123456789abcdef\n".repeat(1100)
   expect_plain_report(programs, "{rows}{"1".repeat(32)}\n{rows}", each(Style.all))
 }
 
-test "so are those whose bands are too long for one write" {
+test "a report whose bands are too long for one write is the plain one" {
   rows = "{"cd".repeat(12_000)}\n".repeat(4)
   expect_plain_report(assembler.assemble("").programs, rows, :color)
 }
