@@ -1,22 +1,48 @@
 // These tests run the real main on a simulated machine.
 import random
-import server/scenarios { CommandResult, run_command, start_command, write_file }
+import server/scenarios { CommandResult, run_command, start_command }
 import ./plain_frame
 
-const files = [
-  ("relay", "[A1] get right, put beam\n[B1] add 1, put left\n"),
-  ("ramp", "lead 2\npace 2\n123\n456\n"),
-  ("smudged", "lead 2\npace 2\n123\n4f6\n"),
-  (
-    "stuck",
-    "[A1] get 1, put beam, get right\n[B1] get left\n[C1] put down\n[D1] get right\n[E1] halt",
-  ),
-  ("dot", "1"),
-  ("typo", "[A1]\nget rihgt\n"),
-]
+const relay = "[A1] get right, put beam\n[B1] add 1, put left\n"
 
-fn with_tool(scene: fn()) {
-  scenarios.run(main, autostart: false, files: files.map(x => (x.0, x.1.bytes)), scene)
+const stuck =
+  "[A1] get 1, put beam, get right\n[B1] get left\n[C1] put down\n[D1] get right\n[E1] halt"
+
+const ramp = "lead 2\npace 2\n123\n456\n"
+
+// Plays a scene on a new machine, whose only files are p.asm and t.pic.
+fn with_files(programs: [u8], target: [u8], scene: fn()) {
+  scenarios.run(main, autostart: false, files: [("p.asm", programs), ("t.pic", target)], scene)
+}
+
+fn run_on(
+  programs: [u8],
+  target: [u8],
+  options: Str = "",
+  has_terminal: Bool = false,
+) -> CommandResult {
+  var outcome = CommandResult {}
+  with_files(programs, target, () => {
+    outcome = run_command("p.asm t.pic {options}".trim(), has_terminal: has_terminal)
+  })
+
+  outcome
+}
+
+// What the tool does with a bad file. The place is the file's name, and any line's number.
+fn refused(place: Str, message: Str) -> CommandResult {
+  CommandResult { exit_code: 2, stderr: "brigade: {place}: {message}\n" }
+}
+
+// The table of a frame in which only A1 has a program, without its last line's ending.
+fn corner_table(waited: Int, out_of: Int, bytes: Int) -> Text {
+  width = "{out_of}".size + 2
+  rows = [" ABCDEF", "1?-----", "2------", "3------", "4------", "5------", "6------"].map(row => {
+    cells = row[1..].char_list().map(cell => "{cell}".replace("?", "{waited}").pad_start(width))
+    row[..1] + cells.join("")
+  })
+
+  "Waiting cycles, out of {out_of}\n{rows.join("\n")}\n{bytes} bytes in 1 processor"
 }
 
 test "a picture that matches gets its whole report, and exit code 0" with scenarios {
@@ -41,9 +67,7 @@ test "a picture that matches gets its whole report, and exit code 0" with scenar
     5 bytes in 2 processors
 
     """
-  with_tool(() => {
-    expect run_command("relay ramp") == CommandResult { stdout: expected }
-  })
+  expect run_on(relay, ramp) == CommandResult { stdout: expected }
 }
 
 test "a beam that's too fast leaves late pixels, and the rest slip" with scenarios {
@@ -57,32 +81,24 @@ test "a beam that's too fast leaves late pixels, and the rest slip" with scenari
     Late pixels:  3, first at row 0, column 1 (cycle 3)
     Wrong pixels: 2, first at row 0, column 2 (cycle 4): color 2 should be 3
     """
-  with_tool(() => {
-    outcome = run_command("relay ramp --pace 1")
-    expect outcome.exit_code == 1 and outcome.stdout.starts_with(expected)
-  })
+  outcome = run_on(relay, ramp, "--pace 1")
+  expect outcome.exit_code == 1 and outcome.stdout.starts_with(expected)
 }
 
 test "in color, late pixels are magenta" with scenarios {
-  with_tool(() => {
-    expect run_command("relay ramp --style color --pace 1").stdout.contains("255;0;255")
-    expect not run_command("relay ramp --style color").stdout.contains("255;0;255")
-  })
+  expect run_on(relay, ramp, "--style color --pace 1").stdout.contains("255;0;255")
+  expect not run_on(relay, ramp, "--style color").stdout.contains("255;0;255")
 }
 
 test "a terminal gets color, unless text is asked for" with scenarios {
-  with_tool(() => {
-    expect run_command("relay ramp", has_terminal: true).stdout.contains("▀")
-    expect run_command("relay ramp --style text", has_terminal: true).stdout.contains("456")
-  })
+  expect run_on(relay, ramp, has_terminal: true).stdout.contains("▀")
+  expect run_on(relay, ramp, "--style text", has_terminal: true).stdout.contains("456")
 }
 
 test "one wrong pixel fails the run" with scenarios {
-  with_tool(() => {
-    outcome = run_command("relay smudged")
-    expect outcome.exit_code == 1
-    expect outcome.stdout.contains("1, first at row 1, column 1 (cycle 10): color 5 should be 15\n")
-  })
+  outcome = run_on(relay, "lead 2\npace 2\n123\n4f6\n")
+  expect outcome.exit_code == 1
+  expect outcome.stdout.contains("1, first at row 1, column 1 (cycle 10): color 5 should be 15\n")
 }
 
 test "a deadlock is told apart from a wait for a stopped processor" with scenarios {
@@ -97,73 +113,54 @@ test "a deadlock is told apart from a wait for a stopped processor" with scenari
     D1 waits to receive from E1, which has halted.
 
     """
-  with_tool(() => {
-    outcome = run_command("stuck ramp")
-    expect outcome.exit_code == 1 and outcome.stdout.ends_with(expected)
+  outcome = run_on(stuck, ramp)
+  expect outcome.exit_code == 1 and outcome.stdout.ends_with(expected)
 
-    // The picture alone decides the exit code.
-    finished = run_command("stuck dot")
-    expect finished.exit_code == 0 and finished.stdout.contains("Deadlock since cycle 17:")
-  })
+  // The picture alone decides the exit code.
+  finished = run_on(stuck, "1")
+  expect finished.exit_code == 0 and finished.stdout.contains("Deadlock since cycle 17:")
 }
 
 test "bad input is named, with its line" with scenarios {
-  refusal = "brigade: typo:2: get takes up, down, left, right, a, x, y or a number from 0 to 255\n"
-  with_tool(() => {
-    expect run_command("typo ramp") == CommandResult { exit_code: 2, stderr: refusal }
-    expect run_command("relay relay").stderr.starts_with("brigade: relay:1: expected lead")
-    expect run_command("relay x")
-      == CommandResult { exit_code: 2, stderr: "brigade: x: no such file or folder\n" }
-    expect run_command("relay ramp --pace 0").exit_code == 2
-    expect run_command("relay").exit_code == 2
+  expect run_on("[A1]\nget rihgt\n", ramp)
+    == refused("p.asm:2", "get takes up, down, left, right, a, x, y or a number from 0 to 255")
+  expect run_on(relay, relay).stderr.starts_with("brigade: t.pic:1: expected lead")
+  expect run_on(relay, ramp, "--pace 0").exit_code == 2
+  with_files(relay, ramp, () => {
+    expect run_command("p.asm x") == refused("x", "no such file or folder")
+    expect run_command("p.asm").exit_code == 2
   })
 }
 
 test "a reader that goes away ends the tool with 141" with scenarios {
-  with_tool(() => {
-    process = start_command("relay ramp")
+  with_files(relay, ramp, () => {
+    process = start_command("p.asm t.pic")
     process.close_output()
     expect process.wait_for_exit(1m) == 141
   })
 }
 
 test "a row may be longer than a read" with scenarios {
-  with_tool(() => {
-    write_file("wide", "{"1".repeat(read_size + 5)}\n".repeat(2))
-    expect run_command("stuck wide").stdout.contains("Right pixels: 1 of {2 * read_size + 10}\n")
-  })
+  wide = "{"1".repeat(read_size + 5)}\n".repeat(2)
+  expect run_on(stuck, wide).stdout.contains("Right pixels: 1 of {2 * read_size + 10}\n")
 }
 
 test "a picture is the same wherever a read ends in it" with scenarios {
   text = "\nlead 2\r\npace 2\n123\r\n456"
   comment = "# ".pad_end(read_size - each(0..=text.size), '#')
-  with_tool(() => {
-    write_file("padded", comment + text)
-    expect run_command("relay padded") == run_command("relay ramp")
-  })
+  expect run_on(relay, comment + text) == run_on(relay, ramp)
 }
 
 test "a picture that isn't UTF-8 is refused as that, whatever else is wrong" with scenarios {
-  start = each("1\n# ", "1\n22\n# ")
-  with_tool(() => {
-    write_file("bad", concat([start, [u8(0xff)]]))
-    expect run_command("relay bad")
-      == CommandResult { exit_code: 2, stderr: run_command("bad ramp").stderr }
+  bad = concat([each("1\n# ", "1\n22\n# "), [u8(0xff)]])
+  with_files(relay, bad, () => {
+    as_programs = run_command("t.pic p.asm")
+    expect run_command("p.asm t.pic") == CommandResult { exit_code: 2, stderr: as_programs.stderr }
   })
 }
 
 const drawn_with_hash = "# isn't a color: for a comment, put spaces around it"
 const lone_cr = "a line must end with LF or CR LF, and not with CR alone"
-
-fn run_on(programs: Str, target: Str, options: Str = "") -> CommandResult {
-  write_file("p.asm", programs)
-  write_file("t.pic", target)
-  run_command("p.asm t.pic {options}".trim())
-}
-
-fn refused(place: Str, message: Str) -> CommandResult {
-  CommandResult { exit_code: 2, stderr: "brigade: {place}: {message}\n" }
-}
 
 test "a picture that's drawn with # is refused" with scenarios {
   (target, line) = each(
@@ -172,9 +169,7 @@ test "a picture that's drawn with # is refused" with scenarios {
     ("pace 4\n....\n####\n....\n", 3),
     ("# a post\n....\n  ...# edge\n", 3),
   )
-  with_tool(() => {
-    expect run_on("[A1] put beam\n", target) == refused("t.pic:{line}", drawn_with_hash)
-  })
+  expect run_on("[A1] put beam\n", target) == refused("t.pic:{line}", drawn_with_hash)
 }
 
 test "a # that isn't part of a drawn row begins a comment" with scenarios {
@@ -188,31 +183,19 @@ test "a # that isn't part of a drawn row begins a comment" with scenarios {
     Late pixels:  0
     Wrong pixels: 0
 
-    Waiting cycles, out of 27
-        A   B   C   D   E   F
-    1  15   -   -   -   -   -
-    2   -   -   -   -   -   -
-    3   -   -   -   -   -   -
-    4   -   -   -   -   -   -
-    5   -   -   -   -   -   -
-    6   -   -   -   -   -   -
-    3 bytes in 1 processor
+    {corner_table(waited: 15, out_of: 27, bytes: 3)}
 
     """
   programs = "####\n#add 1\n[A1] add 1, put beam#1\n"
-  with_tool(() => {
-    expect run_on(programs, "#note\n#\n# .##.\npace 2#4\n123#top\n456 ##\n")
-      == CommandResult { stdout: expected }
-  })
+  expect run_on(programs, "#note\n#\n# .##.\npace 2#4\n123#top\n456 ##\n")
+    == CommandResult { stdout: expected }
 }
 
 test "a CR alone is refused in either file" with scenarios {
   counter = "[A1] add 1, put beam\n"
-  with_tool(() => {
-    expect run_on(counter, "123 # a\r999\r") == refused("t.pic:1", lone_cr)
-    expect run_on("# count\r[A1] add 1, put beam\r", "123\n456\n") == refused("p.asm:1", lone_cr)
-    expect run_on(counter, "123\r\n4#6\r") == refused("t.pic:2", lone_cr)
-  })
+  expect run_on(counter, "123 # a\r999\r") == refused("t.pic:1", lone_cr)
+  expect run_on("# count\r[A1] add 1, put beam\r", "123\n456\n") == refused("p.asm:1", lone_cr)
+  expect run_on(counter, "123\r\n4#6\r") == refused("t.pic:2", lone_cr)
 }
 
 test "a programs file is refused at its first bad line" with scenarios {
@@ -225,9 +208,7 @@ test "a programs file is refused at its first bad line" with scenarios {
     ("[A1] jmp nowhere\nbogus\n[Z9] add 1\n", 1, "there's no label 'nowhere'"),
     ("[A1] jmp end\nbogus, end: add 1\n", 2, "'bogus' isn't an instruction"),
   )
-  with_tool(() => {
-    expect run_on(programs, ".\n") == refused("p.asm:{line}", message)
-  })
+  expect run_on(programs, ".\n") == refused("p.asm:{line}", message)
 }
 
 // Puts a CR at each place in a good file, and expects it to be refused unless it makes a CR LF.
@@ -246,19 +227,15 @@ test "wherever a CR is put, it's refused with its line or changes nothing" with 
   ending = each("", "\n", "\r\n")
   programs = "# count\n\n[A1] top: add 1 # a\r\n  put beam, jmp top{ending}"
   target = "# rows\n\npace 4\r\n123 # a\n456\n789\r\n# {"-".repeat(32)}\nabc{ending}"
-  with_tool(() => {
-    expect_only_cr_lf("p.asm", programs, text => run_on(text, target))
-    expect_only_cr_lf("t.pic", target, text => run_on(programs, text))
-  })
+  expect_only_cr_lf("p.asm", programs, text => run_on(text, target))
+  expect_only_cr_lf("t.pic", target, text => run_on(programs, text))
 }
 
 test "a bad line is refused wherever a read ends in it" with scenarios {
   (rest, message) =
     each(("\n1\r\n1\r", lone_cr), ("\n1\r\n#\r1\n", lone_cr), ("\n1\r\n#1\r\n", drawn_with_hash))
   comment = "# ".pad_end(read_size - each(0..=rest.size))
-  with_tool(() => {
-    expect run_on("", comment + rest) == refused("t.pic:3", message)
-  })
+  expect run_on("", comment + rest) == refused("t.pic:3", message)
 }
 
 test "lines may end with CR LF, and the last needs no ending" with scenarios {
@@ -272,32 +249,20 @@ test "lines may end with CR LF, and the last needs no ending" with scenarios {
     Late pixels:  0
     Wrong pixels: 1, first at row 1, column 2 (cycle 36): color 6 should be 7
 
-    Waiting cycles, out of 37
-        A   B   C   D   E   F
-    1  25   -   -   -   -   -
-    2   -   -   -   -   -   -
-    3   -   -   -   -   -   -
-    4   -   -   -   -   -   -
-    5   -   -   -   -   -   -
-    6   -   -   -   -   -   -
-    3 bytes in 1 processor
+    {corner_table(waited: 25, out_of: 37, bytes: 3)}
 
     """
-  with_tool(() => {
-    expect run_on("# count\r\n[A1] add 1\r\nput beam\r\n", "# two rows\r\n123 # a\r\n\r\n457")
-      == CommandResult { exit_code: 1, stdout: expected }
-  })
+  expect run_on("# count\r\n[A1] add 1\r\nput beam\r\n", "# two rows\r\n123 # a\r\n\r\n457")
+    == CommandResult { exit_code: 1, stdout: expected }
 }
 
 // Expects the options to add just this after a blank line, in both styles, and to change no more.
 fn expect_added(programs: Str, target: Str, options: Str, added: Str, pace: Str = "") {
-  with_tool(() => {
-    for style in display.Style.all {
-      usual = run_on(programs, target, "--style {style.name} {pace}")
-      expect run_on(programs, target, "{options} --style {style.name} {pace}")
-        == CommandResult { exit_code: usual.exit_code, stdout: "{usual.stdout}\n{added}" }
-    }
-  })
+  for style in display.Style.all {
+    usual = run_on(programs, target, "--style {style.name} {pace}")
+    expect run_on(programs, target, "{options} --style {style.name} {pace}")
+      == CommandResult { exit_code: usual.exit_code, stdout: "{usual.stdout}\n{added}" }
+  }
 }
 
 test "the log shows every pass and wait, and stops at the frame's last cycle" with scenarios {
@@ -376,11 +341,10 @@ test "a log of one cycle obeys --pace, and leaves a match a match" with scenario
   expect_added("[A1] add 1, put beam", "123", "--log {span}", added, "--pace 2")
 }
 
-fn expect_refused(options: Str, named: Str) {
-  with_tool(() => {
-    outcome = run_on("[A1] add 1, put beam\n", "123\n", options)
-    expect outcome.exit_code == 2 and outcome.stdout == "" and outcome.stderr.contains(named)
-  })
+// Expects the options to be refused, by a message that names the bad one.
+fn expect_bad_option(options: Str, named: Str) {
+  outcome = run_on("[A1] add 1, put beam\n", "123\n", options)
+  expect outcome.exit_code == 2 and outcome.stdout == "" and outcome.stderr.contains(named)
 }
 
 test "a log's cycles are 1 to 18 digits each, and in order" with scenarios {
@@ -400,11 +364,14 @@ test "a log's cycles are 1 to 18 digits each, and in order" with scenarios {
     long,
     "0-{long}",
   )
-  expect_refused("--log={span}", "--log")
+  expect_bad_option("--log={span}", "--log")
 }
 
 test "a log can't begin after the frame" with scenarios {
-  expect_refused(each<Text>("--pace 2 --log 21-24", "--log 25", "--log {"9".repeat(18)}"), "--log")
+  expect_bad_option(
+    each<Text>("--pace 2 --log 21-24", "--log 25", "--log {"9".repeat(18)}"),
+    "--log",
+  )
 }
 
 test "--only keeps those processors' lines, once each and in grid order" with scenarios {
@@ -425,11 +392,11 @@ test "--only keeps those processors' lines, once each and in grid order" with sc
 }
 
 test "--only takes names from A1 to F6, and needs --log" with scenarios {
-  expect_refused(
+  expect_bad_option(
     "--log 0 --only={each("", "G1", "A0", "A7", "A11", "A1,", ",A1", "A1,,B1")}",
     "--only",
   )
-  expect_refused("--only A1", "--only")
+  expect_bad_option("--only A1", "--only")
 }
 
 test "--why obeys --pace, and goes back past pixels that were on time" with scenarios {
@@ -620,30 +587,26 @@ fn is_safe_to_show(outcome: CommandResult) -> Bool {
 test "any label is shown just as an error message shows it" (seed: u64) with scenarios {
   var rng = random.new(seed)
   label = "L{odd_text(edit rng, 40).words().list().join("")}\\é\""
-  with_tool(() => {
-    refusal = run_on("[A1] jmp {label}", ".")
-    [_, _, shown, _] = refusal.stderr.split('\'').list() else panic("the label is in quotes")
-    expect is_safe_to_show(refusal)
-    for style in display.Style.all {
-      outcome = run_on("[A1] {label}: jmp {label}", ".", "--why --log 0 --style {style.name}")
-      expect outcome.stdout.ends_with(
-        "by:\n  A1 1.1 jmp {shown}: 17\n\nCycle 0\n  A1 a=0   x=0   y=0   1.1 jmp {shown}\n"
-      )
-    }
-  })
+  refusal = run_on("[A1] jmp {label}", ".")
+  [_, _, shown, _] = refusal.stderr.split('\'').list() else panic("the label is in quotes")
+  expect is_safe_to_show(refusal)
+  for style in display.Style.all {
+    outcome = run_on("[A1] {label}: jmp {label}", ".", "--why --log 0 --style {style.name}")
+    expect outcome.stdout.ends_with(
+      "by:\n  A1 1.1 jmp {shown}: 17\n\nCycle 0\n  A1 a=0   x=0   y=0   1.1 jmp {shown}\n"
+    )
+  }
 }
 
 test "no part of a programs file puts a control character in the output" with scenarios {
   text = "[A1] L: add 1, jz L, jmp L # c\n[B1] halt"
-  with_tool(() => {
-    for at in 0..text.size {
-      var rng = random.new(u64(at))
-      for _ in 0..8 {
-        programs = text.replace(text[at..at + 1], text[at..at + 1] + odd_text(edit rng, 2))
-        expect is_safe_to_show(run_on(programs, ".", "--why --log 0-16"))
-      }
+  for at in 0..text.size {
+    var rng = random.new(u64(at))
+    for _ in 0..8 {
+      programs = text.replace(text[at..at + 1], text[at..at + 1] + odd_text(edit rng, 2))
+      expect is_safe_to_show(run_on(programs, ".", "--why --log 0-16"))
     }
-  })
+  }
 }
 
 // Shows the escape character as ^.
@@ -662,21 +625,11 @@ test "a picture's colors replace just those digits' usual ones" with scenarios {
     Late pixels:  0
     Wrong pixels: 0
 
-    Waiting cycles, out of 29
-        A   B   C   D   E   F
-    1  22   -   -   -   -   -
-    2   -   -   -   -   -   -
-    3   -   -   -   -   -   -
-    4   -   -   -   -   -   -
-    5   -   -   -   -   -   -
-    6   -   -   -   -   -   -
-    3 bytes in 1 processor
+    {corner_table(waited: 22, out_of: 29, bytes: 3)}
 
     """
-  with_tool(() => {
-    outcome = run_on("[A1] put beam, add 1\n", target, "--style color")
-    expect legible(outcome) == CommandResult { stdout: expected }
-  })
+  outcome = run_on("[A1] put beam, add 1\n", target, "--style color")
+  expect legible(outcome) == CommandResult { stdout: expected }
 }
 
 test "colors may be set between and after the rows, in either case" with scenarios {
@@ -691,21 +644,11 @@ test "colors may be set between and after the rows, in either case" with scenari
     Late pixels:  0
     Wrong pixels: 0
 
-    Waiting cycles, out of 37
-        A   B   C   D   E   F
-    1  20   -   -   -   -   -
-    2   -   -   -   -   -   -
-    3   -   -   -   -   -   -
-    4   -   -   -   -   -   -
-    5   -   -   -   -   -   -
-    6   -   -   -   -   -   -
-    6 bytes in 1 processor
+    {corner_table(waited: 20, out_of: 37, bytes: 6)}
 
     """
-  with_tool(() => {
-    outcome = run_on("[A1] get 10\nagain: put beam, add 1, jmp again\n", target, "--style color")
-    expect legible(outcome) == CommandResult { stdout: expected }
-  })
+  outcome = run_on("[A1] get 10\nagain: put beam, add 1, jmp again\n", target, "--style color")
+  expect legible(outcome) == CommandResult { stdout: expected }
 }
 
 test "two digits that look the same still differ, in the result and the target" with scenarios {
@@ -719,21 +662,11 @@ test "two digits that look the same still differ, in the result and the target" 
     Late pixels:  0
     Wrong pixels: 2, first at row 0, column 1 (cycle 20): color 2 should be 7
 
-    Waiting cycles, out of 25
-        A   B   C   D   E   F
-    1  19   -   -   -   -   -
-    2   -   -   -   -   -   -
-    3   -   -   -   -   -   -
-    4   -   -   -   -   -   -
-    5   -   -   -   -   -   -
-    6   -   -   -   -   -   -
-    3 bytes in 1 processor
+    {corner_table(waited: 19, out_of: 25, bytes: 3)}
 
     """
-  with_tool(() => {
-    outcome = run_on("[A1] add 1, put beam\n", target, "--style color")
-    expect legible(outcome) == CommandResult { exit_code: 1, stdout: expected }
-  })
+  outcome = run_on("[A1] add 1, put beam\n", target, "--style color")
+  expect legible(outcome) == CommandResult { exit_code: 1, stdout: expected }
 }
 
 test "a late pixel is still magenta among a picture's own colors" with scenarios {
@@ -747,25 +680,15 @@ test "a late pixel is still magenta among a picture's own colors" with scenarios
     Late pixels:  2, first at row 0, column 1 (cycle 17)
     Wrong pixels: 1, first at row 1, column 0 (cycle 18): color 2 should be 3
 
-    Waiting cycles, out of 20
-        A   B   C   D   E   F
-    1  15   -   -   -   -   -
-    2   -   -   -   -   -   -
-    3   -   -   -   -   -   -
-    4   -   -   -   -   -   -
-    5   -   -   -   -   -   -
-    6   -   -   -   -   -   -
-    3 bytes in 1 processor
+    {corner_table(waited: 15, out_of: 20, bytes: 3)}
 
     The first late pixel was due on cycle 17, and ready on cycle 18.
     Held up from cycle 17 to 17 by:
       A1 1.1 add 1: 1
 
     """
-  with_tool(() => {
-    outcome = run_on("[A1] add 1, put beam\n", target, "--style color --why")
-    expect legible(outcome) == CommandResult { exit_code: 1, stdout: expected }
-  })
+  outcome = run_on("[A1] add 1, put beam\n", target, "--style color --why")
+  expect legible(outcome) == CommandResult { exit_code: 1, stdout: expected }
 }
 
 test "the text style and the log ignore a picture's colors" with scenarios {
@@ -779,52 +702,36 @@ test "the text style and the log ignore a picture's colors" with scenarios {
     Late pixels:  0
     Wrong pixels: 0
 
-    Waiting cycles, out of 21
-        A   B   C   D   E   F
-    1  18   -   -   -   -   -
-    2   -   -   -   -   -   -
-    3   -   -   -   -   -   -
-    4   -   -   -   -   -   -
-    5   -   -   -   -   -   -
-    6   -   -   -   -   -   -
-    3 bytes in 1 processor
+    {corner_table(waited: 18, out_of: 21, bytes: 3)}
 
     Cycle 20: row 0, column 1 is 1
       A1 a=1   x=0   y=0   1.1 put beam (sends 1 to the beam)
 
     """
-  with_tool(() => {
-    outcome = run_on("[A1] put beam, add 1\n", target, "--style text --log 20")
-    expect outcome == CommandResult { stdout: expected }
-  })
+  outcome = run_on("[A1] put beam, add 1\n", target, "--style text --log 20")
+  expect outcome == CommandResult { stdout: expected }
 }
 
 test "a bad color line is refused with its line" with scenarios {
   bad_form = "color takes one symbol and six hex digits with no #, as in color 3 8b5a2b"
   counter = "[A1] put beam, add 1\n"
-  with_tool(() => {
-    expect run_on(counter, "pace 4\ncolor 3 #8b5a2b\n.1\n") == refused("t.pic:2", bad_form)
-    expect run_on(counter, ".1\ncolor 10 8b5a2b\n") == refused("t.pic:2", bad_form)
-    expect run_on(counter, "color . 000000\n.1\ncolor 0 000000\n")
-      == refused("t.pic:3", "color 0 is given twice")
-  })
+  expect run_on(counter, "pace 4\ncolor 3 #8b5a2b\n.1\n") == refused("t.pic:2", bad_form)
+  expect run_on(counter, ".1\ncolor 10 8b5a2b\n") == refused("t.pic:2", bad_form)
+  expect run_on(counter, "color . 000000\n.1\ncolor 0 000000\n")
+    == refused("t.pic:3", "color 0 is given twice")
 }
 
 test "the hint for a mistyped line mentions color" with scenarios {
   hint = "expected lead, pace, blank, color or a row of hex digits and periods"
-  with_tool(() => {
-    expect run_on("[A1] put beam\n", ".3\ncolour 3 8b5a2b\n") == refused("t.pic:2", hint)
-  })
+  expect run_on("[A1] put beam\n", ".3\ncolour 3 8b5a2b\n") == refused("t.pic:2", hint)
 }
 
 test "no digit may have the error color, whether or not a row uses it" with scenarios {
   target = "1\ncolor {each("1 ff00ff", "7 FF00fF")}\n"
-  with_tool(() => {
-    for style in display.Style.all {
-      expect run_on("[A1] add 1, put beam\n", target, "--style {style.name}")
-        == refused("t.pic:2", "ff00ff is kept for late pixels: choose another color")
-    }
-  })
+  for style in display.Style.all {
+    expect run_on("[A1] add 1, put beam\n", target, "--style {style.name}")
+      == refused("t.pic:2", "ff00ff is kept for late pixels: choose another color")
+  }
 }
 
 // Leaves what a terminal would show, without its colors.
@@ -845,10 +752,8 @@ test "color lines change nothing but the color style's escapes" with scenarios {
 
   (counter, colored) = ("[A1] add 1, put beam\n", lines.join("\n"))
   options = "--pace {pace} --why --log 0-99 --style"
-  with_tool(() => {
-    usual = run_on(counter, plain, "{options} text")
-    expect usual.stderr == "" and run_on(counter, colored, "{options} text") == usual
-    expect without_escapes(run_on(counter, colored, "{options} color"))
-      == without_escapes(run_on(counter, plain, "{options} color"))
-  })
+  usual = run_on(counter, plain, "{options} text")
+  expect usual.stderr == "" and run_on(counter, colored, "{options} text") == usual
+  expect without_escapes(run_on(counter, colored, "{options} color"))
+    == without_escapes(run_on(counter, plain, "{options} color"))
 }
