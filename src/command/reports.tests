@@ -1,0 +1,87 @@
+// The report and the exit code, in either style.
+import server/scenarios { CommandResult, start_command }
+import ../main { ramp, relay, run_on, stuck, with_files }
+
+test "a picture that matches gets its whole report, and exit code 0" with scenarios {
+  expected = """
+    Result
+    123
+    456
+
+    The picture matches.
+    Right pixels: 6 of 6
+    Late pixels:  0
+    Wrong pixels: 0
+
+    Waiting cycles, out of 13
+        A   B   C   D   E   F
+    1   1   0   -   -   -   -
+    2   -   -   -   -   -   -
+    3   -   -   -   -   -   -
+    4   -   -   -   -   -   -
+    5   -   -   -   -   -   -
+    6   -   -   -   -   -   -
+    5 bytes in 2 processors
+
+    """
+  expect run_on(relay, ramp) == CommandResult { stdout: expected }
+}
+
+test "a beam that's too fast leaves late pixels, and the rest slip" with scenarios {
+  expected = """
+    Result   Target
+    1!2      123
+    !3!      456
+
+    The picture doesn't match.
+    Right pixels: 1 of 6
+    Late pixels:  3, first at row 0, column 1 (cycle 3)
+    Wrong pixels: 2, first at row 0, column 2 (cycle 4): color 2 should be 3
+    """
+  outcome = run_on(relay, ramp, "--pace 1")
+  expect outcome.exit_code == 1 and outcome.stdout.starts_with(expected)
+}
+
+test "in color, late pixels are magenta" with scenarios {
+  expect run_on(relay, ramp, "--style color --pace 1").stdout.contains("255;0;255")
+  expect not run_on(relay, ramp, "--style color").stdout.contains("255;0;255")
+}
+
+test "a terminal gets color, unless text is asked for" with scenarios {
+  expect run_on(relay, ramp, has_terminal: true).stdout.contains("▀")
+  expect run_on(relay, ramp, "--style text", has_terminal: true).stdout.contains("456")
+}
+
+test "one wrong pixel fails the run" with scenarios {
+  outcome = run_on(relay, "lead 2\npace 2\n123\n4f6\n")
+  expect outcome.exit_code == 1
+  expect outcome.stdout.contains("1, first at row 1, column 1 (cycle 10): color 5 should be 15\n")
+}
+
+test "a deadlock is told apart from a wait for a stopped processor" with scenarios {
+  expected = """
+    8 bytes in 5 processors
+
+    Deadlock since cycle 3:
+      A1 waits to receive from B1
+      B1 waits to receive from A1
+
+    C1 waits to send to C2, which has no program.
+    D1 waits to receive from E1, which has halted.
+
+    """
+  outcome = run_on(stuck, ramp)
+  expect outcome.exit_code == 1 and outcome.stdout.ends_with(expected)
+
+  // The picture alone decides the exit code.
+  finished = run_on(stuck, "1")
+  expect finished.exit_code == 0 and finished.stdout.contains("Deadlock since cycle 17:")
+}
+
+test "a reader that goes away ends the tool with 141" with scenarios {
+  with_files(relay, ramp, () => {
+    process = start_command("p.asm t.pic")
+    process.close_output()
+    expect process.wait_for_exit(1m) == 141
+  })
+}
