@@ -35,15 +35,20 @@ pub fn refused(place: Str, message: Str) -> CommandResult {
   CommandResult { exit_code: 2, stderr: "brigade: {place}: {message}\n" }
 }
 
-// The table of a frame in which only A1 has a program, without its last line's ending.
-pub fn corner_table(waited: Int, out_of: Int, bytes: Int) -> Text {
-  width = "{out_of}".size + 2
-  rows = [" ABCDEF", "1?-----", "2------", "3------", "4------", "5------", "6------"].map(row => {
-    cells = row[1..].char_list().map(cell => "{cell}".replace("?", "{waited}").pad_start(width))
-    row[..1] + cells.join("")
-  })
+// The report's table, without its last line's ending. Those who aren't listed have no program.
+pub fn waiting_table(waits: [(Str, Int)], out_of: Int, bytes: Int) -> Text {
+  (columns, width) = (["A", "B", "C", "D", "E", "F"], "{out_of}".size + 2)
+  var text = "Waiting cycles, out of {out_of}\n "
+  for column in columns { text.add(column.pad_start(width)) }
+  for row in 1..=6 {
+    text.add("\n{row}")
+    for column in columns {
+      own = waits.first_where(wait => wait.0 == "{column}{row}")
+      text.add((own.map(wait => "{wait.1}") else "-").pad_start(width))
+    }
+  }
 
-  "Waiting cycles, out of {out_of}\n{rows.join("\n")}\n{bytes} bytes in 1 processor"
+  "{text}\n{bytes} bytes in {waits.size} processor{if waits.size == 1 { "" } else { "s" }}"
 }
 
 // Expects the options to add just this after a blank line, in both styles, and to change no more.

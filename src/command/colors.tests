@@ -2,7 +2,7 @@
 import random
 import server/scenarios { CommandResult }
 import ../display
-import ../main { corner_table, refused, run_on }
+import ../main { refused, run_on, waiting_table }
 import ../plain_frame
 
 // Shows the escape character as ^.
@@ -21,7 +21,7 @@ test "a picture's colors replace just those digits' usual ones" with scenarios {
     Late pixels:  0
     Wrong pixels: 0
 
-    {corner_table(waited: 22, out_of: 29, bytes: 3)}
+    {waiting_table([("A1", 22)], out_of: 29, bytes: 3)}
 
     """
   outcome = run_on("[A1] put beam, add 1\n", target, "--style color")
@@ -40,7 +40,7 @@ test "colors may be set between and after the rows, in either case" with scenari
     Late pixels:  0
     Wrong pixels: 0
 
-    {corner_table(waited: 20, out_of: 37, bytes: 6)}
+    {waiting_table([("A1", 20)], out_of: 37, bytes: 6)}
 
     """
   outcome = run_on("[A1] get 10\nagain: put beam, add 1, jmp again\n", target, "--style color")
@@ -58,7 +58,7 @@ test "two digits that look the same still differ, in the result and the target" 
     Late pixels:  0
     Wrong pixels: 2, first at row 0, column 1 (cycle 20): color 2 should be 7
 
-    {corner_table(waited: 19, out_of: 25, bytes: 3)}
+    {waiting_table([("A1", 19)], out_of: 25, bytes: 3)}
 
     """
   outcome = run_on("[A1] add 1, put beam\n", target, "--style color")
@@ -76,7 +76,7 @@ test "a late pixel is still magenta among a picture's own colors" with scenarios
     Late pixels:  2, first at row 0, column 1 (cycle 17)
     Wrong pixels: 1, first at row 1, column 0 (cycle 18): color 2 should be 3
 
-    {corner_table(waited: 15, out_of: 20, bytes: 3)}
+    {waiting_table([("A1", 15)], out_of: 20, bytes: 3)}
 
     The first late pixel was due on cycle 17, and ready on cycle 18.
     Held up from cycle 17 to 17 by:
@@ -98,7 +98,7 @@ test "the text style and the log ignore a picture's colors" with scenarios {
     Late pixels:  0
     Wrong pixels: 0
 
-    {corner_table(waited: 18, out_of: 21, bytes: 3)}
+    {waiting_table([("A1", 18)], out_of: 21, bytes: 3)}
 
     Cycle 20: row 0, column 1 is 1
       A1 a=1   x=0   y=0   1.1 put beam (sends 1 to the beam)

@@ -1,6 +1,6 @@
 // --log and --only.
-import server/scenarios
-import ../main { expect_added, run_on }
+import server/scenarios { CommandResult }
+import ../main { expect_added, run_on, waiting_table }
 
 test "the log shows every pass and wait, and stops at the frame's last cycle" with scenarios {
   programs = """
@@ -134,4 +134,36 @@ test "--only takes names from A1 to F6, and needs --log" with scenarios {
     "--only",
   )
   expect_bad_option("--only A1", "--only")
+}
+
+test "if --log is given twice, the last one counts" with scenarios {
+  programs = "[A1] add 1, put beam, get right\n[B1] get left\n"
+  target = "lead 0\nblank 2\n11\n11\n"
+  expected = """
+    Result   Target
+    !1       11
+    !!       11
+
+    The picture doesn't match.
+    Right pixels: 1 of 4
+    Late pixels:  3, first at row 0, column 0 (cycle 0)
+    Wrong pixels: 0
+
+    {waiting_table([("A1", 13), ("B1", 15)], out_of: 15, bytes: 5)}
+
+    Deadlock since cycle 5:
+      A1 waits to receive from B1
+      B1 waits to receive from A1
+
+    The first late pixel was due on cycle 0, and ready on cycle 1.
+    Held up from cycle 0 to 0 by:
+      A1 1.1 add 1: 1
+
+    Cycle 10: row 1, column 0 is late
+      A1 a=1   x=0   y=0   1.3 get right (waits for B1)
+      B1 a=0   x=0   y=0   2.1 get left (waits for A1)
+
+    """
+  expect run_on(programs, target, "--log 0 --why --log 10")
+    == CommandResult { exit_code: 1, stdout: expected }
 }

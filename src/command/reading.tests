@@ -1,6 +1,6 @@
 // Comments and line endings in files that are accepted.
 import server/scenarios { CommandResult }
-import ../main { corner_table, run_on }
+import ../main { run_on, waiting_table }
 
 test "a # that isn't part of a drawn row begins a comment" with scenarios {
   expected = """
@@ -13,7 +13,7 @@ test "a # that isn't part of a drawn row begins a comment" with scenarios {
     Late pixels:  0
     Wrong pixels: 0
 
-    {corner_table(waited: 15, out_of: 27, bytes: 3)}
+    {waiting_table([("A1", 15)], out_of: 27, bytes: 3)}
 
     """
   programs = "####\n#add 1\n[A1] add 1, put beam#1\n"
@@ -32,9 +32,29 @@ test "lines may end with CR LF, and the last needs no ending" with scenarios {
     Late pixels:  0
     Wrong pixels: 1, first at row 1, column 2 (cycle 36): color 6 should be 7
 
-    {corner_table(waited: 25, out_of: 37, bytes: 3)}
+    {waiting_table([("A1", 25)], out_of: 37, bytes: 3)}
 
     """
   expect run_on("# count\r\n[A1] add 1\r\nput beam\r\n", "# two rows\r\n123 # a\r\n\r\n457")
     == CommandResult { exit_code: 1, stdout: expected }
+}
+
+test "a picture may begin with a byte order mark, and a heading may be in lower case"
+    with scenarios {
+  programs = "[a1] add 1, put beam\n"
+  target = "\u{feff}pace 2\n123\n456\n"
+  expected = """
+    Result
+    123
+    456
+
+    The picture matches.
+    Right pixels: 6 of 6
+    Late pixels:  0
+    Wrong pixels: 0
+
+    {waiting_table([("A1", 15)], out_of: 27, bytes: 3)}
+
+    """
+  expect run_on(programs, target) == CommandResult { stdout: expected }
 }

@@ -75,3 +75,13 @@ test "the hint for a mistyped line mentions color" with scenarios {
   hint = "expected lead, pace, blank, color or a row of hex digits and periods"
   expect run_on("[A1] put beam\n", ".3\ncolour 3 8b5a2b\n") == refused("t.pic:2", hint)
 }
+
+test "what has a space in it isn't a label, so a jump to it above is the first mistake"
+    with scenarios {
+  expect run_on("[A1] jmp end\nget 1 end:\n", ".\n") == refused("p.asm:1", "there's no label 'end'")
+}
+
+test "a bad color line is reported before a bad row below it" with scenarios {
+  expect run_on("[A1] put beam\n", "pace 2\n12\ncolor 7 FF00fF\n123\n")
+    == refused("t.pic:3", "ff00ff is kept for late pixels: choose another color")
+}

@@ -1,6 +1,6 @@
 // The report and the exit code, in either style.
 import server/scenarios { CommandResult, start_command }
-import ../main { ramp, relay, run_on, stuck, with_files }
+import ../main { ramp, relay, run_on, stuck, waiting_table, with_files }
 
 test "a picture that matches gets its whole report, and exit code 0" with scenarios {
   expected = """
@@ -84,4 +84,50 @@ test "a reader that goes away ends the tool with 141" with scenarios {
     process.close_output()
     expect process.wait_for_exit(1m) == 141
   })
+}
+
+test "arithmetic wraps around, and a shift by 8 gives 0" with scenarios {
+  programs = """
+    [A1] get 3, sub 5, put beam, mul 3, put beam, min 9, put beam, or right, put beam, get right, put beam
+    [B1] get 2, max 4, put left, get 255, shl 8, put left
+
+    """
+  target = "ea9D0\n"
+  expected = """
+    Result
+    ea9d.
+
+    The picture matches.
+    Right pixels: 5 of 5
+    Late pixels:  0
+    Wrong pixels: 0
+
+    {waiting_table([("A1", 22), ("B1", 25)], out_of: 33, bytes: 25)}
+
+    """
+  expect run_on(programs, target) == CommandResult { stdout: expected }
+}
+
+test "jumps on the sign and a loop of 256 rounds keep time with a long blank" with scenarios {
+  programs = """
+    [A1] add 0x41, jneg high, put beam, jpos end
+    high: put beam, wait: loopx wait, and 15, jnz end, halt
+    end:
+
+    """
+  target = "lead 3\npace 4\n12\nblank 260\n34\n"
+  expected = """
+    Result
+    12
+    34
+
+    The picture matches.
+    Right pixels: 4 of 4
+    Late pixels:  0
+    Wrong pixels: 0
+
+    {waiting_table([("A1", 4)], out_of: 276, bytes: 11)}
+
+    """
+  expect run_on(programs, target) == CommandResult { stdout: expected }
 }

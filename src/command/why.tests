@@ -1,6 +1,6 @@
 // --why, alone and beside the log.
-import server/scenarios
-import ../main { expect_added }
+import server/scenarios { CommandResult }
+import ../main { expect_added, run_on, waiting_table }
 
 test "--why obeys --pace, and goes back past pixels that were on time" with scenarios {
   programs = "[A1] get right, put beam\n[B1] add 1, xor 0, or 0, put left\n"
@@ -142,4 +142,86 @@ test "--why blames no deadlock or halt for a value that was ready before it" wit
 
     """
   expect_added(programs, "lead 0\n{each("11", "1111")}", "--why", added)
+}
+
+test "--why finds no late pixel in a match that has deadlocks and hopeless waits" with scenarios {
+  programs = """
+    [A1] put beam, get right
+    [C3] get right
+    [D3] add 1, get left
+    [A5] put down
+    [A6 F6] put up
+    [F5] halt
+    [C2] get down
+
+    """
+  target = ".\n"
+  waits = [
+    ("A1", 16),
+    ("C2", 17),
+    ("C3", 17),
+    ("D3", 16),
+    ("A5", 17),
+    ("F5", 0),
+    ("A6", 17),
+    ("F6", 17),
+  ]
+  expected = """
+    Result
+    .
+
+    The picture matches.
+    Right pixels: 1 of 1
+    Late pixels:  0
+    Wrong pixels: 0
+
+    {waiting_table(waits, out_of: 17, bytes: 11)}
+
+    Deadlock since cycle 1:
+      C3 waits to receive from D3
+      D3 waits to receive from C3
+    Deadlock since cycle 0:
+      A5 waits to send to A6
+      A6 waits to send to A5
+
+    A1 waits to receive from B1, which has no program.
+    F6 waits to send to F5, which has halted.
+
+    No pixel was late.
+
+    """
+  expect run_on(programs, target, "--why") == CommandResult { stdout: expected }
+}
+
+test "--why follows a report whose wide target is below the result" with scenarios {
+  programs = "[A1] get 41, put x, get 1\nrow: put beam, loopx row\nget down\n"
+  target = """
+    blank 5
+    111111111111111111111111111111111111111
+    121111111111111111111111111111111111111
+
+    """
+  expected = """
+    Result
+    111111111111111111111111111111111111111
+    11!!!!!!!!!!!!!!!!!!!!!!!!!!!!!!!!!!!!!
+
+    Target
+    111111111111111111111111111111111111111
+    121111111111111111111111111111111111111
+
+    The picture doesn't match.
+    Right pixels: 40 of 78
+    Late pixels:  37, first at row 1, column 2 (cycle 185)
+    Wrong pixels: 1, first at row 1, column 1 (cycle 181): color 1 should be 2
+
+    {waiting_table([("A1", 245)], out_of: 330, bytes: 8)}
+
+    A1 waits to receive from A2, which has no program.
+
+    The first late pixel was due on cycle 185, and never ready.
+    Held up by A2, which has no program.
+
+    """
+  expect run_on(programs, target, "--why") == CommandResult { exit_code: 1, stdout: expected }
 }
