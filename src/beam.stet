@@ -15,14 +15,12 @@ import ./tracer { Tracer }
 const wide_row = 256
 
 // Returns the cycle on which the beam needs a pixel.
-pub fn due_cycle(timing: Timing, width: Size, column: Size, row: Size) -> Int {
+pub fn due_cycle(timing: Timing, width: Size, position: Size) -> Int {
   claim every run: Run {
-    if run.timing == timing and run.width == width and column < width {
-      result == run.due(row * width + column)
-    }
+    if run.timing == timing and run.width == width { result == run.due(position) }
   }
 
-  timing.lead + row * (width * timing.pace + timing.blank) + column * timing.pace
+  timing.lead + position * timing.pace + position / width * timing.blank
 }
 
 pub fn last_cycle(target: Picture) -> Int {
@@ -32,7 +30,7 @@ pub fn last_cycle(target: Picture) -> Int {
     }
   }
 
-  due_cycle(target.timing, target.width, target.width - 1, target.height - 1)
+  due_cycle(target.timing, target.width, target.height * target.width - 1)
 }
 
 // Returns how many pixels are due before this cycle.
@@ -187,16 +185,9 @@ fn Beam.draw(edit self, edit frame: Progress, count: Size, run: ProofOnly<Run>) 
 
     @tracer.follow(edit frame, end, run)
     if frame.screen.size == end { return }
-    @untraced = @tracer.learn(edit @machine, frame, @due(frame.screen.size), run)
+    due = due_cycle(@timing, @width, frame.screen.size)
+    @untraced = @tracer.learn(edit @machine, frame, due, run)
   }
-}
-
-fn Beam.due(self, position: Size) -> Int {
-  claim every run: Run {
-    if run.timing == @timing and run.width == @width { result == run.due(position) }
-  }
-
-  due_cycle(@timing, @width, position % @width, position / @width)
 }
 
 fn Beam.draw_by_cycles(edit self, edit frame: Progress, count: Size, run: ProofOnly<Run>) {
@@ -212,7 +203,7 @@ fn Beam.draw_by_cycles(edit self, edit frame: Progress, count: Size, run: ProofO
     invariant every at in 0..position { frame.screen.pixels[at] == run.pixel(at) }
 
     proof ideal.the_beam_comes_once(run, position)
-    @machine.run_until(@due(position))
+    @machine.run_until(due_cycle(@timing, @width, position))
     frame.screen.extend([take_pixel(edit @machine)])
   }
 

@@ -27,9 +27,9 @@ pub type Cause = work(Charges) | deadlock | stopped(Id)
 pub data Delay { due: Int, ready: Int?, cause: Cause, model: ProofOnly<Run> }
 
 pub fn find(assembly: Assembly, report: Report, miss: Miss) -> Delay {
-  spec first = miss.row * report.target.width + miss.column
+  spec first = miss.position
   spec size = report.target.height * report.target.width
-  require miss.row < report.target.height, miss.column < report.target.width
+  require miss.position < report.target.height * report.target.width
   proved require report.model.is_of(assembly.programs, report.target) and report.first_late == miss
   claim result.model.is_of(assembly.programs, report.target)
   claim result.due == result.model.due(first)
@@ -40,7 +40,7 @@ pub fn find(assembly: Assembly, report: Report, miss: Miss) -> Delay {
 
   target = report.target
   model = report.model
-  due = beam.due_cycle(target.timing, target.width, miss.column, miss.row)
+  due = beam.due_cycle(target.timing, target.width, miss.position)
 
   // A value that was ever ready would have gone to a later pixel, or still be waiting for one.
   proof late_pixels_mean_no_offer(model, first, size)

@@ -160,7 +160,7 @@ fn line(machine: Machine, id: Id, note: Note?, listing: Listing) -> Text {
 fn padded(value: u8) -> Text { "{value}".pad_end(3) }
 
 fn describe(drawn: Pixel, position: Size, target: Picture) -> Text {
-  place = "row {position / target.width}, column {position % target.width}"
+  place = target.place_of(position)
   if drawn == late { return "{place} is late" }
   wanted = target.color_at(position)
   if drawn == wanted { "{place} is {drawn}" } else { "{place} is {drawn}, but should be {wanted}" }

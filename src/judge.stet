@@ -6,7 +6,7 @@ import ./pixel { Pixel, lanes, late }
 import ./screen { Screen }
 import ./window { Window }
 
-pub data Miss { row: Size, column: Size, drawn: Pixel, wanted: Pixel }
+pub data Miss { position: Size, drawn: Pixel, wanted: Pixel }
 
 // How many pixels missed in one way, and where the beam first saw that.
 pub data Misses { count: Int = 0, first: Miss? = none }
@@ -36,31 +36,20 @@ pub spec fn faults(fault: Fault, drawn: [Pixel], wanted: [Pixel], size: Int) -> 
 }
 
 // It counts the first `size` pixels' faults, and names the earliest.
-pub spec fn Misses.are_all(
-  self,
-  fault: Fault,
-  drawn: [Pixel],
-  wanted: [Pixel],
-  width: Size,
-  size: Int,
-) -> Bool {
+pub spec fn Misses.are_all(self, fault: Fault, drawn: [Pixel], wanted: [Pixel], size: Int) -> Bool {
   @count == faults(fault, drawn, wanted, size) and match @first {
     none => @count == 0
-    some(miss) => {
-      at = miss.row * width + miss.column
-      miss.column < width
-        and has_fault(fault, drawn, wanted, at)
-        and faults(fault, drawn, wanted, at) == 0
-        and miss.drawn == drawn[at]
-        and miss.wanted == wanted[at]
-    }
+    some(miss) => has_fault(fault, drawn, wanted, miss.position)
+      and faults(fault, drawn, wanted, miss.position) == 0
+      and miss.drawn == drawn[miss.position]
+      and miss.wanted == wanted[miss.position]
   }
 }
 
 pub spec fn Score.is_of(self, drawn: [Pixel], target: Picture) -> Bool {
   target.width > 0
-    and @late.are_all(:late, drawn, target.pixels(), target.width, drawn.size)
-    and @wrong.are_all(:wrong, drawn, target.pixels(), target.width, drawn.size)
+    and @late.are_all(:late, drawn, target.pixels(), drawn.size)
+    and @wrong.are_all(:wrong, drawn, target.pixels(), drawn.size)
 }
 
 pub fn score(screen: Screen, target: Picture) -> Score {
@@ -78,8 +67,8 @@ pub fn score(screen: Screen, target: Picture) -> Score {
     invariant drawn.whole() == seen and drawn.width == width and drawn.height == target.height
     invariant wanted.whole() == goal and wanted.width == width and wanted.height == target.height
     invariant done == min(band * bands.rows_per_band(width), target.height) * width
-    invariant total.late.are_all(:late, seen, goal, width, done)
-    invariant total.wrong.are_all(:wrong, seen, goal, width, done)
+    invariant total.late.are_all(:late, seen, goal, done)
+    invariant total.wrong.are_all(:wrong, seen, goal, done)
     invariant late_count == faults(:late, drawn.pixels, wanted.pixels, drawn.rows * width)
     invariant wrong_count == faults(:wrong, drawn.pixels, wanted.pixels, drawn.rows * width)
 
@@ -103,7 +92,7 @@ pub fn score(screen: Screen, target: Picture) -> Score {
 // Whether every pixel from the first late one on is late.
 pub fn Score.stays_late(self, target: Picture) -> Bool {
   first = @late.first else return false
-  first.row * target.width + first.column + @late.count == target.height * target.width
+  first.position + @late.count == target.height * target.width
 }
 
 pub proof fn a_full_count_leaves_no_gap(
@@ -143,8 +132,8 @@ fn Misses.add(edit self, fault: Fault, count: Int, drawn: Window, wanted: Window
   spec size = drawn.rows * drawn.width
   proved require drawn.shows(start, size) and wanted.shows(start, size)
   proved require count == faults(fault, drawn.pixels, wanted.pixels, size)
-  proved require @are_all(fault, seen, goal, drawn.width, start)
-  claim @are_all(fault, seen, goal, drawn.width, start + size)
+  proved require @are_all(fault, seen, goal, start)
+  claim @are_all(fault, seen, goal, start + size)
 
   proof faults_add_up(fault, drawn, wanted, start, size)
   @count += count
@@ -159,8 +148,7 @@ fn Misses.add(edit self, fault: Fault, count: Int, drawn: Window, wanted: Window
 
   proof faults_add_up(fault, drawn, wanted, start, at)
   @first = Miss {
-    row: drawn.first_row + at / drawn.width,
-    column: at % drawn.width,
+    position: drawn.first_row * drawn.width + at,
     drawn: drawn.pixels[at],
     wanted: wanted.pixels[at],
   }

@@ -21,7 +21,7 @@ pub data Timing {
   blank: Cycles = 0,  // extra, between rows
 }
 
-// Every row has the same number of pixels.
+// Every row has the same number of pixels. A pixel's position counts along them from the top left.
 pub data Picture { timing: Timing, palette: Palette, width: Size, height: Size, bands: Bands }
 
 // Its colors, with the rows end to end.
@@ -50,6 +50,18 @@ pub fn Picture.color_at(self, position: Size) -> Pixel {
   var color: [Pixel; 1] = [0]
   @bands.read(@bands.ids[position / band_size], position % band_size, edit color)
   color[0]
+}
+
+// Words a position as the report and the log show it.
+pub fn Picture.place_of(self, position: Size) -> Text {
+  (row, column) = @row_and_column(position)
+  "row {row}, column {column}"
+}
+
+fn Picture.row_and_column(self, position: Size) -> (Size, Size) {
+  claim result.0 * @width + result.1 == position and result.1 < @width
+
+  (position / @width, position % @width)
 }
 
 type Setting = lead | pace | blank

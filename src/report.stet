@@ -28,7 +28,7 @@ pub type Report {
 }
   claim @machine.is_in(@model) and @machine.cycle == @model.start(@target.height * @target.width)
   claim if @first_late is some(miss) {
-    (first, size) = (miss.row * @target.width + miss.column, @target.height * @target.width)
+    (first, size) = (miss.position, @target.height * @target.width)
     @model.pixel(first) == late
       and @stays_late == every position in first..size { @model.pixel(position) == late }
   }
@@ -52,12 +52,9 @@ pub fn run(programs: Programs, take target: Picture) -> Report {
 
   claim match result.first_late {
     none => every position in 0..size { result.model.pixel(position) != late }
-    some(miss) => {
-      first = miss.row * target.width + miss.column
-      first < size
-        and result.model.pixel(first) == late
-        and every position in 0..first { result.model.pixel(position) != late }
-    }
+    some(miss) => miss.position < size
+      and result.model.pixel(miss.position) == late
+      and every position in 0..miss.position { result.model.pixel(position) != late }
   }
 
   var machine = Machine.new(programs)
@@ -69,8 +66,7 @@ pub fn run(programs: Programs, take target: Picture) -> Report {
   prove screen.pixels == model.picture(size)
   proof {
     if score.late.first is some(miss) {
-      first = miss.row * target.width + miss.column
-      judge.a_full_count_leaves_no_gap(:late, screen.pixels, target.pixels(), first, size)
+      judge.a_full_count_leaves_no_gap(:late, screen.pixels, target.pixels(), miss.position, size)
     }
   }
 
@@ -163,8 +159,8 @@ fn summary(score: Score, target: Picture) -> Text {
 }
 
 fn describe(miss: Miss, target: Picture) -> Text {
-  cycle = beam.due_cycle(target.timing, target.width, miss.column, miss.row)
-  "row {miss.row}, column {miss.column} (cycle {cycle})"
+  cycle = beam.due_cycle(target.timing, target.width, miss.position)
+  "{target.place_of(miss.position)} (cycle {cycle})"
 }
 
 // The counts are laid out like the grid, with a dash for a processor that has no program.

@@ -30,7 +30,7 @@ pub fn Stepper.at(programs: Programs, target: Picture, cycle: Int) -> Stepper {
   _ = beam.sweep(edit machine, timing, width, position)
   proof ideal.the_beam_comes_once(model, position)
   machine.run_until(cycle)
-  due = beam.due_cycle(timing, width, position % width, position / width)
+  due = beam.due_cycle(timing, width, position)
   Stepper { machine, position, due, timing, width, model }
 }
 
@@ -78,6 +78,6 @@ pub fn Stepper.step(edit self) -> Pixel? {
   }
 
   @position += 1
-  @due = beam.due_cycle(@timing, @width, @position % @width, @position / @width)
+  @due = beam.due_cycle(@timing, @width, @position)
   beam.take_pixel(edit @machine)
 }
