@@ -1,4 +1,4 @@
-// Runs the real main on a simulated machine, for the tests in command/.
+// Runs the real main on a simulated machine, for the tests in the main_*.tests files.
 import server/scenarios { CommandResult, run_command }
 
 pub const relay = "[A1] get right, put beam\n[B1] add 1, put left\n"

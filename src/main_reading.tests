@@ -1,6 +1,6 @@
 // Comments and line endings in files that are accepted.
 import server/scenarios { CommandResult }
-import ../main { run_on, waiting_table }
+import ./main { run_on, waiting_table }
 
 test "a # that isn't part of a drawn row begins a comment" with scenarios {
   expected = """

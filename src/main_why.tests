@@ -1,6 +1,6 @@
 // --why, alone and beside the log.
 import server/scenarios { CommandResult }
-import ../main { expect_added, run_on, waiting_table }
+import ./main { expect_added, run_on, waiting_table }
 
 test "--why obeys --pace, and goes back past pixels that were on time" with scenarios {
   programs = "[A1] get right, put beam\n[B1] add 1, xor 0, or 0, put left\n"

@@ -1,6 +1,6 @@
 // Input that is refused, and the message for it.
 import server/scenarios { CommandResult, run_command }
-import ../main { drawn_with_hash, lone_cr, ramp, refused, relay, run_on, with_files }
+import ./main { drawn_with_hash, lone_cr, ramp, refused, relay, run_on, with_files }
 
 test "bad input is named, with its line" with scenarios {
   expect run_on("[A1]\nget rihgt\n", ramp)

@@ -1,6 +1,6 @@
 // --log and --only.
 import server/scenarios { CommandResult }
-import ../main { expect_added, run_on, waiting_table }
+import ./main { expect_added, run_on, waiting_table }
 
 test "the log shows every pass and wait, and stops at the frame's last cycle" with scenarios {
   programs = """

@@ -1,6 +1,6 @@
 // The report and the exit code, in either style.
 import server/scenarios { CommandResult, start_command }
-import ../main { ramp, relay, run_on, stuck, waiting_table, with_files }
+import ./main { ramp, relay, run_on, stuck, waiting_table, with_files }
 
 test "a picture that matches gets its whole report, and exit code 0" with scenarios {
   expected = """

@@ -1,9 +1,9 @@
 // A picture's own colors.
 import random
 import server/scenarios { CommandResult }
-import ../display
-import ../main { refused, run_on, waiting_table }
-import ../plain_frame
+import ./display
+import ./main { refused, run_on, waiting_table }
+import ./plain_frame
 
 // Shows the escape character as ^.
 fn legible(outcome: CommandResult) -> CommandResult {

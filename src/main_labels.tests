@@ -1,8 +1,8 @@
 // What a programs file can and can't put in the output.
 import random
 import server/scenarios { CommandResult }
-import ../display
-import ../main { expect_added, run_on }
+import ./display
+import ./main { expect_added, run_on }
 
 test "a label's control characters are spelled out, and labels that look alike still differ"
     with scenarios {
