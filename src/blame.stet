@@ -4,17 +4,15 @@
 // instead, and keeps for each processor what that walk would charge if it began at its latest move.
 part blame_rules
 
-import ./assembler { Assembly }
 import ./beam
 import ./deadlock
+import ./frame as frames { Frame }
 import ./grid { Id, Mask }
 import ./ideal { Run }
-import ./judge { Miss }
 import ./listing as listings { Listing }
 import ./machine as machines { Machine }
 import ./pixel { late }
 import ./processor
-import ./report as reports { Report }
 import ./rules { State }
 import ./stepper as steppers { Stepper }
 import ./walk { Charge, back_from, end_of_waits }
@@ -24,49 +22,49 @@ type Trail = List<Int>
 
 pub data Charges { first_cycle: Int, last_cycle: Int, counts: List<Int> }
 pub type Cause = work(Charges) | deadlock | stopped(Id)
-pub data Delay { due: Int, ready: Int?, cause: Cause, model: ProofOnly<Run> }
+pub data Delay { due: Int, ready: Int?, cause: Cause }
 
-pub fn find(assembly: Assembly, report: Report, miss: Miss) -> Delay {
-  spec first = miss.position
-  spec size = report.target.height * report.target.width
-  require miss.position < report.target.height * report.target.width
-  proved require report.model.is_of(assembly.programs, report.target) and report.first_late == miss
-  claim result.model.is_of(assembly.programs, report.target)
-  claim result.due == result.model.due(first)
-  claim result.is_right(assembly.listing, result.model.start(size))
+// Explains the frame's first late pixel, if it has one.
+pub fn find(frame: Frame, listing: Listing) -> Delay? {
+  spec size = frame.target.height * frame.target.width
+  claim match frame.score.late.first {
+    none => result is none
+    some(miss) => result is some(delay)
+      and delay.due == frame.model.due(miss.position)
+      and delay.is_right(listing, frame.model, frame.model.start(size))
+  }
 
   // The frame is only run again if there are instructions to charge.
-  claim if result.cause is not :work(_) { Stepper.at never called }
+  claim if result?.cause is not some(:work(_)) { Stepper.at never called }
 
-  target = report.target
-  model = report.model
+  miss = try frame.score.late.first
+  target = frame.target
+  model = frame.model
   due = beam.due_cycle(target.timing, target.width, miss.position)
 
   // A value that was ever ready would have gone to a later pixel, or still be waiting for one.
-  proof late_pixels_mean_no_offer(model, first, size)
-  dead_end = find_dead_end(report.machine)
-  if report.stays_late and dead_end is some(cause) {
-    return Delay { due, ready: none, cause, model }
-  }
+  proof late_pixels_mean_no_offer(model, miss.position, size)
+  dead_end = find_dead_end(frame.machine)
+  if frame.stays_late() and dead_end is some(cause) { return Delay { due, ready: none, cause } }
 
   last_cycle = beam.last_cycle(target)
-  var stepper = Stepper.at(assembly.programs, target, 0)
-  var trails = List.filled(grid.count, List.filled(assembly.listing.entries.size, 0))
+  var stepper = Stepper.at(frame.programs, target, 0)
+  var trails = List.filled(grid.count, List.filled(listing.entries.size, 0))
   var culprit: Id? = grid.corner
   proof ideal.there_is_one_run(
-    assembly.programs, target, model, report.machine, stepper.model, stepper.machine,
+    frame.programs, target, model, frame.machine, stepper.model, stepper.machine,
   )
 
   // The beam comes on both of these cycles, so neither is skipped as idle.
   proof {
-    ideal.the_beam_comes_once(model, first)
+    ideal.the_beam_comes_once(model, miss.position)
     ideal.the_beam_comes_once(model, size - 1)
   }
 
   prove model.has_beam(due) and model.has_beam(last_cycle) and 0 <= due <= last_cycle
   while stepper.machine.cycle <= last_cycle and not is_ready(stepper.machine, due) {
     invariant stepper.model == model and stepper.machine.cycle <= last_cycle + 1
-    invariant are_up_to_date(trails, assembly.listing, model, stepper.machine)
+    invariant are_up_to_date(trails, listing, model, stepper.machine)
     invariant every cycle in due + 1..stepper.machine.cycle { not is_offering(model, cycle) }
     invariant if stepper.machine.cycle <= last_cycle {
       culprit == grid.corner
@@ -79,8 +77,8 @@ pub fn find(assembly: Assembly, report: Report, miss: Miss) -> Delay {
       culprit = deadlock.follow_waits(stepper.machine, grid.corner)
     }
 
-    hand_over(edit trails, stepper.machine, movers, proof_only(assembly.listing), model)
-    charge(edit trails, stepper.machine, movers, assembly.listing, model)
+    hand_over(edit trails, stepper.machine, movers, proof_only(listing), model)
+    charge(edit trails, stepper.machine, movers, listing, model)
     _ = stepper.step()
   }
 
@@ -90,13 +88,13 @@ pub fn find(assembly: Assembly, report: Report, miss: Miss) -> Delay {
   // If it's never ready, this is the frame's last state, where a dead end would have been found.
   prove can_go_on(machine.state()) by {
     if ready is none {
-      prove machine.cycle == report.machine.cycle and report.stays_late
+      prove machine.cycle == frame.machine.cycle and frame.stays_late()
     } else {
       walk.waits_end_for_good(machine.state(), grid.corner, 0, grid.count)
     }
   }
 
-  Delay { due, ready, cause: :work(charges_of(machine, culprit, trails)), model }
+  Delay { due, ready, cause: :work(charges_of(machine, culprit, trails)) }
 }
 
 // Returns the deadlock or the stopped processor that the corner's waits lead to, if they do.

@@ -34,12 +34,12 @@ spec fn can_go_on(state: State) -> Bool {
 }
 
 // Takes the cycle just after the frame.
-pub spec fn Delay.is_right(self, listing: Listing, frame_end: Int) -> Bool {
+pub spec fn Delay.is_right(self, listing: Listing, run: Run, frame_end: Int) -> Bool {
   end = @ready else frame_end
   @due < end <= frame_end
-    and (every cycle in @due + 1..end { not is_offering(@model, cycle) })
-    and (@ready is not none) == is_offering(@model, end)
-    and @cause.is_right(listing, @model, end)
+    and (every cycle in @due + 1..end { not is_offering(run, cycle) })
+    and (@ready is not none) == is_offering(run, end)
+    and @cause.is_right(listing, run, end)
 }
 
 // It's what has held up the corner, as this cycle begins.

@@ -1,6 +1,7 @@
 import random
 import ./assembler
 import ./capture { printed }
+import ./frame
 import ./plain_frame
 import ./plain_history { History }
 import ./report
@@ -29,8 +30,8 @@ test "a whole frame's log has the report's pixels, and its waits add up to the t
   var rng = random.new(seed)
   (sample, width) = (plain_history.random_sample(edit rng), 1 + rng.below(6))
   target = picture.parse(plain_frame.random_picture(edit rng, width, 3))
-  outcome = report.run(assembler.assemble(sample.text).programs, target)
-  reported = printed(write => outcome.print(:text, write))
+  finished = frame.run(assembler.assemble(sample.text).programs, target)
+  reported = printed(write => report.print(finished, :text, write))
   log = logged(sample.text, target, Span { first: 0, last: 999 })
   lines = log.lines()
 

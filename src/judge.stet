@@ -89,12 +89,6 @@ pub fn score(screen: Screen, target: Picture) -> Score {
   total
 }
 
-// Whether every pixel from the first late one on is late.
-pub fn Score.stays_late(self, target: Picture) -> Bool {
-  first = @late.first else return false
-  first.position + @late.count == target.height * target.width
-}
-
 pub proof fn a_full_count_leaves_no_gap(
   fault: Fault,
   drawn: [Pixel],

@@ -8,6 +8,7 @@ import system
 import ./assembler { Assembly }
 import ./cycle_log { CycleLog }
 import ./display
+import ./frame { Frame }
 import ./picture
 import ./report
 import ./source
@@ -67,8 +68,8 @@ fn stream_picture(path: Path) -> picture.Picture? {
   })
 }
 
-type Output { assembly: Assembly, report: report.Report, explains: Bool, log: CycleLog? }
-  claim @report.model.is_of(@assembly.programs, @report.target)
+type Output { assembly: Assembly, frame: Frame, explains: Bool, log: CycleLog? }
+  claim @frame.programs == @assembly.programs
 
 fn run(options: Options) -> Output {
   assembly = load(options.programs, assembler.assemble)
@@ -82,17 +83,17 @@ fn run(options: Options) -> Output {
     fail BadInput { message: "--log begins after the frame's last cycle, which is {e.last_cycle}" }
   }
 
-  Output { report: report.run(assembly.programs, target), assembly, explains: options.why, log }
+  Output { frame: frame.run(assembly.programs, target), assembly, explains: options.why, log }
 }
 
 // Each `with_stdout` writes out all that it was given before it returns.
 fn Output.print(self, style: display.Style) {
-  io.with_stdout(write => @report.print(style, write))
+  io.with_stdout(write => report.print(@frame, style, write))
   io.with_stdout(write => {
-    if @explains { write("\n{why.explain(@assembly, @report)}") }
+    if @explains { write("\n{why.explain(@frame, @assembly.listing)}") }
     if @log is some(log) {
       write("\n")
-      log.print(@assembly.listing, @report.target, write)
+      log.print(@assembly.listing, @frame.target, write)
     }
   })
 }
@@ -111,18 +112,18 @@ fn report_lost_output(error: io.Error) -> u8 {
 
 fn main() -> u8 {
   // The picture alone decides between 0 and 1. The only other way to exit with 0 is by --help.
-  claim every report.run(_, _) returned outcome {
-    result == 3 or result == if outcome.is_match { 0 } else { 1 }
+  claim every frame.run(_, _) returned outcome {
+    result == 3 or result == if outcome.score.is_match() { 0 } else { 1 }
   }
 
   claim (result == 3) == (io.with_stdout failed _)
-  claim cli.read failed _ or result == 2 or report.run returned _
+  claim cli.read failed _ or result == 2 or frame.run returned _
 
   // Nothing gets round those claims, by printing another way or by ending the program itself.
   claim Console.print never called and Console.line never called and Exit.quit never called
 
   // An explanation can take long, so the report has been written out before it begins.
-  claim before why.explain(_, _) { report.Report.print returned _ and io.with_stdout returned _ }
+  claim before why.explain(_, _) { report.print returned _ and io.with_stdout returned _ }
 
   options = cli.read<Options>("brigade", prints_help: false) catch e {
     return if e.reason == :help { print_help(e.help) } else { cli.report(e) }
@@ -135,5 +136,5 @@ fn main() -> u8 {
   usual_style: display.Style = if Terminal.is_terminal(:output) { :color } else { :text }
   output.print(options.style else usual_style) catch e { return report_lost_output(e) }
 
-  if output.report.is_match { 0 } else { 1 }
+  if output.frame.score.is_match() { 0 } else { 1 }
 }

@@ -11,16 +11,18 @@ fn example(name: Str) -> Text {
   found.1.utf8_lossy()
 }
 
-fn Report.text(self, style: Style = :text) -> Text { printed(write => @print(style, write)) }
+fn report_of(frame: Frame, style: Style = :text) -> Text {
+  printed(write => print(frame, style, write))
+}
 
-fn run_example(programs: Str, target: Str) -> Report {
-  run(assembler.assemble(example(programs)).programs, picture.parse(example(target)))
+fn run_example(programs: Str, target: Str) -> Frame {
+  frames.run(assembler.assemble(example(programs)).programs, picture.parse(example(target)))
 }
 
 test "each example draws its picture, with nobody stuck" {
   name = each("stripes", "carpet", "sunset")
-  report = run_example("{name}.asm", "{name}.pic")
-  expect report.is_match and not report.text().contains("waits")
+  frame = run_example("{name}.asm", "{name}.pic")
+  expect frame.score.is_match() and not report_of(frame).contains("waits")
 }
 
 test "the gridlock example stops after 151 pixels, in a chain of four" {
@@ -32,9 +34,9 @@ test "the gridlock example stops after 151 pixels, in a chain of four" {
       B1 waits to receive from A1
 
     """
-  report = run_example("gridlock.asm", "stripes.pic")
-  expect not report.is_match and report.text().ends_with(expected)
-  expect report.text().contains("Right pixels: 151 of 396\nLate pixels:  245,")
+  frame = run_example("gridlock.asm", "stripes.pic")
+  expect not frame.score.is_match() and report_of(frame).ends_with(expected)
+  expect report_of(frame).contains("Right pixels: 151 of 396\nLate pixels:  245,")
 }
 
 test "every deadlock and every hopeless wait is listed, from A1 to F6" {
@@ -57,14 +59,13 @@ test "every deadlock and every hopeless wait is listed, from A1 to F6" {
     F6 waits to send to F5, which has halted.
 
     """
-  expect run(programs, picture.parse("1")).text().ends_with("7 processors\n\n{expected}")
+  expect report_of(frames.run(programs, picture.parse("1"))).ends_with("7 processors\n\n{expected}")
 }
 
 test "a wide target goes below the result" {
   nobody = assembler.assemble("").programs
-  expect run(nobody, picture.parse("1".repeat(38))).text().lines()[1].size == 79
-  expect run(nobody, picture.parse("1".repeat(39)))
-    .text()
+  expect report_of(frames.run(nobody, picture.parse("1".repeat(38)))).lines()[1].size == 79
+  expect report_of(frames.run(nobody, picture.parse("1".repeat(39))))
     .starts_with("Result\n{"!".repeat(39)}\n\nTarget\n{"1".repeat(39)}\n\n")
 }
 
@@ -73,10 +74,10 @@ fn expect_plain_report(programs: Programs, text: Str, style: Style) {
   var machine = Machine.new(programs)
   drawn = plain_frame.sweep(edit machine, target.timing, target.rows[0].size, target.rows.size)
 
-  report = run(programs, picture.parse(text))
+  frame = frames.run(programs, picture.parse(text))
   expected = plain_frame.report(drawn, target, style == :color)
-  expect report.text(style).cut_text("Waiting").0 == expected
-  expect report.is_match == (drawn == target.rows)
+  expect report_of(frame, style).cut_text("Waiting").0 == expected
+  expect frame.score.is_match() == (drawn == target.rows)
 }
 
 test "the pictures and the summary are the plain ones" (seed: u64, style: Style) {

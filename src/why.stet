@@ -1,22 +1,17 @@
 // Words why a frame's first late pixel was late.
-import ./assembler { Assembly }
 import ./blame { Charges }
+import ./frame as frames { Frame }
 import ./grid
 import ./listing as listings { Listing }
-import ./report as reports { Report }
+import ./report
 
-pub fn explain(assembly: Assembly, report: Report) -> Text {
-  proved require report.model.is_of(assembly.programs, report.target)
-
-  miss = report.first_late else return "No pixel was late.\n"
-  delay = blame.find(assembly, report, miss)
-
+pub fn explain(frame: Frame, listing: Listing) -> Text {
+  delay = blame.find(frame, listing) else return "No pixel was late.\n"
   outcome = if delay.ready is some(cycle) { "ready on cycle {cycle}" } else { "never ready" }
   reason = match delay.cause {
-    :work(charges) => list_charges(charges, assembly.listing)
+    :work(charges) => list_charges(charges, listing)
     :deadlock => "Held up by a deadlock.\n"
-    :stopped(id) =>
-      "Held up by {grid.name(id)}, which {reports.why_stopped(assembly.programs, id)}.\n"
+    :stopped(id) => "Held up by {grid.name(id)}, which {report.why_stopped(frame.programs, id)}.\n"
   }
 
   "The first late pixel was due on cycle {delay.due}, and {outcome}.\n{reason}"

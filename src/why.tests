@@ -11,7 +11,7 @@ fn expect_plain_explanation(seed: u64) -> Text {
   text = timing + "{"1".repeat(1 + rng.below(5))}\n".repeat(1 + rng.below(3))
 
   assembly = assembler.assemble(sample.text)
-  found = explain(assembly, reports.run(assembly.programs, picture.parse(text)))
+  found = explain(frames.run(assembly.programs, picture.parse(text)), assembly.listing)
   expect found == History.new(sample, plain_frame.parse(text)).why()
   found
 }
