@@ -38,63 +38,16 @@ pub fn find(frame: Frame, listing: Listing) -> Delay? {
   claim if result?.cause is not some(:work(_)) { Stepper.at never called }
 
   miss = try frame.score.late.first
-  target = frame.target
-  model = frame.model
-  due = beam.due_cycle(target.timing, target.width, miss.position)
+  due = beam.due_cycle(frame.target.timing, frame.target.width, miss.position)
 
   // A value that was ever ready would have gone to a later pixel, or still be waiting for one.
-  proof late_pixels_mean_no_offer(model, miss.position, size)
-  dead_end = find_dead_end(frame.machine)
-  if frame.stays_late() and dead_end is some(cause) { return Delay { due, ready: none, cause } }
-
-  last_cycle = beam.last_cycle(target)
-  var stepper = Stepper.at(frame.programs, target, 0)
-  var trails = List.filled(grid.count, List.filled(listing.entries.size, 0))
-  var culprit: Id? = grid.corner
-  proof ideal.there_is_one_run(
-    frame.programs, target, model, frame.machine, stepper.model, stepper.machine,
-  )
-
-  // The beam comes on both of these cycles, so neither is skipped as idle.
-  proof {
-    ideal.the_beam_comes_once(model, miss.position)
-    ideal.the_beam_comes_once(model, size - 1)
+  proof late_pixels_mean_no_offer(frame.model, miss.position, size)
+  if frame.stays_late() and find_dead_end(frame.machine) is some(cause) {
+    return Delay { due, ready: none, cause }
   }
 
-  prove model.has_beam(due) and model.has_beam(last_cycle) and 0 <= due <= last_cycle
-  while stepper.machine.cycle <= last_cycle and not is_ready(stepper.machine, due) {
-    invariant stepper.model == model and stepper.machine.cycle <= last_cycle + 1
-    invariant are_up_to_date(trails, listing, model, stepper.machine)
-    invariant every cycle in due + 1..stepper.machine.cycle { not is_offering(model, cycle) }
-    invariant if stepper.machine.cycle <= last_cycle {
-      culprit == grid.corner
-    } else {
-      culprit is none or culprit == end_of_waits(model.state(last_cycle), grid.corner)
-    }
-
-    movers = stepper.skip_idle_cycles()
-    if stepper.machine.cycle == last_cycle {
-      culprit = deadlock.follow_waits(stepper.machine, grid.corner)
-    }
-
-    hand_over(edit trails, stepper.machine, movers, proof_only(listing), model)
-    charge(edit trails, stepper.machine, movers, listing, model)
-    _ = stepper.step()
-  }
-
-  machine = stepper.machine
-  ready = if is_ready(machine, due) { machine.cycle } else { none }
-
-  // If it's never ready, this is the frame's last state, where a dead end would have been found.
-  prove can_go_on(machine.state()) by {
-    if ready is none {
-      prove machine.cycle == frame.machine.cycle and frame.stays_late()
-    } else {
-      walk.waits_end_for_good(machine.state(), grid.corner, 0, grid.count)
-    }
-  }
-
-  Delay { due, ready, cause: :work(charges_of(machine, culprit, trails)) }
+  proof ideal.the_beam_comes_once(frame.model, miss.position)
+  rerun(frame, listing, due)
 }
 
 // Returns the deadlock or the stopped processor that the corner's waits lead to, if they do.
@@ -114,38 +67,101 @@ fn find_dead_end(machine: Machine) -> Cause? {
   if machine.instruction(end) == :halt { :stopped(end) } else { none }
 }
 
+// Runs the frame again, until the value that missed the cycle `due` is ready or the frame ends.
+fn rerun(frame: Frame, listing: Listing, due: Int) -> Delay {
+  spec run = frame.model
+  spec size = frame.target.height * frame.target.width
+  spec frame_end = run.start(size)
+  proved require 0 <= due < frame_end and run.has_beam(due)
+
+  // The frame doesn't end in a dead end, or else the value was ready before that.
+  proved require can_go_on(frame.machine.state())
+    or any cycle in due + 1..frame_end + 1 { is_offering(run, cycle) }
+  claim result.due == due and result.cause is :work(_) and result.is_right(listing, run, frame_end)
+
+  last_cycle = beam.last_cycle(frame.target)
+  var stepper = Stepper.at(frame.programs, frame.target, 0)
+  var trails = List.filled(grid.count, List.filled(listing.entries.size, 0))
+  proof ideal.there_is_one_run(
+    frame.programs, frame.target, run, frame.machine, stepper.model, stepper.machine,
+  )
+
+  // The beam comes on the last cycle too, so neither that nor `due` is skipped as idle.
+  proof ideal.the_beam_comes_once(run, size - 1)
+  loop {
+    invariant stepper.model == run and stepper.machine.cycle <= last_cycle
+    invariant are_up_to_date(trails, listing, run, stepper.machine)
+    invariant every cycle in due + 1..stepper.machine.cycle + 1 { not is_offering(run, cycle) }
+
+    movers = stepper.skip_idle_cycles()
+    prove every cycle in due + 1..stepper.machine.cycle + 1 { not is_offering(run, cycle) }
+
+    // If the walk back starts on this cycle, it starts where the corner's waits lead. A corner
+    // that becomes ready is moving, so they only need following if the frame is about to end.
+    is_last = stepper.machine.cycle == last_cycle
+    walk_start = if is_last {
+      deadlock.follow_waits(stepper.machine, grid.corner) else panic("a dead end isn't run again")
+    } else {
+      grid.corner
+    }
+
+    hand_over(edit trails, stepper.machine, movers, proof_only(listing), frame.model)
+    charge(edit trails, stepper.machine, movers, listing, frame.model)
+    _ = stepper.step()
+
+    machine = stepper.machine
+    ready = if is_ready(machine, due) { machine.cycle } else { none }
+    prove machine.is_in(run)
+    prove machine.state() == run.state(machine.cycle)
+    if ready is none and not is_last { continue }
+
+    // If it's never ready, this is the frame's last state, which is no dead end.
+    prove can_go_on(machine.state()) by {
+      if ready is none {
+        prove machine.cycle == frame.machine.cycle
+      } else {
+        walk.waits_end_for_good(machine.state(), grid.corner, 0, grid.count)
+      }
+    }
+
+    return Delay { due, ready, cause: :work(charges_of(machine, walk_start, trails)) }
+  }
+}
+
 fn is_ready(machine: Machine, due: Int) -> Bool {
+  claim every run: Run {
+    if machine.is_in(run) {
+      result == (machine.cycle > due and is_offering(run, machine.cycle))
+    }
+  }
+
   machine.cycle > due and machine.instruction(grid.corner) == :put(:beam)
 }
 
-// The culprit is where the waits from the corner led on the cycle that has just run.
-fn charges_of(machine: Machine, culprit: Id?, trails: [Trail]) -> Charges {
+// Returns what's charged by a walk back that starts at this processor, on the cycle that just ran.
+fn charges_of(machine: Machine, start: Id, trails: [Trail]) -> Charges {
   claim every run: Run {
     every listing: Listing {
       if machine.is_in(run)
           and machine.cycle > 0
           and can_go_on(machine.state())
           and are_up_to_date(trails, listing, run, machine)
-          and (culprit is none
-            or culprit == grid.corner
-            or culprit == end_of_waits(run.state(machine.cycle - 1), grid.corner)) {
+          and (start == grid.corner
+            or start == end_of_waits(run.state(machine.cycle - 1), grid.corner)) {
         Cause.work(result).is_right(listing, run, machine.cycle)
       }
     }
   } by {
-    if culprit is some(id) {
-      ideal.time_goes_on(run, machine.cycle - 1, machine.cycle)
-      walk.a_mover_waits_for_nobody(run, machine.cycle - 1, id)
-      walk.only_movers_are_charged(run, machine.cycle - 1, id)
-    }
+    ideal.time_goes_on(run, machine.cycle - 1, machine.cycle)
+    walk.a_mover_waits_for_nobody(run, machine.cycle - 1, start)
+    walk.only_movers_are_charged(run, machine.cycle - 1, start)
   }
 
-  mover = culprit else panic("a deadlock never ends")
-  if machine.activity[mover].since != machine.cycle {
+  if machine.activity[start].since != machine.cycle {
     panic("the waits end at a processor that moves")
   }
 
-  counts = trails[mover]
+  counts = trails[start]
   Charges { first_cycle: machine.cycle - counts.sum(), last_cycle: machine.cycle - 1, counts }
 }
 
