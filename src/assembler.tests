@@ -1,4 +1,5 @@
 import random
+import ./code { Instruction }
 import ./plain_mistakes
 
 fn mistake_in(text: Str) -> Text {

@@ -1,10 +1,16 @@
 // Each processor's instructions as they were written, so that they can be shown to the programmer.
+import system
 import ./code { Address }
 import ./grid { Id }
 
 // A caption, such as "3.2 add 0x10", has the line, the place in that line, and the words.
 // The programs may be anybody's, so it holds nothing that a terminal would act on.
 pub type Caption = Text where not it.chars.any(char => char.is_unsafe_to_print())
+
+pub fn new_caption(line: Int, place: Int, words: [Str]) -> Frozen<Caption> {
+  // allow(slow-guard): a caption is checked once, however often it's printed.
+  Frozen<Caption>.of("{line}.{place} {system.unquoted_line(words.join(" "))}")
+}
 
 // Processors with the same heading share their captions.
 pub data Entry { id: Id, address: Address, caption: Frozen<Caption> }
