@@ -2,6 +2,7 @@ import random
 import ./assembler
 import ./capture { printed }
 import ./frame
+import ./picture_parser
 import ./plain_frame
 import ./plain_history { History }
 import ./report
@@ -20,7 +21,7 @@ test "any part of the log is the plain one" (seed: u64) {
   first = rng.below(history.cycles())
   span = Span { first, last: first + rng.below(40) }
   ids = List.filled_by<Id>(1 + rng.below(100), _ => rng.below(36))
-  expect logged(sample.text, picture.parse(text), span, Selection { ids })
+  expect logged(sample.text, picture_parser.parse(text), span, Selection { ids })
     == history.log(span.first, span.last, ids.map(id => Int(id)))
 }
 
@@ -29,7 +30,7 @@ test "a whole frame's log has the report's pixels, and its waits add up to the t
 ) {
   var rng = random.new(seed)
   (sample, width) = (plain_history.random_sample(edit rng), 1 + rng.below(6))
-  target = picture.parse(plain_frame.random_picture(edit rng, width, 3))
+  target = picture_parser.parse(plain_frame.random_picture(edit rng, width, 3))
   finished = frame.run(assembler.assemble(sample.text).programs, target)
   reported = printed(write => report.print(finished, :text, write))
   log = logged(sample.text, target, Span { first: 0, last: 999 })
@@ -50,7 +51,7 @@ test "a whole frame's log has the report's pixels, and its waits add up to the t
 test "a heading has the target's color, in whichever band it's kept" {
   var rng = random.new(1)
   text = plain_frame.random_picture(edit rng, 101, 301)
-  (target, rows) = (picture.parse(text), plain_frame.parse(text).rows)
+  (target, rows) = (picture_parser.parse(text), plain_frame.parse(text).rows)
   for position in 0..101 * 301 {
     expect target.color_at(position) == rows[position / 101][position % 101]
   }

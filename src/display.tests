@@ -1,11 +1,11 @@
 import ./capture { printed }
-import ./picture
+import ./picture_parser
 import ./screen { Screen }
 
 fn lines_of(rows: [List<Pixel>], style: Style, palette: Palette = Palette.usual()) -> List<Text> {
   var screen = Screen.new()
   for row in rows { screen.extend(row) }
-  target = picture.parse("{"0".repeat(rows[0].size)}\n".repeat(rows.size))
+  target = picture_parser.parse("{"0".repeat(rows[0].size)}\n".repeat(rows.size))
   text = printed(write => print([Window.on_result(screen, target)], 0, style, palette, write))
   text.lines().map(line => "{line}")
 }

@@ -10,6 +10,7 @@ import ./cycle_log { CycleLog }
 import ./display
 import ./frame { Frame }
 import ./picture
+import ./picture_parser
 import ./report
 import ./source
 import ./why
@@ -46,14 +47,17 @@ fn load<T: Owned>(file: cli.File, parse: fn(Str) -> T fails source.Mistake) -> T
 
 // A mistake, a pipe or a file that's being changed is left to `load`, which reads the whole text.
 fn load_picture(file: cli.File) -> picture.Picture {
-  (stream_picture(file.path()) catch _ { none }) else load(file, picture.parse)
+  (stream_picture(file.path()) catch _ { none }) else load(file, picture_parser.parse)
 }
 
 fn stream_picture(path: Path) -> picture.Picture? {
   if io.stat(path)?.kind != :file { return none }
   file = io.open(path)
   file.fail_if_changed(() => {
-    var parser = picture.Parser.new(), buffer = List.filled(read_size, u8(0)), offset = 0, kept = 0
+    var parser = picture_parser.Parser.new()
+    var buffer = List.filled(read_size, u8(0))
+    var offset = 0
+    var kept = 0
     loop {
       end = kept + file.read_at(offset, edit buffer[kept..])
       if end < buffer.size { return parser.finish(buffer[..end]) }

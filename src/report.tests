@@ -1,5 +1,6 @@
 import random
 import ./capture { printed }
+import ./picture_parser
 import ./plain
 import ./plain_frame
 
@@ -16,7 +17,7 @@ fn report_of(frame: Frame, style: Style = :text) -> Text {
 }
 
 fn run_example(programs: Str, target: Str) -> Frame {
-  frames.run(assembler.assemble(example(programs)).programs, picture.parse(example(target)))
+  frames.run(assembler.assemble(example(programs)).programs, picture_parser.parse(example(target)))
 }
 
 test "each example draws its picture, with nobody stuck" {
@@ -59,13 +60,14 @@ test "every deadlock and every hopeless wait is listed, from A1 to F6" {
     F6 waits to send to F5, which has halted.
 
     """
-  expect report_of(frames.run(programs, picture.parse("1"))).ends_with("7 processors\n\n{expected}")
+  expect report_of(frames.run(programs, picture_parser.parse("1")))
+    .ends_with("7 processors\n\n{expected}")
 }
 
 test "a wide target goes below the result" {
   nobody = assembler.assemble("").programs
-  expect report_of(frames.run(nobody, picture.parse("1".repeat(38)))).lines()[1].size == 79
-  expect report_of(frames.run(nobody, picture.parse("1".repeat(39))))
+  expect report_of(frames.run(nobody, picture_parser.parse("1".repeat(38)))).lines()[1].size == 79
+  expect report_of(frames.run(nobody, picture_parser.parse("1".repeat(39))))
     .starts_with("Result\n{"!".repeat(39)}\n\nTarget\n{"1".repeat(39)}\n\n")
 }
 
@@ -74,7 +76,7 @@ fn expect_plain_report(programs: Programs, text: Str, style: Style) {
   var machine = Machine.new(programs)
   drawn = plain_frame.sweep(edit machine, target.timing, target.rows[0].size, target.rows.size)
 
-  frame = frames.run(programs, picture.parse(text))
+  frame = frames.run(programs, picture_parser.parse(text))
   expected = plain_frame.report(drawn, target, style == :color)
   expect report_of(frame, style).cut_text("Waiting").0 == expected
   expect frame.score.is_match() == (drawn == target.rows)

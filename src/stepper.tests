@@ -1,11 +1,12 @@
 import random
 import ./assembler
+import ./picture_parser
 import ./plain { Plain }
 import ./plain_frame
 
 test "each cycle is the plain machine's, whether it's stepped to or started at" (seed: u64) {
   var rng = random.new(seed)
-  target = picture.parse(plain_frame.random_picture(edit rng, 1 + Int(seed % 4), 3))
+  target = picture_parser.parse(plain_frame.random_picture(edit rng, 1 + Int(seed % 4), 3))
   programs = plain.random_programs(seed)
   var stepper = Stepper.at(programs, target, 0), model = Plain.new(programs)
   var idle = Int(target.timing.lead)
@@ -29,7 +30,7 @@ test "each cycle is the plain machine's, whether it's stepped to or started at" 
 
 test "starting far into a frame that repeats takes no time" {
   programs = assembler.assemble("[A1] put beam, add 1").programs
-  target = picture.parse("lead 0\npace 3\nblank 2\n{"1".repeat(1000)}")
+  target = picture_parser.parse("lead 0\npace 3\nblank 2\n{"1".repeat(1000)}")
   var stepper = Stepper.at(programs, target, (3002 << 40) + 3 * 709)
   expect stepper.position == (1000 << 40) + 709 and stepper.step() == 5
 }

@@ -1,6 +1,6 @@
 import random
 import ./assembler
-import ./picture
+import ./picture_parser
 import ./plain_frame
 import ./plain_history { History }
 
@@ -11,7 +11,7 @@ fn expect_plain_explanation(seed: u64) -> Text {
   text = timing + "{"1".repeat(1 + rng.below(5))}\n".repeat(1 + rng.below(3))
 
   assembly = assembler.assemble(sample.text)
-  found = explain(frames.run(assembly.programs, picture.parse(text)), assembly.listing)
+  found = explain(frames.run(assembly.programs, picture_parser.parse(text)), assembly.listing)
   expect found == History.new(sample, plain_frame.parse(text)).why()
   found
 }

@@ -1,15 +1,15 @@
 import random
 import ./display
-import ./pixel { Color }
+import ./pixel { color_count }
 import ./plain_frame
 import ./window { Window }
 
-fn Picture.rows(self) -> plain_frame.Rows {
-  var view = Window.on_target(self), rows: plain_frame.Rows = []
+fn rows_of(picture: Picture) -> plain_frame.Rows {
+  var view = Window.on_target(picture), rows: plain_frame.Rows = []
   for band in 0..view.band_count() {
     _ = view.move_to(band)
     for row in 0..view.rows {
-      rows.push(view.pixels.chunk(row, @width).map(color => u8(color)))
+      rows.push(view.pixels.chunk(row, picture.width).map(color => u8(color)))
     }
   }
 
@@ -24,11 +24,11 @@ fn mistake_in(text: Str) -> Text {
 test "a picture has its timing and its rows" {
   picture = parse("# a face\npace 2\nblank 65535\r\n\n  .0aF  # hair\n1234\n")
   expect picture.timing == Timing { lead: 16, pace: 2, blank: 65_535 }
-  expect picture.width == 4 and picture.rows() == [[0, 0, 10, 15], [1, 2, 3, 4]]
+  expect picture.width == 4 and rows_of(picture) == [[0, 0, 10, 15], [1, 2, 3, 4]]
 }
 
 test "a color's symbol reads back" (color: Color) {
-  expect parse("{Char(display.symbol(color))}").rows() == [[color]]
+  expect rows_of(parse("{Char(display.symbol(color))}")) == [[color]]
 }
 
 test "each mistake in a picture names its line" {
@@ -75,7 +75,7 @@ fn expect_plain_answer(text: Str, piece_size: Size) {
 
   found = parse_in_pieces(text, piece_size)
   expect found.timing == wanted.timing
-  expect found.rows() == wanted.rows
+  expect rows_of(found) == wanted.rows
   for pixel in 0..=color_count {
     usual = Int(Palette.usual().rgb(u8(pixel)))
     expect found.palette.rgb(u8(pixel)) == (wanted.colors.get(u8(pixel)) else usual)
@@ -171,7 +171,7 @@ test "a color line sets one digit, wherever it stands" {
   picture = parse("color . 000000 # night\n.1\n\tcolor  B\t00FF7f#leaf\r\n23\ncolor f fe00ff")
   var wanted = Palette.usual()
   expect wanted.set(0, 0) and wanted.set(11, 0x00ff7f) and wanted.set(15, 0xfe00ff)
-  expect picture.palette == wanted and picture.rows() == [[0, 1], [2, 3]]
+  expect picture.palette == wanted and rows_of(picture) == [[0, 1], [2, 3]]
 }
 
 test "a color line of the wrong form is refused, and shown the right one" {
