@@ -9,13 +9,10 @@ import ./assembler { Assembly }
 import ./cycle_log { CycleLog }
 import ./display
 import ./frame { Frame }
+import ./input { BadInput }
 import ./picture
-import ./picture_parser
 import ./report
-import ./source
 import ./why
-
-const read_size = 64 * 1024
 
 // Runs a grid of tiny processors for one frame, and compares what they draw with a target picture.
 data Options {
@@ -36,48 +33,12 @@ Options is cli.Cli {
   only as "--only NAMES"
 }
 
-type BadInput { message: Text }
-
-fn load<T: Owned>(file: cli.File, parse: fn(Str) -> T fails source.Mistake) -> T {
-  text = io.read_text(file.path()) catch e { fail BadInput { message: "{e.unquoted()}" } }
-  parse(text) catch e {
-    fail BadInput { message: "{file.text()}:{e.line}: {e.message}" }
-  }
-}
-
-// A mistake, a pipe or a file that's being changed is left to `load`, which reads the whole text.
-fn load_picture(file: cli.File) -> picture.Picture {
-  (stream_picture(file.path()) catch _ { none }) else load(file, picture_parser.parse)
-}
-
-fn stream_picture(path: Path) -> picture.Picture? {
-  if io.stat(path)?.kind != :file { return none }
-  file = io.open(path)
-  file.fail_if_changed(() => {
-    var parser = picture_parser.Parser.new()
-    var buffer = List.filled(read_size, u8(0))
-    var offset = 0
-    var kept = 0
-    loop {
-      end = kept + file.read_at(offset, edit buffer[kept..])
-      if end < buffer.size { return parser.finish(buffer[..end]) }
-      offset += end - kept
-
-      // A line that's cut short moves to the front.
-      used = parser.add_lines(buffer)
-      kept = end - used
-      buffer.copy_items(used, 0, kept)
-      buffer.grow_to(2 * kept, 0)
-    }
-  })
-}
-
 type Output { assembly: Assembly, frame: Frame, explains: Bool, log: CycleLog? }
   claim @frame.programs == @assembly.programs
 
 fn run(options: Options) -> Output {
-  assembly = load(options.programs, assembler.assemble)
-  var target = load_picture(options.picture)
+  assembly = input.load_programs(options.programs)
+  var target = input.load_picture(options.picture)
   if options.pace is some(pace) { target.timing.pace = pace }
 
   // The log finds its start first, so that its memory for that is free again for the frame.

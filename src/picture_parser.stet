@@ -14,7 +14,12 @@ import ./symbols { are_colors, color_of, is_stray }
 
 type Setting = lead | pace | blank
 
-pub fn parse(text: Str) -> Picture { Parser.new().finish(text) }
+// It isn't a Mistake, because such a file is refused as a whole, with no line.
+pub data NotUtf8 {}
+
+pub fn parse(text: Str) -> Picture {
+  Parser.new().finish(text) catch NotUtf8(_) { panic("every line of a Str is UTF-8") }
+}
 
 // Reads a picture a piece at a time, so that its file needn't be in memory.
 pub type Parser {
@@ -72,7 +77,7 @@ fn Parser.add_line(edit self, bytes: [u8]) {
 // Returns a line without its comment or the spaces around it, unless that could hide some pixels.
 inline fn content_of(line: Int, bytes: [u8]) -> Str {
   source.refuse_lone_cr(line, bytes)
-  decoded = bytes.utf8() else fail Mistake { line, message: "this line isn't UTF-8" }
+  decoded = bytes.utf8() else fail NotUtf8 {}
   text = if line == 1 { decoded.trim_prefix(byte_order_mark) } else { decoded }
   (before, comment) = text.cut('#')
   if comment is some(after) and is_drawn_with_hash(before.trim_start(), after) {

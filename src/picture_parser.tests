@@ -59,8 +59,12 @@ test "damaged text is read or refused, without a panic" (position: u8, byte: u8?
 
 fn parse_in_pieces(text: [u8], piece_size: Size) -> Picture {
   var parser = Parser.new(), at = 0
-  for end in 0..text.size by piece_size { at += parser.add_lines(text[at..end]) }
-  parser.finish(text[at..])
+  {
+    for end in 0..text.size by piece_size { at += parser.add_lines(text[at..end]) }
+    parser.finish(text[at..])
+  } catch NotUtf8(_) {
+    panic("a piece was taken to end a line")
+  }
 }
 
 fn expect_plain_answer(text: Str, piece_size: Size) {
