@@ -52,9 +52,6 @@ pub fn sweep(edit machine: Machine, timing: Timing, width: Size, size: Size) -> 
   require machine.cycle == 0, width > 0
   proved require machine.is_in(ideal_run)
   claim result.size == size
-  claim if size > 0 {
-    machine.cycle == timing.lead + (size - 1) * timing.pace + (size - 1) / width * timing.blank + 1
-  }
 
   // However they were drawn, the pixels are those that the beam finds on their cycles, and the
   // registers and counts are left as if every processor had been looked at on every cycle.

@@ -5,7 +5,7 @@
 import ./grid { Id }
 import ./ideal { Run }
 import ./machine { Machine }
-import ./rules { State, follows, has_stayed }
+import ./rules { State }
 import ./walk { along_waits, awaited_by, end_of_waits }
 
 // Each processor waits for the next, and the last waits for the first.
@@ -157,28 +157,25 @@ proof fn a_chain_has_no_way_out(state: State, inner: [Id], outer: [Id]) {
   }
 }
 
-// Nobody in a closed chain moves on the next cycle, and it's still closed after that. So nobody who
-// could have gone on is ever called deadlocked.
-pub proof fn a_closed_chain_never_moves(
-  before: Machine,
-  after: Machine,
-  with_beam: Bool,
-  chain: [Id],
-) {
-  require is_closed(before.state(), chain), follows(before, after, with_beam)
-  claim every id in chain { has_stayed(before, after, id) }
-  claim is_closed(after.state(), chain)
-}
+// Nobody who could have gone on is ever called deadlocked.
+pub proof fn a_deadlock_is_for_good(state: State, chain: [Id], run: Run, cycle: Int, later: Int) {
+  require is_closed(state, chain)
+  decreases max(later - cycle, 0)
 
-// So it's still closed, and none of them has moved, however much longer the run goes on.
-pub proof fn a_deadlock_is_for_good(run: Run, cycle: Int, later: Int, chain: [Id]) {
-  require 0 <= cycle <= later, is_closed(run.state(cycle), chain)
-  decreases later - cycle
-  claim is_closed(run.state(later), chain)
-  claim every id in chain { run.worked(later, id) == run.worked(cycle, id) }
+  // In any state, with the beam or without, none of a closed chain moves, and it's still closed.
+  claim every with_beam: Bool {
+    (every id in chain { not state.can_move(id, with_beam) })
+      and is_closed(State { ..state, processors: state.after(with_beam) }, chain)
+  }
 
-  if cycle < later {
-    a_deadlock_is_for_good(run, cycle, later - 1, chain)
+  // So that's still true however long a run goes on from there.
+  claim if 0 <= cycle <= later and run.state(cycle) == state {
+    is_closed(run.state(later), chain)
+      and every id in chain { run.worked(later, id) == run.worked(cycle, id) }
+  }
+
+  if 0 <= cycle < later and run.state(cycle) == state {
+    a_deadlock_is_for_good(state, chain, run, cycle, later - 1)
     ideal.next_cycle(run, later - 1)
     prove every id in chain { not run.moves(later - 1, id) }
   }

@@ -2,9 +2,8 @@
 // never run: the claims about a frame say that the real one gives its answers.
 import ./assembler { Programs }
 import ./code
-import ./grid { Id, Side }
+import ./grid { Id }
 import ./machine { Machine, Slots }
-import ./manual
 import ./picture { Picture, Timing }
 import ./pixel { Pixel, late }
 import ./processor { Processor }
@@ -132,41 +131,11 @@ pub proof fn next_cycle(run: Run, cycle: Int) {
   }
 }
 
-// So all that's proved of `follows` is true of each cycle of a run.
+// So all that's proved of one cycle, in rules.stet, is true of each cycle of a run.
 pub proof fn goes_by_the_rules(run: Run, before: Machine, after: Machine) {
   require before.is_in(run)
   claim follows(before, after, run.has_beam(before.cycle))
     == (after.is_in(run) and after.cycle == before.cycle + 1)
-}
-
-// On every cycle of a frame, a send finishes just when the receive that faces it does, and the
-// receiver gets the sender's value. Both then go on, so neither can pass it again.
-pub proof fn no_value_is_lost_or_doubled(run: Run, cycle: Int, id: Id, side: Side) {
-  spec state = run.state(cycle)
-  spec after = run.processors(cycle + 1)
-  spec back = grid.opposite(side)
-
-  require cycle >= 0
-
-  claim if state.is_sending(id, side) {
-    run.moves(cycle, id)
-      == (grid.neighbor(id, side) is some(receiver) and state.is_receiving(receiver, back))
-  }
-
-  claim if state.is_receiving(id, side) {
-    run.moves(cycle, id)
-      == (grid.neighbor(id, side) is some(sender) and state.is_sending(sender, back))
-  }
-
-  claim if state.is_receiving(id, side) and run.moves(cycle, id) {
-    grid.neighbor(id, side) is some(sender)
-      and run.moves(cycle, sender)
-      and after[sender].address == state.next_address(sender)
-      and after[id].address == state.next_address(id)
-      and state.instruction(id) is :calculate(operation, _)
-      and after[id].a
-        == manual.calculated(operation, state.processors[id].a, state.processors[sender].a)
-  }
 }
 
 // The corner only gives up a value on a pixel's cycle, and that pixel shows it. Any other is late.

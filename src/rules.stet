@@ -90,6 +90,36 @@ pub spec fn State.after(self, with_beam: Bool) -> Processors {
   next
 }
 
+// This is for any state, so it holds on every cycle of a run, and of a machine that `follows`.
+pub proof fn no_value_is_lost_or_doubled(state: State, with_beam: Bool, id: Id, side: Side) {
+  spec moves = state.can_move(id, with_beam)
+  spec after = state.after(with_beam)
+  spec back = grid.opposite(side)
+
+  // A send finishes just when the receive that faces it does, and two that are ready always pass.
+  claim if state.is_sending(id, side) {
+    moves == (grid.neighbor(id, side) is some(receiver) and state.is_receiving(receiver, back))
+  }
+
+  claim if state.is_receiving(id, side) {
+    moves == (grid.neighbor(id, side) is some(sender) and state.is_sending(sender, back))
+  }
+
+  claim if state.meets(id, side) {
+    moves and grid.neighbor(id, side) is some(other) and state.can_move(other, with_beam)
+  }
+
+  // The receiver gets the sender's value. Both then go on, so neither can pass it again.
+  claim if state.is_receiving(id, side) and moves {
+    grid.neighbor(id, side) is some(sender)
+      and after[sender].address == state.next_address(sender)
+      and after[id].address == state.next_address(id)
+      and state.instruction(id) is :calculate(operation, _)
+      and after[id].a
+        == manual.calculated(operation, state.processors[id].a, state.processors[sender].a)
+  }
+}
+
 pub proof fn a_sender_moves_with_its_receiver(state: State, with_beam: Bool, id: Id) {
   require state.can_move(id, with_beam)
   claim if state.instruction(id) is :calculate(_, :neighbor(side)) {
@@ -139,42 +169,4 @@ pub proof fn a_cycle_has_one_outcome(
 ) {
   require follows(before, one, with_beam), follows(before, other, with_beam)
   claim every id in 0..grid.count { has_stayed(one, other, id) }
-}
-
-spec fn has_finished(before: Machine, after: Machine, id: Id) -> Bool {
-  after.activity[id].worked != before.activity[id].worked
-}
-
-pub proof fn each_value_is_received_once(
-  before: Machine,
-  after: Machine,
-  with_beam: Bool,
-  id: Id,
-  side: Side,
-) {
-  require follows(before, after, with_beam)
-
-  spec state = before.state()
-  spec back = grid.opposite(side)
-
-  // None is lost: a send only finishes together with the receive that it faces.
-  claim if state.is_sending(id, side) and has_finished(before, after, id) {
-    grid.neighbor(id, side) is some(receiver)
-      and state.is_receiving(receiver, back)
-      and has_finished(before, after, receiver)
-  }
-
-  // None is doubled, made up or changed: a receive uses up a send, and gets the sender's value.
-  claim if state.is_receiving(id, side) and has_finished(before, after, id) {
-    grid.neighbor(id, side) is some(sender)
-      and state.is_sending(sender, back)
-      and has_finished(before, after, sender)
-      and after.processors[sender].address == state.next_address(sender)
-      and state.instruction(id) is :calculate(operation, _)
-      and after.processors[id].a
-        == manual.calculated(operation, before.processors[id].a, before.processors[sender].a)
-  }
-
-  // None is held back once both sides are ready.
-  claim if state.meets(id, side) { has_finished(before, after, id) }
 }
