@@ -48,7 +48,7 @@ PROGRAMS = {
 }
 
 # Programs, picture, pace and style.
-TICKET = """
+ORDINARY = """
 snake ramp 2 text, snake ramp 2 color, snake noise 8 text, snake noise 3 color,
 sunset sunsets 5 text, sunset sunsets 4 text, sunset sunsets 2 color, sunset ramp 4 text,
 sunset blanks 3 text, carpet carpets 4 text, carpet carpets 4 color, carpet carpets 3 text,
@@ -115,7 +115,7 @@ def main():
     if not FOLDER.exists():
         make_inputs()
 
-    for case in map(str.strip, f"{TICKET},{UNUSUAL}".split(",")):
+    for case in map(str.strip, f"{ORDINARY},{UNUSUAL}".split(",")):
         if options.only not in case:
             continue
         programs, picture, pace, style = case.split()

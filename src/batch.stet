@@ -2,19 +2,7 @@
 import ./grid { Id }
 import ./ideal { Run }
 import ./snapshot { Tally }
-
-pub data Trace {
-  end: u16,        // the pose that it leads to
-  uses: Size = 0,  // in the batch that's being added up
-  last_start: Int = 0,
-  tally: Tally,
-}
-
-// This trace's work is what the run does for that pixel.
-pub spec fn Trace.is_work_of(self, run: Run, position: Int) -> Bool {
-  @tally.is_from(run, run.start(position))
-    and run.start(position + 1) == run.start(position) + @tally.cycles
-}
+import ./trace { Trace }
 
 pub spec fn are_the_same(traces: [Trace], others: [Trace]) -> Bool {
   traces.size == others.size and every number in 0..traces.size {
@@ -101,15 +89,16 @@ spec fn lists_the_used(taken: [u16], from: Int, until: Int, traces: [Trace]) -> 
     }
 }
 
-spec fn Trace.owed(self, id: Id) -> Int {
-  if grid.has(@tally.movers, id) { @uses * @tally.worked[id] } else { 0 }
+spec fn owed_by(trace: Trace, id: Id) -> Int {
+  if grid.has(trace.tally.movers, id) { trace.uses * trace.tally.worked[id] } else { 0 }
 }
 
-spec fn owed(traces: [Trace], id: Id) -> Int { traces.sum(trace => trace.owed(id)) }
+spec fn owed(traces: [Trace], id: Id) -> Int { traces.sum(trace => owed_by(trace, id)) }
 
 // When a processor last moved in the uses that are noted, or 0.
-spec fn Trace.latest(self, id: Id) -> Int {
-  if @uses > 0 and grid.has(@tally.movers, id) { @last_start + @tally.since[id] } else { 0 }
+spec fn latest(trace: Trace, id: Id) -> Int {
+  has_moved = trace.uses > 0 and grid.has(trace.tally.movers, id)
+  if has_moved { trace.last_start + trace.tally.since[id] } else { 0 }
 }
 
 // The total and the uses that have yet to be added make up this processor's work so far.
@@ -120,8 +109,8 @@ spec fn is_accounted(total: Tally, traces: [Trace], run: Run, cycle: Int, id: Id
   cycle >= 0
     and total.worked[id] + owed(traces, id) == run.worked(cycle, id)
     and 0 <= total.since[id] <= since
-    and (every trace in traces { trace.latest(id) <= since })
-    and (total.since[id] == since or any trace in traces { trace.latest(id) == since })
+    and (every trace in traces { latest(trace, id) <= since })
+    and (total.since[id] == since or any trace in traces { latest(trace, id) == since })
 }
 
 proof fn nothing_is_owed(traces: [Trace], id: Id) {

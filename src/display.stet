@@ -25,10 +25,10 @@ pub fn print<E>(
   palette: Palette,
   write: fn([u8]) fails E,
 ) {
-  cells = if style == :color and palette != Palette.usual() {
-    Cells.new(palette)
+  glyphs = if style == :color and palette != Palette.usual() {
+    Glyphs.new(palette)
   } else {
-    usual_cells
+    usual_glyphs
   }
 
   var out = Page.new()
@@ -40,7 +40,7 @@ pub fn print<E>(
       out.begin_band()
       match style {
         :text => put_text_lines(edit out, windows, gap, write)
-        :color => put_colored_lines(edit out, windows, gap, cells, write)
+        :color => put_colored_lines(edit out, windows, gap, glyphs, write)
       }
     }
 
@@ -74,18 +74,18 @@ simd fn put_colored_lines<E>(
   edit out: Page,
   windows: [Window],
   gap: Gap,
-  cells: Cells,
+  glyphs: Glyphs,
   write: fn([u8]) fails E,
 ) {
   (width, rows) = (windows[0].width, windows[0].rows)
   for row in 0..rows by 2 {
     lower_row = min(row + 1, rows - 1)
-    line_cells = if lower_row > row { cells.full } else { cells.top }
+    line_glyphs = if lower_row > row { glyphs.full } else { glyphs.top }
     for index, view in windows {
       if index > 0 { out.put([u8(' '); widest_gap], gap) }
       upper = view.pixels[row * width..][..width + lanes]
       lower = view.pixels[lower_row * width..][..width + lanes]
-      put_cells(edit out, upper, lower, width, line_cells, write)
+      put_glyphs(edit out, upper, lower, width, line_glyphs, write)
       out.put(reset, reset.size)
     }
 
@@ -94,12 +94,12 @@ simd fn put_colored_lines<E>(
 }
 
 // Colors are only set where they change, so this goes by runs of equal columns.
-inline fn put_cells<E>(
+inline fn put_glyphs<E>(
   edit out: Page,
   upper: [Pixel],
   lower: [Pixel],
   width: Size,
-  cells: CellTable,
+  glyphs: GlyphTable,
   write: fn([u8]) fails E,
 ) {
   var changes: u64 = 1
@@ -116,11 +116,11 @@ inline fn put_cells<E>(
     while at < end {
       changes = masks.clear_first_set_bit(changes)
       run = changes.trailing_zeros() - at
-      cell = cells[Int(tops[at]) * pixel_count + Int(bottoms[at])]
+      glyph = glyphs[Int(tops[at]) * pixel_count + Int(bottoms[at])]
       if run <= short_run {
-        out.put(cell, Int(cell[cell.size - 1]) + run * half_block.size)
+        out.put(glyph, Int(glyph[glyph.size - 1]) + run * half_block.size)
       } else {
-        out.put(cell, cell[cell.size - 1])
+        out.put(glyph, glyph[glyph.size - 1])
         out.put(half_blocks, run * half_block.size)
       }
 
@@ -132,7 +132,7 @@ inline fn put_cells<E>(
 }
 
 // The escape that sets two colors, then a short run of half blocks, and last the escape's size.
-type Cell = [u8; 64]
+type Glyph = [u8; 64]
 
 const short_run = 9
 const pixel_count = color_count + 1
@@ -140,34 +140,34 @@ const half_block = "▀"
 const half_blocks: [u8; 96] = padded(half_block.repeat(lanes))
 const reset: [u8; 4] = padded("\u{1b}[0m")
 
-// A cell for each pair of pixels. Its size is fixed, so that looking one up needs no guard.
-type CellTable = [Cell; pixel_count * pixel_count]
+// A glyph for each pair of pixels. Its size is fixed, so that looking one up needs no guard.
+type GlyphTable = [Glyph; pixel_count * pixel_count]
 
 // The top ones are for an odd last row.
-type Cells { full: CellTable, top: CellTable }
+type Glyphs { full: GlyphTable, top: GlyphTable }
 
 // These are made as the program is built, so a picture that sets no colors doesn't wait for them.
-const usual_cells: Cells = Cells.new(Palette.usual())
+const usual_glyphs: Glyphs = Glyphs.new(Palette.usual())
 
-fn Cells.new(palette: Palette) -> Cells {
-  Cells {
-    full: all_cells(palette, has_background: true),
-    top: all_cells(palette, has_background: false),
+fn Glyphs.new(palette: Palette) -> Glyphs {
+  Glyphs {
+    full: all_glyphs(palette, has_background: true),
+    top: all_glyphs(palette, has_background: false),
   }
 }
 
-fn all_cells(palette: Palette, has_background: Bool) -> CellTable {
-  var cells: CellTable = [padded(""); pixel_count * pixel_count]
-  for pair in 0..cells.size {
+fn all_glyphs(palette: Palette, has_background: Bool) -> GlyphTable {
+  var glyphs: GlyphTable = [padded(""); pixel_count * pixel_count]
+  for pair in 0..glyphs.size {
     (upper, lower) = (palette.rgb(u8(pair / pixel_count)), palette.rgb(u8(pair % pixel_count)))
     background = if has_background { ";48;2;{channels(lower)}" } else { "" }
     escape = "\u{1b}[38;2;{channels(upper)}{background}m"
-    var cell: Cell = padded(escape + half_block.repeat(short_run))
-    cell[cell.size - 1] = u8(escape.size)
-    cells[pair] = cell
+    var glyph: Glyph = padded(escape + half_block.repeat(short_run))
+    glyph[glyph.size - 1] = u8(escape.size)
+    glyphs[pair] = glyph
   }
 
-  cells
+  glyphs
 }
 
 fn padded<n>(text: Str) -> [u8; n] {

@@ -10,7 +10,7 @@ import ./machine { Machine }
 import ./pixel { Pixel }
 import ./processor { Processor }
 import ./script
-import ./snapshot { cell_count, register_cell }
+import ./snapshot { Tally, cell_count, register_cell }
 
 // A snapshot's cells, and then every number, so that all operands are read alike.
 const memory_size = cell_count + 256
@@ -56,6 +56,20 @@ pub data Action {
   operand: Operand = 0,
   link: u16 = 0,    // the action to go to if a test fails, or after a pixel
   number: u16 = 0,  // how many more gets there are, or which trace a pixel ends
+}
+
+// What's kept of a trace beside its actions.
+pub data Trace {
+  end: u16,        // the pose that it leads to
+  uses: Size = 0,  // in the batch that's being added up
+  last_start: Int = 0,
+  tally: Tally,
+}
+
+// This trace's work is what the run does for that pixel.
+pub spec fn Trace.is_work_of(self, run: Run, position: Int) -> Bool {
+  @tally.is_from(run, run.start(position))
+    and run.start(position + 1) == run.start(position) + @tally.cycles
 }
 
 // Returns the test for the other way that a jump can go.

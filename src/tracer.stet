@@ -4,7 +4,7 @@
 // which forks where a jump has gone both ways.
 part tracer_rules
 
-import ./batch { Trace }
+import ./batch
 import ./echo
 import ./forest as forests { Forest, Place }
 import ./grid
@@ -15,7 +15,7 @@ import ./remainders
 import ./replay { Progress }
 import ./script
 import ./snapshot { Cells, Snapshot, address_cell, cell_count }
-import ./trace as traces { Action, Memory, most_actions }
+import ./trace as traces { Action, Memory, Trace, most_actions }
 
 const most_traces_and_poses = 4096
 const batch_size = 1024
