@@ -16,28 +16,25 @@
 
 ## Other rules
 The machine:
-- A value that reaches the corner too late goes to the next pixel that the beam comes to, so the rest of the picture slips.
-- Cycles, rows and columns are counted from 0. A run is one frame, and ends with the last pixel's cycle.
-- A processor is waiting on each cycle that it spends blocked on a neighbor or on the beam. One that has halted or has no program isn't waiting, and `halt` takes no cycle.
+- A frame ends with the last pixel's cycle.
+- A processor that has halted isn't waiting, and `halt` takes no cycle.
 - Shifting by 8 or more gives 0, and a loop whose register starts at 0 runs 256 times.
 
 The report:
-- The picture alone decides between exit codes 0 and 1. A deadlock is reported, but doesn't fail a run whose picture is right.
 - Waiting for a processor that has halted or has no program is reported, but not as a deadlock. One that only waits on a closed chain isn't listed in it.
 - A chain that the frame's last cycle closes is still reported, as a deadlock since the cycle after it.
-- A late pixel isn't also counted as wrong. The picture marks every late pixel, and the summary names the first.
 - The target is shown only if the result differs: beside it if both fit in 80 columns, and otherwise below it.
 - In the color style, the terminal's colors are set again wherever the digits change, even between two digits that look the same.
 
 The files:
-- A program is refused if it uses a side with no neighbor.
+- A program is refused if it uses a side with no neighbor, or the beam from anywhere but A1.
 - Processors' names and hex digits may be in either case. Instructions and the word `color` are in lower case.
 - A heading must begin its line, and `[` is refused anywhere else but in a comment. A label is any other single word, and belongs to its heading.
 - A word ends at a space, a tab, a form feed or the line's end. A no-break space or a vertical tab is part of the word.
 - Only one mistake is reported, and lines are read from the top. On one line, a CR alone comes first, then a row drawn with `#`, and then any other complaint. A file that isn't UTF-8 is refused as that, with no line, whatever else is wrong in it.
 - In judging whether a label is missing, any line that begins with `[` ends the heading above, even if it's a bad heading. What has a space or a CR inside it, as in `get 1 end:`, isn't a label, so a `jmp end` above that is the first mistake.
 - A `color` line's form is checked first, then whether its digit already has a line, and then whether it gives the error color.
-- `ff00ff` is refused even for a digit that no row uses. Near colors, such as `fe00ff`, are allowed.
+- `ff00ff` is refused even for a digit that no row uses.
 
 `--log` and `--why`:
 - An instruction is shown without its labels. A label alone, or nothing between two commas, takes no place in its line.

@@ -1,12 +1,70 @@
 # Bucket Brigade Picture Machine
-A toy console with no picture memory. It has 36 processors with 16 bytes of program each, which pass values to their neighbors, and one in the corner feeds a beam that never waits. Give it your programs and a target picture, and it prints what they drew, the late pixels, how long each processor waited, and any deadlock.
+This command simulates a toy console that has no picture memory, for programmers who enjoy a puzzle. The console has 36 tiny processors, each with 16 bytes of program, which pass values to their neighbors. The one in the corner has to hand each pixel to the screen's beam just when it's needed, because the beam never waits. You write the programs and choose a target picture, and the command tells you whether they draw it in time.
+
+## A first run
+The programs in examples/count.asm use two processors:
+
+    # A1 passes on to the beam whatever B1 sends it, and B1 counts.
+    [A1] get right, put beam
+    [B1] add 1, put left
+
+The target in examples/count.pic has two rows of three pixels, and each digit is a color. The beam comes for the first pixel on cycle 2, and for another every 2 cycles:
+
+    lead 2
+    pace 2
+    123
+    456
+
+Build the command, and run it on those two files:
 
     stet build -o tmp/brigade
+    tmp/brigade examples/count.asm examples/count.pic --style text
+
+It prints this report:
+
+    Result
+    123
+    456
+
+    The picture matches.
+    Right pixels: 6 of 6
+    Late pixels:  0
+    Wrong pixels: 0
+
+    Waiting cycles, out of 13
+        A   B   C   D   E   F
+    1   1   0   -   -   -   -
+    2   -   -   -   -   -   -
+    3   -   -   -   -   -   -
+    4   -   -   -   -   -   -
+    5   -   -   -   -   -   -
+    6   -   -   -   -   -   -
+    5 bytes in 2 processors
+
+`Result` is what the programs drew in one frame. The table is laid out like the grid, and says for how many of the frame's 13 cycles each processor was blocked on a neighbor or on the beam. Here A1 waited once, for B1's first value. A dash means that a processor has no program.
+
+Add `--pace 1`, and the beam wants a pixel on every cycle, which is too fast. The report then begins like this:
+
+    Result   Target
+    1!2      123
+    !3!      456
+
+    The picture doesn't match.
+    Right pixels: 1 of 6
+    Late pixels:  3, first at row 0, column 1 (cycle 3)
+    Wrong pixels: 2, first at row 0, column 2 (cycle 4): color 2 should be 3
+
+A pixel is *late*, and shown as `!`, if A1 had no value ready for it. The value goes to the next pixel that the beam comes to, so the rest of the picture slips. A pixel is *wrong* if it came on time in another color than the target's. Rows, columns and cycles are counted from 0.
+
+If some processors wait for each other in a closed chain, the report ends by listing them as a deadlock. These larger examples show that, and more:
+
     tmp/brigade examples/sunset.asm examples/sunset.pic             # 17 processors, just in time
     tmp/brigade examples/sunset.asm examples/sunset.pic --pace 4    # the beam is too fast for them
     tmp/brigade examples/gridlock.asm examples/stripes.pic          # a deadlock
 
-On a terminal it draws in color, and a late pixel is magenta. Elsewhere it prints hex digits, and a late pixel is `!`. `--style color` or `--style text` chooses. It exits with 0 if the picture matches, 1 if it doesn't, 2 for bad input and 3 if the output couldn't be written. A closed pipe, as after `| head`, ends it with 141.
+Without `--style`, a terminal gets the pictures in color, where a late pixel is magenta, and a file or a pipe gets text. `--style color` asks for color anywhere.
+
+The command exits with 0 if the picture matches, even if there's a deadlock, and with 1 if it doesn't. It exits with 2 for bad input, and with 3 if the output couldn't be written. A closed pipe, as after `| head`, ends it with 141.
 
 To learn the machine, read `stripes.asm` and then `carpet.asm` in examples/. Then try this puzzle: draw the carpet at `--pace 3`.
 
@@ -42,11 +100,11 @@ A file with mistakes is refused at the first line that has one, for any of its h
 
 Those timings are the defaults, and each can be up to 65535. A row has a hex digit for each pixel, and `.` also means 0. The usual colors are black (0), purple to yellow (1 to 6), greens (7 to 9), blues (a to d), gray (e) and white (f).
 
-In both files, `#` begins a comment. But a picture's line is refused if its first word looks like a row drawn with `#`: two or more characters, with at least one `#`, and nothing else but hex digits and periods. So `####`, `#1234` and `...# edge` are refused, while `#note`, `# .##.`, `123#top` and `456 ##` have comments. A `#` with spaces around it is always safe. The rule can't catch every drawing: in one that's a single pixel wide, a `#` is a comment, and that row is lost.
+In both files, `#` begins a comment. But a picture's line is refused if its first word looks like a row drawn with `#`: two or more characters, with at least one `#`, and nothing else but hex digits and periods. So `####`, `#1234` and `...# edge` are refused, while `#note`, `# .##.`, `123#top` and `456 ##` have comments. A `#` with spaces around it is always safe. The rule can't catch every drawing, as [Limits](#limits) says.
 
 In both files, a line ends with LF or CR LF, and the last needs no ending. A CR alone is refused, even in a comment. Lines are counted by their LFs.
 
-`put beam` waits for the beam, which takes the value's low four bits. If A1 isn't at a `put beam` on a pixel's cycle, that pixel is late, and the value goes to a later one.
+`put beam` waits for the beam, which takes the value's low four bits. If A1 isn't at a `put beam` on a pixel's cycle, that pixel is late.
 
 ## A picture's own colors
     color . 000000   # night
@@ -122,48 +180,44 @@ Traces don't help if the jumps never fall into a pattern, or if some 65,000 inst
 
 `--log` takes both shortcuts to its first cycle, so a short one adds about the frame's own time at most: 1 to 3 ms at the end of a sunset of 12 million pixels. A long one prints some 8 million lines a second. `--why` costs nothing if no pixel was late, or if it names a deadlock or a processor that has halted or has no program. Otherwise it goes a cycle at a time from cycle 0 until the value is ready, and skips only the cycles on which nobody can move. That's about 8 s for the whole of that sunset, and far longer if a processor never waits under a very slow beam. The whole report is written out first, even to a file or a pipe, so interrupting the wait doesn't lose it. Neither option takes more memory for more cycles.
 
+## Limits
+- A drawing made with `#` can match as a smaller picture if it has spaces (`. # .`) or a no-break space, or is a single pixel wide, because its `#`s then begin comments. So can a picture that's cut short at a row's end, since a picture doesn't state its size.
+- A form feed, a vertical tab, U+0085, U+2028 or U+2029 doesn't end a comment, even if your editor breaks the line there.
+- A few programs' memory grows with the frame. These take 370 MB on 17 million pixels (65,280 rows of 257, with `pace 6` and `blank 3`), and 740 MB on twice that:
+
+      [A1] add 1, sub right, put beam, xor 3
+      [B1] loopy on, on: put left
+      [B5] top: mul 35, loopy top, mul 128
+
+- Under a very slow beam, a blank can slow a repeating grid greatly. On 256 by 240 pixels at `pace 65535`, `blank 1` takes these programs from about 1 s to 40 s:
+
+      [A1] put beam
+      [A6 B6 C6 D6 E6 F6] add 1
+
+- `TERM=dumb` and `NO_COLOR` are ignored, so use `--style text` on a terminal that has no colors.
+
 ## What's proved, and what's tested
-The proofs are about an ideal machine, which looks at every processor on every cycle and takes no shortcuts. It's defined in src/manual.stet (the instructions), src/rules.stet (one cycle), src/ideal.stet (a frame) and src/walk.stet (what `--why` charges). It shares only two jobs with the code that runs, decoding a byte and finding a neighbor, and those have claims of their own. That it's the machine described above is only tested, by comparing the real one with a second slow one.
+The proofs compare the real machine with an ideal one, which looks at every processor on every cycle and takes no shortcuts. They begin once the files and options have been read, end before anything is put into words, and cover the runs that finish.
 
-Proved of the ideal machine, for any programs and timing:
-- A send finishes only together with the receive that faces it, and the other way round. The receiver gets the sender's value, and two that are both ready always pass.
-- What a cycle does to each processor depends only on the grid as that cycle began, so the order of simulation can't matter.
-- The beam comes to each pixel on its cycle, and that pixel is late exactly when A1 isn't offering a value then. A1's `put beam` finishes on no other cycle.
-- Nobody in a closed chain of waiting processors ever moves again.
+These things are proved, for any programs and picture:
+- **The ideal machine keeps the rules.** Each value that's passed is received exactly once, and the order in which processors are simulated doesn't matter. A pixel is late exactly when A1 has no value ready on its cycle.
+- **The shortcuts change nothing.** The pixels, the registers and the waiting cycles are the ideal machine's.
+- **The verdict is right.** So are the counts of late and wrong pixels, and the place of the first of each. The exit code follows the verdict, unless the output is lost.
+- **A deadlock is real.** It's a closed chain of waiting processors that can never move again, and none is missed.
+- **Only a late pixel gets `!` or the color `ff00ff`.** A picture's own colors never change the verdict, though one such as `fe00ff` can look the same.
+- **The log and `--why` are true to the run.** The log's registers, passes, waits and pixels are the ideal machine's. `--why` charges each cycle of its span once, to an instruction that finished on it, and blames a deadlock or a stopped processor only if A1's waits lead there. That the span's last instruction finished is checked on every call, and the rest is proved from that.
 
-Proved of the real one, for a whole frame, with its ready masks, its jumps over idle cycles, its traces and its replays:
-- The screen has every pixel, and each is the one that the ideal machine draws there.
-- The frame ends with the last pixel's cycle, and with the ideal machine's registers and counts of waiting cycles.
-- Each deadlock that's found is a closed chain of waiting processors, and nobody who is in one when the frame ends is missed.
-- Giving the digits other colors changes no digit of the result or of the target, and doesn't change which pixels are late or whether the picture matches.
-- A pixel that's stored, of the result or the target, reads back as it went in.
-- The counts of late and wrong pixels are right, and so is the place of the first of each.
-- Once the input is accepted, the exit code is 0 if every pixel is on time and has the target's digit, and 1 if not. It's 3 instead exactly when writing the output fails, and that goes for `--help` too. This doesn't cover a closed pipe, which ends the run early.
+These things are only tested, by examples and by comparing with slow, plain versions on generated input:
+- The ideal machine is the one that this page describes.
+- The files and options are read correctly, and bad ones are refused at the right line.
+- The pictures, the report, the log and `--why` are printed correctly, with each instruction's own line and words, and with no control character from a programs file.
+- Each deadlock is listed once, with the cycle on which it closed, and so is each wait for a stopped processor.
+- The whole report reaches a file or a pipe before a slow `--why` begins.
+- A run finishes quickly, and without a panic. Indexes and sums that aren't proved to be in range are checked as it runs, and a check that fails stops it.
 
-Proved of `--log` and `--why`:
-- Wherever the log begins, the registers, passes and drawn pixels that it shows are the ideal machine's, as the result's pixels are. A line tells of a wait exactly when the table counts one.
-- The first late pixel, and the cycles on which it's due and ready, are the ideal machine's.
-- `--why`'s span and counts are those of the walk back that's described above. That each count goes to the right instruction in your file is only tested.
-- Each cycle of the span is charged exactly once, to an instruction that finished on it. That the span's last instruction finished is checked on every call, and the rest is proved from that.
-- It blames a deadlock only if A1's waits lead into a closed chain, and a stopped processor only if they end there. It finds either without running the frame again.
+Memory is only measured by hand.
 
-Proved of single instructions, colors and symbols:
-- An instruction's bytes read back as that instruction.
-- The error color and `!` are chosen for a late pixel and no other, whatever colors a picture sets. A digit can still be given a color that looks the same, such as `fe00ff`.
-- A digit can be given any color but `ff00ff`, and doing so changes no other digit's.
-- A byte counts as a row's symbol only if it's a hex digit or a period, and it then stands for the right digit.
+## Working on it
+Run `stet prove` for the proofs, and `stet test --scripts` for the tests. NOTES.md has the rules that a change must keep.
 
-The proofs begin once the files and options have been read, with the programs' bytes and the target's pixels, colors and timing. They end with the pixels, counts and chains that are handed over for printing. They cover the runs that finish. These are only tested:
-- That a run finishes, without a panic, and quickly. Whole frames of generated programs are compared with running them a cycle at a time, and full-size ones with checksums.
-- Reading the picture's file with its `color` lines, and printing the pictures in those colors and the summary, against plain versions that go a pixel at a time.
-- That adding `color` lines to a file changes nothing in the output but the color style's escapes, on generated lines.
-- That a row drawn with `#` or a CR alone is refused with its line, on generated drawings, on short lines against the plain version, with a CR at each place in a file, and on large files and pipes.
-- That a programs file is refused at its first bad line, on generated files with several mistakes.
-- That a programs file puts no control character in the output, with generated ones in each part of a file. The instructions that `--why` and `--log` show are also checked for them on every run.
-- The text of the log and of `--why`, with which lines are shown and each instruction's line, place and words, against plain versions that keep every cycle. A whole frame's printed log is also added up and compared with the printed report.
-- That those options leave the report's text alone, by examples. Their memory is only measured by hand.
-- That the whole report reaches a file or a pipe before a slow `--why`, by interrupting one.
-- That each deadlock is listed just once, on generated programs.
-- By examples: reading the programs and the options, which other input is refused, the cycle on which a deadlock closed, waits for a processor that has stopped, and the wording of the rest of the report.
-
-Indexes and sums that aren't proved to be in range are checked as it runs, and so is the rule that no trace is stored twice. A check that fails stops the run with a panic.
+Start reading at src/main.stet. It loads the files with input.stet, runs and judges them with frame.stet, and prints with report.stet, why.stet and cycle_log.stet. The ideal machine is in manual.stet, rules.stet, ideal.stet and walk.stet, and the tests' slow versions are in plain*.tests. Keep both apart from the code that they check. The ideal machine shares only decoding a byte and finding a neighbor with it, and those have claims of their own. The tests of the whole command are in main_*.tests, by subject.

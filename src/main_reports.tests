@@ -131,3 +131,22 @@ test "jumps on the sign and a loop of 256 rounds keep time with a long blank" wi
     """
   expect run_on(programs, target) == CommandResult { stdout: expected }
 }
+
+const readme: [u8] = embed "../README.md"
+const count_programs: [u8] = embed "../examples/count.asm"
+const count_target: [u8] = embed "../examples/count.pic"
+
+test "README.md's first run shows its two files, and what the command prints for them"
+    with scenarios {
+  on_time = run_on(count_programs, count_target, "--style text").stdout
+  too_fast = run_on(count_programs, count_target, "--style text --pace 1").stdout
+  shown = readme.utf8_lossy().replace("\n    ", "\n")
+  for block in [
+    count_programs,
+    count_target,
+    on_time.bytes,
+    too_fast.cut_text("\nWaiting").0.bytes,
+  ] {
+    expect shown.contains(":\n\n{block.utf8_lossy()}\n")
+  }
+}

@@ -1,0 +1,4 @@
+lead 2
+pace 2
+123
+456
