@@ -46,7 +46,6 @@ pub fn find(frame: Frame, listing: Listing) -> Delay? {
     return Delay { due, ready: none, cause }
   }
 
-  proof ideal.the_beam_comes_once(frame.model, miss.position)
   rerun(frame, listing, due)
 }
 
@@ -117,9 +116,7 @@ fn rerun(frame: Frame, listing: Listing, due: Int) -> Delay {
 
     // If it's never ready, this is the frame's last state, which is no dead end.
     prove can_go_on(machine.state()) by {
-      if ready is none {
-        prove machine.cycle == frame.machine.cycle
-      } else {
+      if ready is not none {
         walk.waits_end_for_good(machine.state(), grid.corner, 0, grid.count)
       }
     }

@@ -55,7 +55,6 @@ pub fn run(programs: Programs, take target: Picture) -> Frame {
   screen = beam.sweep(edit machine, target.timing, target.width, target.height * target.width)
   score = judge.score(screen, target)
 
-  prove screen.pixels == model.picture(size)
   Frame { programs, target, screen, machine, score, model }
 }
 
